@@ -1,0 +1,23 @@
+// Sites and layouts that the tests of the rules share.
+import ./block { Block }
+import ./layout { Layout }
+import ./site { Placement, Positive, Site, Slab }
+
+pub fn slab(width: Positive, height: Positive, weight: Positive) -> Slab {
+  Slab { width, height, weight }
+}
+
+pub fn at(slab: Int, left: Int, bottom: Int) -> Placement { Placement { slab, left, bottom } }
+
+// The stream runs from 7 to 13, between level banks.
+pub fn brook(take pile: List<Slab>) -> Site {
+  near = Block { left: -9, right: 7, bottom: -9, top: 0 }
+  far = Block { left: 13, right: 29, bottom: -9, top: 0 }
+  Site { width: 20, ground: [near, far], pile }
+}
+
+pub fn laid_out(take pile: List<Slab>, placements: [Placement]) -> Layout {
+  var built = Layout(brook(pile))
+  for placement in placements { built = built.adding(placement) else panic("it doesn't fit") }
+  built
+}
