@@ -1,0 +1,66 @@
+// The proof that a fall is always fair: if a stack has a collapse, no pushes at all could hold it.
+//
+// It's the principle of virtual work. Along any motion, balanced pushes do as much work as it takes
+// to lift the loads. In a collapse the loads sink, so that work is negative. But a push can't do
+// negative work, since the stones that it's between only ever part.
+import ./statics {
+  Balance, Collapse, Load, Motion, Push, Structure, downward, is_at_rest, is_balance, is_collapse,
+  rise, upward,
+}
+
+spec fn push_work(motions: [Motion], push: Push) -> Int {
+  push.force * (rise(motions, push.upper, push.x) - rise(motions, push.lower, push.x))
+}
+
+spec fn load_work(motions: [Motion], load: Load) -> Int {
+  load.weight * rise(motions, load.block, load.x)
+}
+
+pub proof fn nothing_holds_a_collapse(structure: Structure, collapse: Collapse, balance: Balance) {
+  require is_collapse(structure, collapse)
+  claim not is_balance(structure, balance)
+
+  if is_balance(structure, balance) {
+    works_match(structure, balance, collapse.motions)
+    prove every push in balance.pushes { push_work(collapse.motions, push) >= 0 }
+  }
+}
+
+// This sets the slabs moving one at a time.
+proof fn works_match(structure: Structure, balance: Balance, motions: [Motion]) {
+  require every slab in 0..motions.size { is_at_rest(structure, balance, slab) }
+  claim balance.pushes.sum(push => push_work(motions, push))
+    == balance.scale * structure.loads.sum(load => load_work(motions, load))
+
+  if motions.size > 0 {
+    last = motions.size - 1
+    works_match(structure, balance, motions[..last])
+    work_of_pushes_on_last(balance.pushes, motions, last)
+    work_of_loads_on_last(structure.loads, motions, last)
+    prove is_at_rest(structure, balance, last)
+  }
+}
+
+proof fn work_of_pushes_on_last(pushes: [Push], motions: [Motion], last: Int) {
+  require last >= 0 and last == motions.size - 1
+  claim pushes.sum(push => push_work(motions, push))
+    == pushes.sum(push => push_work(motions[..last], push))
+      + motions[last].lift * pushes.sum(push => upward(push, last))
+      + motions[last].tilt * pushes.sum(push => upward(push, last) * push.x)
+
+  if pushes.size > 0 {
+    work_of_pushes_on_last(pushes[..pushes.size - 1], motions, last)
+  }
+}
+
+proof fn work_of_loads_on_last(loads: [Load], motions: [Motion], last: Int) {
+  require last >= 0 and last == motions.size - 1
+  claim loads.sum(load => load_work(motions, load))
+    == loads.sum(load => load_work(motions[..last], load))
+      + motions[last].lift * loads.sum(load => downward(load, last))
+      + motions[last].tilt * loads.sum(load => downward(load, last) * load.x)
+
+  if loads.size > 0 {
+    work_of_loads_on_last(loads[..loads.size - 1], motions, last)
+  }
+}
