@@ -27,7 +27,7 @@ pub fn Layout.has_room_for(self, placement: Placement) -> Bool {
 }
 
 // Returns none if the slab is already laid, or doesn't fit there.
-pub fn Layout.adding(self, placement: Placement) -> Layout? {
+pub fn Layout.adding(take self, placement: Placement) -> Layout? {
   claim (result is not none) == @has_room_for(placement)
   claim if result is some(next) { next.site == @site and next.laid == @laid + [placement] }
 
@@ -35,7 +35,7 @@ pub fn Layout.adding(self, placement: Placement) -> Layout? {
   Layout { site: @site, laid: @laid + [placement] }
 }
 
-pub fn Layout.without(self, slab: Int) -> Layout {
+pub fn Layout.without(take self, slab: Int) -> Layout {
   claim result.site == @site
   claim every placement in result.laid { placement.slab != slab and @laid.has(placement) }
   claim every placement in @laid { placement.slab == slab or result.laid.has(placement) }

@@ -1,0 +1,33 @@
+import ./samples { at, brook, laid_out, slab }
+
+fn fall_of(layout: Layout, feet: [Foot]) -> Fall {
+  _ = bear(layout, feet) catch fall { return fall }
+  panic("it stood")
+}
+
+test "a slab that slips off the top leaves the one below" {
+  fall = fall_of(laid_out([slab(6, 1, 20), slab(4, 1, 1)], [at(0, 2, 0), at(1, 7, 1)]), [])
+  expect fall.first_slab() == at(1, 7, 1)
+  expect fall.survivors().layout.laid == [at(0, 2, 0)]
+}
+
+test "a plank that's overloaded goes first, and takes its load with it" {
+  fall = fall_of(laid_out([slab(6, 1, 4), slab(2, 2, 8)], [at(1, 8, 1), at(0, 4, 0)]), [])
+  expect fall.first_slab() == at(0, 4, 0)
+  expect fall.survivors().layout.laid.is_empty()
+}
+
+test "a plank follows the counterweight that's knocked off its tail" {
+  lever = laid_out([slab(6, 1, 2), slab(4, 1, 1)], [at(0, 5, 0), at(1, 3, 1)])
+  fall = fall_of(lever, [Foot { column: 3, weight: 1 }])
+  expect fall.first_slab() == at(1, 3, 1)
+  expect fall.survivors().layout.laid.is_empty()
+}
+
+test "only placements that fit and stand are rebuilt" {
+  site = brook([slab(6, 1, 4)])
+  expect Stack.rebuild(site, [at(0, 4, 0)]) is some(stack) and stack.layout.laid == [at(0, 4, 0)]
+  expect Stack.rebuild(site, [at(0, 5, 0)]) is none
+  expect Stack.rebuild(site, [at(0, 1, 1)]) is none
+  expect Stack.rebuild(site, [at(0, 4, 0), at(0, 10, 0)]) is none
+}
