@@ -1,0 +1,53 @@
+import ./samples { at, laid_out, slab }
+
+// Says how far the travelers get.
+pub fn outcome(layout: Layout) -> Text {
+  var trip = Crossing(Stack(layout) catch _ { return "it doesn't stand" })
+  while not trip.is_over() {
+    step = trip.next_step()
+    mishap = trip.step() else continue
+    what = match mishap {
+      :blocked(found) => "{found.name}"
+      :fell(fall) => "slab {fall.first_slab().slab} falls"
+    }
+
+    return "{step.traveler.name} at {step.column}: {what}"
+  }
+
+  "over in {trip.held.size} steps"
+}
+
+test "the walker stops at the water's edge" {
+  expect outcome(laid_out([], [])) == "walker at 7: open_water"
+}
+
+test "both travelers take every step of a sound crossing" {
+  expect outcome(laid_out([slab(8, 1, 4)], [at(0, 6, 0)])) == "over in 44 steps"
+}
+
+test "a step of two is climbed, but not one of three, up or down" {
+  pile = [slab(8, 1, 4), slab(1, 2, 1), slab(1, 3, 1)]
+  expect outcome(laid_out(pile, [at(0, 6, 0), at(1, 0, 0)])) == "over in 44 steps"
+  expect outcome(laid_out(pile, [at(0, 6, 0), at(2, 0, 0)])) == "walker at 0: too_steep"
+  expect outcome(laid_out(pile, [at(0, 6, 0), at(1, 18, 0), at(2, 19, 0)]))
+    == "walker at 20: too_steep"
+}
+
+test "a balanced plank tips at the first footstep past the bank" {
+  expect outcome(laid_out([slab(6, 1, 4)], [at(0, 4, 0)])) == "walker at 7: slab 0 falls"
+}
+
+// Each plank reaches out by 3, and its counterweight is 2 back from the edge. At the tip, the
+// walker's leverage is 3 × 2½ = 7½, and the donkey's is 4 × 2½ + 4 × ½ = 12.
+fn two_levers(near: Int, far: Int) -> Layout {
+  pile = [slab(6, 1, 4), slab(2, 1, near), slab(6, 1, 4), slab(2, 1, far)]
+  laid_out(pile, [at(0, 4, 0), at(1, 4, 1), at(2, 10, 0), at(3, 14, 1)])
+}
+
+test "a counterweight that's enough for the walker may not be for the donkey" {
+  expect outcome(two_levers(3, 6)) == "walker at 9: slab 0 falls"
+  expect outcome(two_levers(6, 3)) == "walker at 10: slab 2 falls"
+  expect outcome(two_levers(5, 6)) == "donkey at 9: slab 0 falls"
+  expect outcome(two_levers(6, 5)) == "donkey at 12: slab 2 falls"
+  expect outcome(two_levers(6, 6)) == "over in 44 steps"
+}
