@@ -1,21 +1,4 @@
-import ./samples { at, laid_out, slab }
-
-// Says how far the travelers get.
-pub fn outcome(layout: Layout) -> Text {
-  var trip = Crossing(Stack(layout) catch _ { return "it doesn't stand" })
-  while not trip.is_over() {
-    step = trip.next_step()
-    mishap = trip.step() else continue
-    what = match mishap {
-      :blocked(found) => "{found.name}"
-      :fell(fall) => "slab {fall.first_slab().slab} falls"
-    }
-
-    return "{step.traveler.name} at {step.column}: {what}"
-  }
-
-  "over in {trip.held.size} steps"
-}
+import ./samples { at, laid_out, outcome, slab }
 
 test "the walker stops at the water's edge" {
   expect outcome(laid_out([], [])) == "walker at 7: open_water"

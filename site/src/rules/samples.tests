@@ -1,7 +1,9 @@
 // Sites and layouts that the tests of the rules share.
 import ./block { Block }
+import ./crossing { Crossing }
 import ./layout { Layout }
 import ./site { Placement, Positive, Site, Slab }
+import ./stack { Stack }
 
 pub fn slab(width: Positive, height: Positive, weight: Positive) -> Slab {
   Slab { width, height, weight }
@@ -20,4 +22,21 @@ pub fn laid_out(take pile: List<Slab>, placements: [Placement]) -> Layout {
   var built = Layout(brook(pile))
   for placement in placements { built = built.adding(placement) else panic("it doesn't fit") }
   built
+}
+
+// Says how far the travelers get.
+pub fn outcome(layout: Layout) -> Text {
+  var trip = Crossing(Stack(layout) catch _ { return "it doesn't stand" })
+  while not trip.is_over() {
+    step = trip.next_step()
+    mishap = trip.step() else continue
+    what = match mishap {
+      :blocked(found) => "{found.name}"
+      :fell(fall) => "slab {fall.first_slab().slab} falls"
+    }
+
+    return "{step.traveler.name} at {step.column}: {what}"
+  }
+
+  "over in {trip.held.size} steps"
 }
