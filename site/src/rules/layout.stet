@@ -1,6 +1,6 @@
 // Which slabs lie where. A layout says nothing about whether they'd stay there.
 import ./block { Block }
-import ./site { Placement, Site, ceiling, waterline }
+import ./site { Placement, Site, ceiling, lowest_ground }
 
 pub type Layout { pub readonly site: Site, pub readonly laid: List<Placement> }
   claim every placement in @laid { @site.admits(placement) }
@@ -61,7 +61,7 @@ pub fn Layout.landing(self, held: Placement) -> Placement? {
 
   shape = @site.block_of(held)
   left = max(0, min(held.left, @site.width - shape.width()))
-  bottom = max(waterline, min(held.bottom, ceiling - shape.height()))
+  bottom = max(lowest_ground, min(held.bottom, ceiling - shape.height()))
   var place = Placement { ..held, left, bottom }
   while not @has_room_for(place) {
     if place.bottom >= ceiling { return none }

@@ -4,8 +4,8 @@ import ./block { Block }
 // No slab may reach above this height, which keeps the stack and its travelers in the picture.
 pub const ceiling = 8
 
-// The picture shows the stream below this height, so no slab is laid there.
-pub const waterline = 0
+// No ground is lower than this, so no slab is laid below it.
+pub const lowest_ground = 0
 
 pub type Positive = Int where it >= 1
 
@@ -36,7 +36,7 @@ pub fn Site.block_of(self, placement: Placement) -> Block {
 pub fn Site.admits(self, placement: Placement) -> Bool {
   @has_slab(placement.slab)
     and 0 <= placement.left < @width
-    and waterline <= placement.bottom < ceiling
+    and lowest_ground <= placement.bottom < ceiling
     and @block_of(placement).right <= @width
     and @block_of(placement).top <= ceiling
     and @ground.all(rock => not rock.overlaps(@block_of(placement)))

@@ -1,0 +1,52 @@
+// Draws the slabs.
+import browser
+import ../play/stone { Stone }
+import ../play/vector { Vector }
+import ./brush { Pen, label, line, oval, placed, scatter, shade, shape }
+
+pub fn draw_stone(pen: Pen, stone: Stone) {
+  half = stone.size / 2.0
+  rim = chipped_rim(stone)
+  placed(pen, stone.center, stone.angle, () => {
+    shape(pen, stone.rock.face, rim)
+    shade(pen, half.y, -half.y, [
+      "rgb(255 255 255 / 0.22)",
+      "rgb(128 128 128 / 0)",
+      "rgb(0 0 0 / 0.14)",
+    ])
+    pen.fill()
+    draw_flecks(pen, stone)
+    draw_ruler(pen, stone)
+    line(pen, stone.rock.edge, 0.05, rim)
+    label(pen, stone.rock.ink, 0.58, Vector {}, "{stone.weight}")
+  })
+}
+
+// A closed outline about the stone's center, with a little knocked off each corner.
+fn chipped_rim(stone: Stone) -> List<(F64, F64)> {
+  Vector { x, y } = stone.size / 2.0 - 0.02
+  chips = List.filled_by(4, corner => 0.04 + 0.11 * scatter(stone.slab, corner + 1))
+  [
+    (-x + chips[0], y), (x - chips[1], y), (x, y - chips[2]), (x, -y + chips[3]),
+    (x - chips[0], -y), (-x + chips[2], -y), (-x, -y + chips[1]), (-x, y - chips[3]),
+    (-x + chips[0], y),
+  ]
+}
+
+fn draw_flecks(pen: Pen, stone: Stone) {
+  for fleck in 0..(3.0 * stone.size.x * stone.size.y).to_int_clamped() {
+    x = (stone.size.x - 0.3) * (scatter(fleck, stone.slab + 20) - 0.5)
+    y = (stone.size.y - 0.3) * (scatter(fleck, stone.slab + 40) - 0.5)
+    color = if fleck % 2 == 0 { "rgb(0 0 0 / 0.1)" } else { "rgb(255 255 255 / 0.18)" }
+    oval(pen, color, x, y, 0.04 + 0.07 * scatter(fleck, 1), 0.035)
+  }
+}
+
+// A notch at each column lets the player count how far a slab reaches.
+fn draw_ruler(pen: Pen, stone: Stone) {
+  corner = -stone.size / 2.0
+  for notch in 1..stone.size.x.to_int_clamped() {
+    x = corner.x + F64(notch)
+    line(pen, stone.rock.edge, 0.04, [(x, corner.y + 0.04), (x, corner.y + 0.15)])
+  }
+}

@@ -1,0 +1,24 @@
+// Paints one frame, from the back to the front.
+import browser
+import ../play/stone { Stone }
+import ../rules/site { Site }
+import ./brush { Pen }
+import ./camera { Camera }
+import ./masonry
+import ./river
+import ./valley
+
+pub data Scene { stones: List<Stone> }
+
+pub fn paint(pen: Pen, camera: Camera, site: Site, scene: Scene, seconds: F64) {
+  pen.translate(camera.origin.x, camera.origin.y)
+  pen.scale(camera.scale, -camera.scale)
+  pen.line_cap = :round
+  pen.line_join = :round
+
+  valley.draw(pen, camera, site.width, seconds)
+  river.draw_far_water(pen, site.ground)
+  for stone in scene.stones { masonry.draw_stone(pen, stone) }
+  river.draw_near_water(pen, camera, site.width, seconds)
+  for ground in site.ground { river.draw_ground(pen, camera, ground) }
+}

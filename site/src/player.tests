@@ -1,0 +1,34 @@
+// What the page tests share: a player's eyes and hands.
+import test_tabs { BrowserTab, TestColor, css, open_tab, wait }
+import ./picture/camera { Camera }
+import ./play/vector { Vector }
+
+pub fn open_game() -> BrowserTab {
+  tab = open_tab("/")
+  tab.set_frame_rate(4)
+  tab
+}
+
+// The canvas's pixel for a point of the first ford, which is 20 columns wide.
+pub fn pixel(tab: BrowserTab, x: F64, y: F64) -> Vector {
+  box = tab.bounding_box(css("canvas"))
+  Camera { origin, scale, .. } = Camera(Vector(box.width, box.height), 20)
+  origin + Vector(x, -y) * scale
+}
+
+// Names what's painted at a point of the first ford, going by its color.
+pub fn seen_at(tab: BrowserTab, x: F64, y: F64) -> Text {
+  wait(300ms)
+  at = pixel(tab, x, y)
+  TestColor { r, g, b, .. } = tab.color_at(css("canvas"), at.x, at.y)
+  for (name, red, green, blue) in known_colors {
+    if (r - red).abs() + (g - green).abs() + (b - blue).abs() < 40 { return name }
+  }
+
+  "scenery"
+}
+
+const known_colors: List<(Text, Int, Int, Int)> = [
+  ("sandstone", 230, 207, 162),
+  ("ironstone", 90, 94, 112),
+]

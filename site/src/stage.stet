@@ -1,0 +1,53 @@
+// The canvas, and the loop that paints it.
+import browser
+import ./picture/camera { Camera }
+import ./picture/scene { Scene, paint }
+import ./play/stone { stones_of }
+import ./play/vector { Vector }
+import ./state/works
+
+// A hidden tab gets no frames, so a long gap counts as this one.
+const longest_frame_ms = 250.0
+
+fn animate(canvas: HTMLCanvasElement) {
+  pen = canvas.get_context("2d") else return
+  var last_frame = await Window.next_frame()
+  var scenery_seconds = 0.0
+  loop {
+    size = Vector(F64(canvas.client_width), F64(canvas.client_height))
+    ratio = window.device_pixel_ratio
+    resize(canvas, size * ratio)
+    pen.reset_transform()
+    pen.scale(ratio, ratio)
+    site = works.ford.site
+    paint(
+      pen,
+      Camera(size, site.width),
+      site,
+      Scene { stones: stones_of(works.built.layout) },
+      scenery_seconds,
+    )
+
+    now = await Window.next_frame()
+    seconds = min(now - last_frame, longest_frame_ms) / 1000.0
+    last_frame = now
+    if not Window.matches_media("(prefers-reduced-motion: reduce)") { scenery_seconds += seconds }
+  }
+}
+
+// Setting a canvas's size is slow even if it's the same, so this looks first.
+fn resize(canvas: HTMLCanvasElement, pixels: Vector) {
+  (width, height) =
+    (pixels.x.round().to_int_clamped(1, 8192), pixels.y.round().to_int_clamped(1, 8192))
+  if canvas.width != width { canvas.width = width }
+  if canvas.height != height { canvas.height = height }
+}
+
+pub view Stage() {
+  <canvas
+    id="ford"
+    role="img"
+    aria-label="The ford, from the side"
+    on.mount={await animate(element)}
+  ></canvas>
+}
