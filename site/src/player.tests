@@ -31,4 +31,6 @@ pub fn seen_at(tab: BrowserTab, x: F64, y: F64) -> Text {
 const known_colors: List<(Text, Int, Int, Int)> = [
   ("sandstone", 230, 207, 162),
   ("ironstone", 90, 94, 112),
+  ("green", 26, 127, 90),
+  ("red", 209, 45, 45),
 ]

@@ -1,9 +1,10 @@
 // The canvas, and the loop that paints it.
 import browser
 import ./picture/camera { Camera }
-import ./picture/scene { Scene, paint }
-import ./play/stone { stones_of }
+import ./picture/scene { paint }
 import ./play/vector { Vector }
+import ./play/words { describe_arrow }
+import ./state/sight
 import ./state/works
 
 // A hidden tab gets no frames, so a long gap counts as this one.
@@ -20,13 +21,7 @@ fn animate(canvas: HTMLCanvasElement) {
     pen.reset_transform()
     pen.scale(ratio, ratio)
     site = works.ford.site
-    paint(
-      pen,
-      Camera(size, site.width),
-      site,
-      Scene { stones: stones_of(works.built.layout) },
-      scenery_seconds,
-    )
+    paint(pen, Camera(size, site.width), site, sight.current, scenery_seconds)
 
     now = await Window.next_frame()
     seconds = min(now - last_frame, longest_frame_ms) / 1000.0
@@ -50,4 +45,9 @@ pub view Stage() {
     aria-label="The ford, from the side"
     on.mount={await animate(element)}
   ></canvas>
+  <ul class="sr-only pushes" aria-label="The pushes at each contact">
+    for index, arrow in sight.current.arrows key index {
+      <li>{describe_arrow(works.ford.site, arrow)}</li>
+    }
+  </ul>
 }

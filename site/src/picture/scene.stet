@@ -1,14 +1,16 @@
 // Paints one frame, from the back to the front.
 import browser
+import ../play/arrows { Arrow }
 import ../play/stone { Stone }
 import ../rules/site { Site }
 import ./brush { Pen }
 import ./camera { Camera }
+import ./forces
 import ./masonry
 import ./river
 import ./valley
 
-pub data Scene { stones: List<Stone> }
+pub data Scene { stones: List<Stone>, arrows: List<Arrow> }
 
 pub fn paint(pen: Pen, camera: Camera, site: Site, scene: Scene, seconds: F64) {
   pen.translate(camera.origin.x, camera.origin.y)
@@ -21,4 +23,5 @@ pub fn paint(pen: Pen, camera: Camera, site: Site, scene: Scene, seconds: F64) {
   for stone in scene.stones { masonry.draw_stone(pen, stone) }
   river.draw_near_water(pen, camera, site.width, seconds)
   for ground in site.ground { river.draw_ground(pen, camera, ground) }
+  forces.draw(pen, scene.arrows)
 }
