@@ -52,3 +52,71 @@ h1 i { font-weight: 400 }
 
 .stage h2 { font-size: 1.9rem; color: #1d3b47 }
 .stage hgroup p { font-size: 1rem; color: #274754 }
+.stage canvas.holding { cursor: grabbing }
+
+/* The toolbar and the pile */
+
+.yard { border-top: 3px solid #3f3028 }
+
+.toolbar {
+  display: flex;
+  align-items: center;
+  gap: 0.5rem 1.5rem;
+  min-height: 4rem;
+  padding: 0.4rem 1.5rem;
+}
+
+.news { flex: 1; margin: 0; font-size: 1.05rem; line-height: 1.3 }
+.bad-news { color: #ad2020 }
+.good-news { color: #14684a; font-weight: 600 }
+
+.buttons { display: flex; align-items: center; gap: 0.4rem }
+
+.pile {
+  --column: clamp(1.15rem, 1.65vw, 1.9rem);
+  display: flex;
+  flex-wrap: wrap;
+  align-items: flex-end;
+  align-content: center;
+  justify-content: center;
+  gap: 0.7rem;
+  min-height: calc(3 * var(--column) + 2.6rem);
+  padding: 0.8rem 1rem;
+  background: #e6dabd;
+  box-shadow: inset 0 2px 5px rgb(80 55 20 / 0.18);
+}
+
+.slab {
+  position: relative;
+  display: grid;
+  place-content: center;
+  width: calc(var(--across) * var(--column));
+  height: calc(var(--up) * var(--column));
+  min-height: 0;
+  padding: 0;
+  border: 0;
+  border-radius: 4px 3px 5px 2px;
+  background:
+    linear-gradient(90deg, var(--edge) 1px, transparent 0) left bottom / var(--column) 4px repeat-x,
+    linear-gradient(rgb(255 255 255 / 0.22), transparent, rgb(0 0 0 / 0.14)),
+    var(--face);
+  box-shadow: inset 0 0 0 1.5px var(--edge), 0 3px 3px rgb(80 55 20 / 0.3);
+  color: var(--number);
+  font-weight: 700;
+  line-height: 1;
+  cursor: grab;
+  touch-action: none;
+  user-select: none;
+}
+
+/* A thin slab is hard to hit with a finger, so its target reaches a little beyond it. */
+.slab::before { content: ""; position: absolute; inset: -0.35rem }
+.slab:hover { filter: brightness(1.08) }
+
+.slab.laid {
+  background: rgb(80 55 20 / 0.08);
+  box-shadow: inset 0 1px 3px rgb(80 55 20 / 0.3);
+  color: #8d7d5e;
+}
+
+.slab[aria-pressed="true"] { outline: 3px solid var(--primary); outline-offset: 2px }

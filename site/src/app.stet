@@ -1,6 +1,8 @@
 // Dry Feet at the Ford: a game of stacking loose slabs across a stream.
+import ./pile { Pile }
 import ./stage { Stage }
 import ./state/works
+import ./toolbar { Toolbar }
 
 view Page() {
   <main class="light">
@@ -13,6 +15,10 @@ view Page() {
         <p>{works.ford.story}</p>
       </hgroup>
       <Stage/>
+    </section>
+    <section class="yard">
+      <Toolbar/>
+      <Pile/>
     </section>
   </main>
 }

@@ -34,3 +34,25 @@ const known_colors: List<(Text, Int, Int, Int)> = [
   ("green", 26, 127, 90),
   ("red", 209, 45, 45),
 ]
+
+// The three slabs that the first ford leaves in the pile.
+pub const plank = "6 × 1 slab of weight 3"
+pub const heavy = "3 × 1 slab of weight 9"
+pub const light = "2 × 1 slab of weight 4"
+
+pub fn status(tab: BrowserTab) -> Text { tab.texts(css(".news")).join("") }
+
+pub fn laid_count(tab: BrowserTab) -> Int { tab.count(css(".slab.laid")) }
+
+pub fn point_to(tab: BrowserTab, x: F64, y: F64) {
+  at = pixel(tab, x, y)
+  tab.point_at(css("canvas"), at.x, at.y)
+}
+
+// Drags a slab from the pile until its middle is over `x`, and lets go.
+pub fn drop(tab: BrowserTab, slab: Str, x: F64) {
+  tab.hover(slab)
+  tab.pointer_down()
+  point_to(tab, x, 5.0)
+  tab.pointer_up()
+}

@@ -4,6 +4,8 @@ import ./picture/camera { Camera }
 import ./picture/scene { paint }
 import ./play/vector { Vector }
 import ./play/words { describe_arrow }
+import ./state/holding
+import ./state/pointing
 import ./state/sight
 import ./state/works
 
@@ -43,7 +45,13 @@ pub view Stage() {
     id="ford"
     role="img"
     aria-label="The ford, from the side"
+    class.holding={holding.held is not none}
     on.mount={await animate(element)}
+    on.pointerdown={pointing.press_picture(event)}
+    on.pointermove={pointing.hover(event)}
+    on.pointerup={pointing.release(event)}
+    on.pointercancel={pointing.interrupt(event)}
+    on.contextmenu.prevent={if not event.touch { holding.turn() }}
   ></canvas>
   <ul class="sr-only pushes" aria-label="The pushes at each contact">
     for index, arrow in sight.current.arrows key index {

@@ -4,6 +4,13 @@ import ../play/stone { Stone }
 import ../play/vector { Vector }
 import ./brush { Pen, label, line, oval, placed, scatter, shade, shape }
 
+pub table OutlineKind | color: Literal | wash: Literal {
+  landing             | "#ffffff"      | "rgb(255 255 255 / 0.35)"
+  doomed              | "#d12d2d"      | "rgb(225 50 40 / 0.4)"
+}
+
+pub data Outline { stone: Stone, kind: OutlineKind }
+
 pub fn draw_stone(pen: Pen, stone: Stone) {
   half = stone.size / 2.0
   rim = chipped_rim(stone)
@@ -49,4 +56,13 @@ fn draw_ruler(pen: Pen, stone: Stone) {
     x = corner.x + F64(notch)
     line(pen, stone.rock.edge, 0.04, [(x, corner.y + 0.04), (x, corner.y + 0.15)])
   }
+}
+
+pub fn draw_outline(pen: Pen, outline: Outline) {
+  rim = chipped_rim(outline.stone)
+  placed(pen, outline.stone.center, 0.0, () => {
+    pen.set_line_dash([0.22, 0.18])
+    shape(pen, outline.kind.wash, rim)
+    line(pen, outline.kind.color, 0.08, rim)
+  })
 }

@@ -10,3 +10,5 @@ pub live ford = fords.all[@ford_index]
 fn opening_stack(at: Ford) -> Stack {
   Stack.rebuild(at.site, at.plan[..at.head_start]) else panic("the mason's start stands")
 }
+
+pub fn build(take next: Stack) { @built = next }

@@ -1,0 +1,50 @@
+// A slab that the player has picked up. Nothing that's built changes until they let go of it.
+import ../rules/layout { Layout }
+import ../rules/site { Placement, Site }
+import ./stone { Stone }
+import ./vector { Vector }
+
+// `center` is none while the slab is held outside the picture, on its way back to the pile.
+pub data Hand { slab: Int, is_turned: Bool = false, center: Vector? }
+
+// A slab that's laid is taken hold of where it lies. One from the pile is held over the site.
+pub fn Hand.new(layout: Layout, slab: Int) -> Hand {
+  if layout.placement_of(slab) is some(place) {
+    return Hand { slab, is_turned: place.is_turned, center: Stone(layout.site, place).center }
+  }
+
+  Hand { slab, center: Vector(F64(layout.site.width) / 2.0, 7.0) }
+}
+
+pub fn Hand.landing(self, layout: Layout) -> Placement? {
+  corner = (try @center) - @size(layout.site) / 2.0
+  layout.without(@slab).landing(Placement {
+    slab: @slab,
+    left: corner.x.round().to_int_clamped(-999, 999),
+    bottom: corner.y.round().to_int_clamped(-999, 999),
+    is_turned: @is_turned,
+  })
+}
+
+// Moves the slab sideways, as far as the ends of the site.
+pub fn Hand.nudge(edit self, site: Site, columns: Int) {
+  center = @center else return
+  half = @size(site).x / 2.0
+  (least, most) = (half, F64(site.width) - half)
+  @center = Vector((center.x.clamp(least, most) + F64(columns)).clamp(least, most), center.y)
+}
+
+fn Hand.size(self, site: Site) -> Vector {
+  Stone(site, Placement { slab: @slab, left: 0, bottom: 0, is_turned: @is_turned }).size
+}
+
+// The laid slab that's nearest to a point, if any is within `reach` of it.
+pub fn slab_near(layout: Layout, point: Vector, reach: F64) -> Int? {
+  nearest = try layout.laid.min_by(place => distance(Stone(layout.site, place), point))
+  if distance(Stone(layout.site, nearest), point) <= reach { nearest.slab } else { none }
+}
+
+fn distance(from: Stone, point: Vector) -> F64 {
+  offset = point - from.center
+  max(offset.x.abs() - from.size.x / 2.0, offset.y.abs() - from.size.y / 2.0)
+}

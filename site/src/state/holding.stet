@@ -1,0 +1,59 @@
+// The slab in the player's hand, and what would happen if they let go.
+import ../play/hand { Hand }
+import ../play/vector { Vector }
+import ../play/words
+import ../rules/layout { Layout }
+import ../rules/site { Placement }
+import ../rules/stack { Stack }
+import ./news
+import ./works
+
+pub var held: Hand? = none
+
+pub live slab = @held?.slab
+pub live landing = if @held is some(it) { it.landing(works.built.layout) } else { none }
+
+// The layout that letting go would make, and the part of that which would stay up.
+pub live proposal = moved(works.built.layout, @slab, @landing)
+pub live standing = Stack(@proposal) catch fall { fall.survivors() }
+
+fn moved(from: Layout, lifted: Int?, to: Placement?) -> Layout {
+  rest = from.without(lifted else return from)
+  rest.adding(to else return rest) else panic("a landing has room")
+}
+
+pub fn pick_up(index: Int) {
+  @held = Hand(works.built.layout, index)
+  news.clear()
+}
+
+pub fn move_to(center: Vector?) {
+  if edit @held is some(it) { it.center = center }
+}
+
+pub fn nudge(columns: Int) {
+  if edit @held is some(it) { it.nudge(works.ford.site, columns) }
+}
+
+pub fn turn() {
+  if edit @held is some(it) { it.is_turned = not it.is_turned }
+}
+
+// Leaves the slab where it was before it was picked up.
+pub fn cancel() { @held = none }
+
+pub fn put_back() {
+  move_to(none)
+  let_go()
+}
+
+// A slab that has no room where it's held stays in the hand.
+pub fn let_go() {
+  if @held is none or (@held?.center is not none and @landing is none) { return }
+  next = @proposal
+  @held = none
+  works.build(Stack(next) catch fall {
+    news.tell(words.describe_slip(fall), tone: :bad)
+    return
+  })
+}
