@@ -1,0 +1,71 @@
+// Plays a crossing out in time. Each footstep is judged as its stride begins, and what comes of it
+// is shown when the foot lands.
+import ../rules/crossing { Crossing, Mishap }
+import ../rules/footsteps { Traveler, steps_each }
+import ../rules/stack { Stack }
+import ./arrows { Arrow, arrows_of }
+
+pub type Journey {
+  pub readonly crossing: Crossing,
+  // What the stride that's under way will end in.
+  pub readonly mishap: Mishap? = none,
+  // How many strides have been begun, and how much of the last has been made.
+  strides: Int = 0,
+  progress: F64 = 1.0,
+  arrows_before: List<Arrow>,
+  arrows_after: List<Arrow>,
+}
+
+pub fn Journey.new(stack: Stack) -> Journey {
+  at_rest = arrows_of(stack.layout, stack.balance)
+  Journey { crossing: Crossing(stack), arrows_before: at_rest, arrows_after: at_rest }
+}
+
+pub fn Journey.has_ended(self) -> Bool {
+  @progress >= 1.0 and (@mishap is not none or @crossing.is_over())
+}
+
+// However far this goes at once, it skips no footstep.
+pub fn Journey.advance(edit self, strides: F64) {
+  @progress += strides
+  while @progress >= 1.0 and not @has_ended() { @begin_stride() }
+  @progress = min(@progress, 1.0)
+}
+
+fn Journey.begin_stride(edit self) {
+  @mishap = @crossing.step()
+
+  // Nobody steps into open water, or off a ledge.
+  if @mishap is some(:blocked(_)) { return }
+  @strides += 1
+  @progress -= 1.0
+  @arrows_before = @arrows_after
+  if @crossing.held.last() is some(balance) { @arrows_after = arrows_of(@crossing.layout, balance) }
+}
+
+// The column that a traveler has got to. It's a fraction in the middle of a stride.
+pub fn Journey.position(self, traveler: Traveler) -> F64 {
+  site = @crossing.layout.site
+  walked = F64(@strides) + @progress - 2.0
+  match traveler {
+    :walker => min(walked, F64(site.width + 4))
+    :donkey => max(walked - F64(steps_each(site)), waiting_place(:donkey))
+  }
+}
+
+pub table waiting_place(traveler: Traveler) -> F64 {
+  :walker => -1.0
+  :donkey => -4.0
+}
+
+// Between two footsteps, the arrows glide from one balance to the next.
+pub fn Journey.arrows(self) -> List<Arrow> {
+  List.filled_by(@arrows_after.size, index => {
+    (from, to) = (@arrows_before[index], @arrows_after[index])
+    Arrow {
+      ..to,
+      tip: from.tip + (to.tip - from.tip) * @progress,
+      force: from.force + (to.force - from.force) * @progress,
+    }
+  })
+}
