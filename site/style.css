@@ -73,14 +73,14 @@ h1 i { font-weight: 400 }
 .buttons { display: flex; align-items: center; gap: 0.4rem }
 
 .pile {
-  --column: clamp(1.15rem, 1.65vw, 1.9rem);
+  --column: clamp(1.15rem, 100vw / var(--columns), 1.9rem);
   display: flex;
   flex-wrap: wrap;
   align-items: flex-end;
   align-content: center;
   justify-content: center;
   gap: 0.7rem;
-  min-height: calc(3 * var(--column) + 2.6rem);
+  min-height: calc(3 * var(--column) + 1.6rem);
   padding: 0.8rem 1rem;
   background: #e6dabd;
   box-shadow: inset 0 2px 5px rgb(80 55 20 / 0.18);

@@ -7,7 +7,12 @@ import ./state/pointing
 import ./state/works
 
 pub view Pile() {
-  <div class="pile" role="group" aria-label="The pile">
+  <div
+    class="pile"
+    role="group"
+    aria-label="The pile"
+    style.--columns={works.ford.site.pile.sum(slab => slab.width + 1)}
+  >
     for index, slab in works.ford.site.pile key index { <PileSlab index={index} slab={slab}/> }
   </div>
 }

@@ -23,7 +23,7 @@ test "a slab can be picked up by one click, turned, and laid by another" {
   point_to(tab, 16.5, 4.0)
   tab.pointer_down()
   tab.pointer_up()
-  expect seen_at(tab, 16.75, 1.9) == "ironstone" and seen_at(tab, 17.5, 0.5) == "scenery"
+  expect seen_at(tab, 16.75, 1.9) == "ironstone" and seen_at(tab, 17.5, 0.8) == "scenery"
 }
 
 test "a slab that would fall is warned of, and is never part of what's built" {

@@ -1,5 +1,5 @@
 // What the page tests share: a player's eyes and hands.
-import test_tabs { BrowserTab, TestColor, css, open_tab, wait }
+import test_tabs { BrowserTab, TestColor, becomes_true, css, open_tab, wait }
 import ./picture/camera { Camera }
 import ./play/vector { Vector }
 
@@ -55,4 +55,16 @@ pub fn drop(tab: BrowserTab, slab: Str, x: F64) {
   tab.pointer_down()
   point_to(tab, x, 5.0)
   tab.pointer_up()
+}
+
+pub fn finish_the_brook(tab: BrowserTab) {
+  drop(tab, plank, 13.0)
+  drop(tab, heavy, 14.5)
+}
+
+// Sends the travelers, and waits until there's news of them.
+pub fn send_over(tab: BrowserTab) {
+  tab.click("Send them over")
+  tab.click("Hurry")
+  expect becomes_true(10s, () => tab.count(css(".plain-news")) == 0)
 }

@@ -7,6 +7,7 @@ import ./play/words { describe_arrow }
 import ./state/holding
 import ./state/pointing
 import ./state/sight
+import ./state/trial
 import ./state/works
 
 // A hidden tab gets no frames, so a long gap counts as this one.
@@ -28,6 +29,7 @@ fn animate(canvas: HTMLCanvasElement) {
     now = await Window.next_frame()
     seconds = min(now - last_frame, longest_frame_ms) / 1000.0
     last_frame = now
+    trial.advance(seconds)
     if not Window.matches_media("(prefers-reduced-motion: reduce)") { scenery_seconds += seconds }
   }
 }
@@ -54,7 +56,7 @@ pub view Stage() {
     on.contextmenu.prevent={if not event.touch { holding.turn() }}
   ></canvas>
   <ul class="sr-only pushes" aria-label="The pushes at each contact">
-    for index, arrow in sight.current.arrows key index {
+    for index, arrow in sight.resting_arrows key index {
       <li>{describe_arrow(works.ford.site, arrow)}</li>
     }
   </ul>

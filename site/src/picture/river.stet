@@ -16,6 +16,7 @@ pub fn draw_far_water(pen: Pen, ground: [Block]) {
   pen.bezier_curve_to(far + 1.0, 0.3, source, 0.2, far + 2.5, -0.8)
   pen.line_to(far + 2.5, mouth)
   pen.fill()
+  pen.fill_rect(near, water_level, far - near, -4.0)
 }
 
 // This is drawn over whatever has fallen in, which fades as it sinks.

@@ -1,16 +1,27 @@
 // Paints one frame, from the back to the front.
 import browser
 import ../play/arrows { Arrow }
+import ../play/path { Legs, Mark }
 import ../play/stone { Stone }
 import ../rules/site { Site }
 import ./brush { Pen }
 import ./camera { Camera }
 import ./forces
+import ./markers
 import ./masonry { Outline }
 import ./river
+import ./travelers
 import ./valley
 
-pub data Scene { stones: List<Stone>, arrows: List<Arrow>, outlines: List<Outline> }
+pub data Party { walker: Legs, donkey_front: Legs, donkey_hind: Legs, has_arms_up: Bool }
+
+pub data Scene {
+  stones: List<Stone>,
+  arrows: List<Arrow>,
+  outlines: List<Outline>,
+  marks: List<Mark>,
+  party: Party,
+}
 
 pub fn paint(pen: Pen, camera: Camera, site: Site, scene: Scene, seconds: F64) {
   pen.translate(camera.origin.x, camera.origin.y)
@@ -20,9 +31,14 @@ pub fn paint(pen: Pen, camera: Camera, site: Site, scene: Scene, seconds: F64) {
 
   valley.draw(pen, camera, site.width, seconds)
   river.draw_far_water(pen, site.ground)
+  markers.draw_stakes(pen, site, seconds)
   for stone in scene.stones { masonry.draw_stone(pen, stone) }
+  Party { walker, donkey_front, donkey_hind, has_arms_up } = scene.party
+  travelers.draw_donkey(pen, donkey_front, donkey_hind, site.hoof_weight, seconds)
+  travelers.draw_walker(pen, walker, has_arms_up, seconds)
   river.draw_near_water(pen, camera, site.width, seconds)
   for ground in site.ground { river.draw_ground(pen, camera, ground) }
   for outline in scene.outlines { masonry.draw_outline(pen, outline) }
+  for mark in scene.marks { markers.draw_mark(pen, mark) }
   forces.draw(pen, scene.arrows)
 }

@@ -1,7 +1,7 @@
 // Plays a crossing out in time. Each footstep is judged as its stride begins, and what comes of it
 // is shown when the foot lands.
 import ../rules/crossing { Crossing, Mishap }
-import ../rules/footsteps { Traveler, steps_each }
+import ../rules/footsteps { Footstep, Traveler, steps_each }
 import ../rules/stack { Stack }
 import ./arrows { Arrow, arrows_of }
 
@@ -41,6 +41,12 @@ fn Journey.begin_stride(edit self) {
   @progress -= 1.0
   @arrows_before = @arrows_after
   if @crossing.held.last() is some(balance) { @arrows_after = arrows_of(@crossing.layout, balance) }
+}
+
+// The last marked footstep that was tried. The donkey's front hooves may be beyond that.
+pub fn Journey.last_tried(self) -> Footstep {
+  step = @crossing.next_step()
+  Footstep { ..step, column: min(step.column, @crossing.layout.site.width - 1) }
 }
 
 // The column that a traveler has got to. It's a fraction in the middle of a stride.

@@ -1,4 +1,7 @@
 // What the page says about slabs and what happens to them.
+import ../rules/crossing { Mishap }
+import ../rules/footsteps { Footstep, highest_step }
+import ../rules/fords { Ford }
 import ../rules/site { Site, Slab }
 import ../rules/stack { Fall }
 import ./arrows { Arrow }
@@ -20,6 +23,28 @@ pub fn describe_arrow(site: Site, arrow: Arrow) -> Text {
 
 pub fn describe_slip(fall: Fall) -> Text {
   "The {first_to_fall(fall)} lost its support. The villagers put everything back as it was."
+}
+
+// People count the footsteps from 1.
+pub fn describe_mishap(step: Footstep, mishap: Mishap) -> Text {
+  match mishap {
+    :blocked(:open_water) =>
+      "The walker stops short: footstep {step.column + 1} is still in the water."
+    :blocked(:too_steep) =>
+      "The walker stops short: she won't step up or down by more than {highest_step}."
+    :fell(fall) =>
+      "At footstep {step.column + 1}, the {step.traveler.name} tipped the {first_to_fall(fall)}."
+  }
+}
+
+pub fn describe_win(ford: Ford, used: Int) -> Text {
+  comparison = match (used - ford.plan.size).sign() {
+    1 => "The mason can do it with {ford.plan.size}."
+    0 => "The mason would have used as many."
+    else => "That beats the mason!"
+  }
+
+  "Dry feet, all six! They crossed on {used.with_noun("slab", "slabs")}. {comparison}"
 }
 
 fn first_to_fall(fall: Fall) -> Text { slab_name(fall.layout.site.pile[fall.first_slab().slab]) }

@@ -7,13 +7,21 @@ pub const ceiling = 8
 // No ground is lower than this, so no slab is laid below it.
 pub const lowest_ground = 0
 
+// The weight on each pair of hooves, when the donkey has nothing to carry.
+pub const unladen = 4
+
 pub type Positive = Int where it >= 1
 
 pub data Slab { width: Positive, height: Positive, weight: Positive }
 
 // Slabs are laid within the columns `0..width`. The banks run on beyond those on both sides.
 // The donkey puts `hoof_weight` on its front hooves, and as much again on its hind ones.
-pub data Site { width: Positive, ground: List<Block>, pile: List<Slab>, hoof_weight: Positive = 4 }
+pub data Site {
+  width: Positive,
+  ground: List<Block>,
+  pile: List<Slab>,
+  hoof_weight: Positive = unladen,
+}
 
 // `slab` is a position in the pile. A slab that's turned has its width and height swapped.
 pub data Placement { slab: Int, left: Int, bottom: Int, is_turned: Bool = false }

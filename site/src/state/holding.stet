@@ -6,6 +6,7 @@ import ../rules/layout { Layout }
 import ../rules/site { Placement }
 import ../rules/stack { Stack }
 import ./news
+import ./trial
 import ./works
 
 pub var held: Hand? = none
@@ -24,6 +25,7 @@ fn moved(from: Layout, lifted: Int?, to: Placement?) -> Layout {
 
 pub fn pick_up(index: Int) {
   @held = Hand(works.built.layout, index)
+  trial.call_back()
   news.clear()
 }
 

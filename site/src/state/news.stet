@@ -2,7 +2,7 @@
 
 pub type Tone = plain | good | bad
 
-pub data News { text: Text, tone: Tone }
+pub data News { text: Text, tone: Tone = :plain }
 
 pub var latest: News? = none
 
