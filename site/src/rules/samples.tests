@@ -2,8 +2,9 @@
 import ./block { Block }
 import ./crossing { Crossing }
 import ./layout { Layout }
+import ./loading { Foot }
 import ./site { Placement, Positive, Site, Slab }
-import ./stack { Stack }
+import ./stack { Fall, Stack, bear }
 
 pub fn slab(width: Positive, height: Positive, weight: Positive) -> Slab {
   Slab { width, height, weight }
@@ -39,4 +40,9 @@ pub fn outcome(layout: Layout) -> Text {
   }
 
   "over in {trip.held.size} steps"
+}
+
+pub fn fall_of(layout: Layout, feet: [Foot]) -> Fall {
+  _ = bear(layout, feet) catch fall { return fall }
+  panic("it stood")
 }

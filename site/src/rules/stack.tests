@@ -1,9 +1,4 @@
-import ./samples { at, brook, laid_out, slab }
-
-fn fall_of(layout: Layout, feet: [Foot]) -> Fall {
-  _ = bear(layout, feet) catch fall { return fall }
-  panic("it stood")
-}
+import ./samples { at, brook, fall_of, laid_out, slab }
 
 test "a slab that slips off the top leaves the one below" {
   fall = fall_of(laid_out([slab(6, 1, 20), slab(4, 1, 1)], [at(0, 2, 0), at(1, 7, 1)]), [])

@@ -1,0 +1,150 @@
+// Plays a fall out in time: the slabs that the rules have doomed tumble, and the rest stay put.
+import ../rules/block { Block }
+import ../rules/footsteps { surface }
+import ../rules/loading { underfoot }
+import ../rules/stack { Fall }
+import ./bodies { Body, Touch, rebound, touches }
+import ./stone { Stone, stones_of, water_level }
+import ./vector { Vector }
+
+const gravity = 26.0
+const tick_seconds = 0.005
+const passes = 4
+
+// A traveler who feels a slab go bears down on it this much harder for a moment, so that even the
+// narrowest fall is brisk.
+const lurch = 3.0
+const lurch_seconds = 0.7
+
+// A slab that's on the move is treated as a little shorter, so it can't jam against its neighbor.
+const slack = 0.36
+
+pub data Splash { x: F64, size: F64, age: F64 = 0.0 }
+
+// A foot's weight on one of the bodies. The offset is from its center, and turns with it.
+type Tread { body: Int, offset: Vector, weight: F64 }
+
+// There's a body for each stone, then for each piece of ground, and last for a traveler who falls.
+pub type Wreck {
+  stones: List<Stone>,
+  bodies: List<Body>,
+  treads: List<Tread>,
+  pub readonly splashes: List<Splash> = [],
+  pub readonly seconds: F64 = 0.0,
+}
+
+pub fn Wreck.new(fall: Fall) -> Wreck {
+  stones = stones_of(fall.layout)
+  survivors = fall.survivors().layout
+  var all = fall.layout.blocks().map(fixed_body)
+  for index, it in stones {
+    if survivors.placement_of(it.slab) is not none { continue }
+    all[index].mobility = 1.0 / F64(it.weight)
+    all[index].size.x -= slack
+    all[index].spin = 0.5 * F64(fall.collapse.motions[index].tilt.sign())
+  }
+
+  treads = treads_of(fall, all)
+  if not treads.is_empty() { all.push(traveler_body(fall)) }
+  Wreck { stones, bodies: all, treads }
+}
+
+pub fn Wreck.stones_now(self) -> List<Stone> {
+  List.filled_by(@stones.size, index => {
+    Stone { ..@stones[index], center: @bodies[index].center, angle: @bodies[index].angle }
+  })
+}
+
+// The point between the feet of the traveler who's falling, if there is one.
+pub fn Wreck.traveler(self) -> Vector? {
+  if @treads.is_empty() { return none }
+  body = try @bodies.last()
+  body.center - Vector(0.0, body.size.y / 2.0)
+}
+
+pub fn Wreck.advance(edit self, seconds: F64) {
+  ticks = (seconds / tick_seconds).ceil()
+  for _ in 0..ticks.to_int_clamped() { @tick(seconds / ticks) }
+}
+
+fn Wreck.tick(edit self, seconds: F64) {
+  @seconds += seconds
+  for edit splash in @splashes { splash.age += seconds }
+  @weigh_down(seconds)
+  @collide()
+  for edit body in @bodies {
+    was_dry = body.center.y > water_level
+    body.center += body.velocity * seconds
+    body.angle += body.spin * seconds
+    if was_dry and body.center.y <= water_level {
+      @splashes.push(Splash { x: body.center.x, size: (body.size.x * body.size.y).sqrt() })
+    }
+  }
+}
+
+fn Wreck.weigh_down(edit self, seconds: F64) {
+  for edit body in @bodies {
+    if body.mobility > 0.0 { body.velocity.y -= gravity * seconds }
+    if body.center.y > water_level { continue }
+    body.velocity *= 1.0 - 5.0 * seconds
+    body.spin *= 1.0 - 3.0 * seconds
+  }
+
+  // Stones sink, but a traveler bobs up again.
+  if @traveler() is some(feet) and feet.y < water_level {
+    @bodies[@bodies.size - 1].velocity.y += 0.75 * gravity * (water_level - feet.y) * seconds
+  }
+
+  if @seconds > lurch_seconds { return }
+  for tread in @treads {
+    edit body = @bodies[tread.body]
+    point = body.center + tread.offset.turned(body.angle)
+    body.shove(point, Vector(0.0, -lurch * tread.weight * gravity * seconds))
+  }
+}
+
+fn Wreck.collide(edit self) {
+  var found = List<(Int, Int, Touch)>()
+  for second, other in @bodies {
+    for first, one in @bodies[..second] {
+      if one.mobility + other.mobility == 0.0 { continue }
+      for touch in touches(one, other) { found.push((first, second, touch)) }
+    }
+  }
+
+  for _ in 0..passes {
+    for (first, second, touch) in found {
+      impulse = rebound(@bodies[first], @bodies[second], touch)
+      @bodies[first].shove(touch.point, -impulse)
+      @bodies[second].shove(touch.point, impulse)
+    }
+  }
+}
+
+fn fixed_body(block: Block) -> Body {
+  size = Vector(F64(block.width()), F64(block.height()))
+  Body { center: Vector(F64(block.left), F64(block.bottom)) + size / 2.0, size }
+}
+
+// The feet that are on a slab that falls.
+fn treads_of(fall: Fall, all: [Body]) -> List<Tread> {
+  fall.feet.filter_map(foot => {
+    body = try underfoot(fall.layout.blocks(), foot.column)
+    if all[body].mobility == 0.0 { return none }
+    offset = Vector(F64(foot.column) + 0.5 - all[body].center.x, all[body].size.y / 2.0)
+    Tread { body, offset, weight: F64(foot.weight) }
+  })
+}
+
+// A traveler collides as a light box around the feet.
+fn traveler_body(fall: Fall) -> Body {
+  columns = fall.feet.map(foot => foot.column).sorted()
+  (left, right) = (columns[0], columns[columns.size - 1] + 1)
+  var bottom = 0
+  for column in left..right {
+    bottom = max(bottom, surface(fall.layout.blocks(), column) else bottom)
+  }
+
+  box = fixed_body(Block { left, right, bottom, top: bottom + 1 })
+  Body { ..box, size: box.size - Vector(slack, 0.0), mobility: 0.5 }
+}
