@@ -58,3 +58,15 @@ test "a crossing that's called off, or has a slab taken from it, isn't won" {
   wait(3s)
   expect status(tab) == "Every footstep is on stone. But will it hold?"
 }
+
+test "the slab that's tipped leaves the picture, and is back afterward with its footstep marked" {
+  tab = open_game()
+  drop(tab, plank, 13.0)
+  send_over(tab)
+  wait(2s)
+  expect seen_at(tab, 15.7, 0.5) == "scenery" and seen_at(tab, 6.5, 0.5) == "sandstone"
+  wait(2s)
+  expect seen_at(tab, 10.68, 1.32) == "red"
+  drop(tab, heavy, 14.5)
+  expect seen_at(tab, 15.7, 0.5) == "sandstone" and seen_at(tab, 10.68, 1.32) == "scenery"
+}

@@ -7,6 +7,7 @@ import ./brush { Pen, label, line, oval, placed, scatter, shade, shape }
 pub table OutlineKind | color: Literal | wash: Literal {
   landing             | "#ffffff"      | "rgb(255 255 255 / 0.35)"
   doomed              | "#d12d2d"      | "rgb(225 50 40 / 0.4)"
+  culprit             | "#d12d2d"      | "rgb(225 50 40 / 0.14)"
 }
 
 pub data Outline { stone: Stone, kind: OutlineKind }

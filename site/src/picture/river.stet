@@ -1,6 +1,7 @@
 // The banks, and the stream between them.
 import browser
 import ../play/stone { water_level }
+import ../play/wreck { Splash }
 import ../rules/block { Block }
 import ./brush { Pen, line, oval, scatter, shade, shape, trace_path }
 import ./camera { Camera }
@@ -29,6 +30,25 @@ pub fn draw_near_water(pen: Pen, camera: Camera, columns: Int, seconds: F64) {
     y = water_level + 0.6 - 3.0 * scatter(streak, 3)
     foam = "rgb(255 255 255 / {(1.5 * age * (1.0 - age)).to_fixed(3)})"
     line(pen, foam, 0.06, [(x, y), (x + 0.3 + scatter(streak, 4), y)])
+  }
+}
+
+pub fn draw_splash(pen: Pen, splash: Splash) {
+  Splash { x, size, age } = splash
+  for drop in 0..36 {
+    outward = 2.0 * scatter(drop, 14) - 1.0
+    height = (3.0 + (4.0 + 1.6 * size) * scatter(drop, 15)) * age - 10.0 * age * age
+    if height < 0.0 { continue }
+    radius = 0.05 + 0.13 * scatter(drop, 16)
+    color = if drop % 3 == 0 { "#a9dbe3" } else { "#f4fcfd" }
+    oval(
+      pen,
+      color,
+      x + outward * (0.5 * size + 2.5 * age),
+      water_level + height,
+      radius,
+      1.3 * radius,
+    )
   }
 }
 

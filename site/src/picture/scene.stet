@@ -1,8 +1,10 @@
 // Paints one frame, from the back to the front.
 import browser
 import ../play/arrows { Arrow }
-import ../play/path { Legs, Mark }
+import ../play/party { Party }
+import ../play/path { Mark }
 import ../play/stone { Stone }
+import ../play/wreck { Splash }
 import ../rules/site { Site }
 import ./brush { Pen }
 import ./camera { Camera }
@@ -13,13 +15,12 @@ import ./river
 import ./travelers
 import ./valley
 
-pub data Party { walker: Legs, donkey_front: Legs, donkey_hind: Legs, has_arms_up: Bool }
-
 pub data Scene {
   stones: List<Stone>,
-  arrows: List<Arrow>,
-  outlines: List<Outline>,
-  marks: List<Mark>,
+  arrows: List<Arrow> = [],
+  outlines: List<Outline> = [],
+  marks: List<Mark> = [],
+  splashes: List<Splash> = [],
   party: Party,
 }
 
@@ -38,6 +39,7 @@ pub fn paint(pen: Pen, camera: Camera, site: Site, scene: Scene, seconds: F64) {
   travelers.draw_walker(pen, walker, has_arms_up, seconds)
   river.draw_near_water(pen, camera, site.width, seconds)
   for ground in site.ground { river.draw_ground(pen, camera, ground) }
+  for splash in scene.splashes { river.draw_splash(pen, splash) }
   for outline in scene.outlines { masonry.draw_outline(pen, outline) }
   for mark in scene.marks { markers.draw_mark(pen, mark) }
   forces.draw(pen, scene.arrows)

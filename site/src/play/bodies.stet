@@ -87,7 +87,7 @@ fn Body.corners(self) -> List<Vector> {
   )
 }
 
-fn Body.velocity_at(self, point: Vector) -> Vector {
+pub fn Body.velocity_at(self, point: Vector) -> Vector {
   @velocity + (point - @center).across() * @spin
 }
 

@@ -12,9 +12,10 @@ const tick_seconds = 0.005
 const passes = 4
 
 // A traveler who feels a slab go bears down on it this much harder for a moment, so that even the
-// narrowest fall is brisk.
+// narrowest fall is brisk. The limit on its speed keeps the slab from becoming a catapult.
 const lurch = 3.0
-const lurch_seconds = 0.7
+const lurch_seconds = 1.2
+const lurch_speed = 3.0
 
 // A slab that's on the move is treated as a little shorter, so it can't jam against its neighbor.
 const slack = 0.36
@@ -45,7 +46,10 @@ pub fn Wreck.new(fall: Fall) -> Wreck {
   }
 
   treads = treads_of(fall, all)
-  if not treads.is_empty() { all.push(traveler_body(fall)) }
+  if treads.first() is some(tread) {
+    all.push(traveler_body(fall, all[tread.body].center.x + tread.offset.x))
+  }
+
   Wreck { stones, bodies: all, treads }
 }
 
@@ -99,6 +103,7 @@ fn Wreck.weigh_down(edit self, seconds: F64) {
   for tread in @treads {
     edit body = @bodies[tread.body]
     point = body.center + tread.offset.turned(body.angle)
+    if body.velocity_at(point).y < -lurch_speed { continue }
     body.shove(point, Vector(0.0, -lurch * tread.weight * gravity * seconds))
   }
 }
@@ -136,8 +141,9 @@ fn treads_of(fall: Fall, all: [Body]) -> List<Tread> {
   })
 }
 
-// A traveler collides as a light box around the feet.
-fn traveler_body(fall: Fall) -> Body {
+// A traveler collides as a light box around the feet, and pitches toward the foot that has lost
+// its hold.
+fn traveler_body(fall: Fall, lost_x: F64) -> Body {
   columns = fall.feet.map(foot => foot.column).sorted()
   (left, right) = (columns[0], columns[columns.size - 1] + 1)
   var bottom = 0
@@ -146,5 +152,6 @@ fn traveler_body(fall: Fall) -> Body {
   }
 
   box = fixed_body(Block { left, right, bottom, top: bottom + 1 })
-  Body { ..box, size: box.size - Vector(slack, 0.0), mobility: 0.5 }
+  velocity = Vector(3.5 * (lost_x - box.center.x), 0.0)
+  Body { ..box, size: box.size - Vector(slack, 0.0), velocity, mobility: 0.5 }
 }

@@ -55,6 +55,7 @@ pub fn let_go() {
   next = @proposal
   @held = none
   works.build(Stack(next) catch fall {
+    trial.topple(fall)
     news.tell(words.describe_slip(fall), tone: :bad)
     return
   })

@@ -5,6 +5,7 @@ import ../picture/camera { Camera }
 import ../play/hand { slab_near }
 import ../play/vector { Vector }
 import ./holding
+import ./trial
 import ./works
 
 // A press that wanders less than this is a click.
@@ -34,6 +35,8 @@ pub fn press_picture(event: PointerEvent) {
     return begin(event, lets_go: true)
   }
 
+  // Nobody has to wait for a fall to finish.
+  trial.clear_wreckage()
   reach = if event.touch { 0.8 } else { 0.1 }
   holding.pick_up(slab_near(works.built.layout, point, reach) else return)
   @grip = (holding.held?.center else point) - point

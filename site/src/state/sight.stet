@@ -1,50 +1,63 @@
 // What there is to see just now.
-import ../picture/masonry { Outline }
-import ../picture/scene { Party, Scene }
+import ../picture/masonry { Outline, OutlineKind }
+import ../picture/scene { Scene }
 import ../play/arrows { arrows_of }
-import ../play/journey { waiting_place }
-import ../play/path { legs_at, marks }
+import ../play/journey { Journey, waiting_place }
+import ../play/party { Party }
+import ../play/path { marks }
 import ../play/stone { Stone, stones_of }
-import ../rules/footsteps { Traveler, donkey_length }
+import ../play/wreck { Wreck }
 import ./holding
 import ./trial
 
-pub live doomed =
-  stones_of(holding.proposal).filter(it => holding.standing.layout.placement_of(it.slab) is none)
+live laid = stones_of(holding.proposal)
 
-live landing = stones_of(holding.proposal).filter(it => it.slab == holding.slab)
-
+pub live doomed = @laid.filter(it => holding.standing.layout.placement_of(it.slab) is none)
 pub live resting_arrows = arrows_of(holding.standing.layout, holding.standing.balance)
 pub live marked = marks(holding.proposal, trial.journey)
 
-pub live current = Scene {
-  stones: stones_of(holding.proposal).map(raised),
-  arrows: trial.journey?.arrows() else @resting_arrows,
-  marks: @marked,
-  party: party_on_foot(),
-  outlines: @landing.map(it => Outline { stone: it, kind: :landing })
-    + @doomed.map(it => Outline { stone: it, kind: :doomed }),
-}
+live outlines = outlined(@laid.filter(it => it.slab == holding.slab), :landing)
+  + outlined(@laid.filter(it => it.slab == trial.fall?.first_slab().slab), :culprit)
+  + outlined(@doomed, :doomed)
 
-fn party_on_foot() -> Party {
-  blocks = holding.proposal.blocks()
-  Party {
-    walker: legs_at(blocks, position(:walker)),
-    donkey_front: legs_at(blocks, position(:donkey)),
-    donkey_hind: legs_at(blocks, position(:donkey) - F64(donkey_length)),
-    has_arms_up: trial.is_won,
+pub live current = trial.wreckage.map(falling) else upright()
+
+// After a fall, the travelers are back on the near bank.
+fn upright() -> Scene {
+  trip = if trial.fall is none { trial.journey } else { none }
+  Scene {
+    stones: @laid.map(raised),
+    arrows: trip?.arrows() else @resting_arrows,
+    outlines: @outlines,
+    marks: @marked,
+    party: Party { ..party_on(trip), has_arms_up: trial.is_won },
   }
 }
 
-fn position(traveler: Traveler) -> F64 {
-  trial.journey?.position(traveler) else waiting_place(traveler)
+fn falling(wreckage: Wreck) -> Scene {
+  var travelers = party_on(trial.journey)
+  if wreckage.traveler() is some(place) and trial.journey is some(trip) {
+    travelers.upset(trip.last_tried().traveler, place, wreckage.seconds)
+  }
+
+  Scene { stones: wreckage.stones_now(), splashes: wreckage.splashes, party: travelers }
+}
+
+fn party_on(trip: Journey?) -> Party {
+  walker = trip?.position(:walker) else waiting_place(:walker)
+  donkey = trip?.position(:donkey) else waiting_place(:donkey)
+  Party(holding.proposal.blocks(), walker, donkey)
+}
+
+fn outlined(stones: [Stone], kind: OutlineKind) -> List<Outline> {
+  stones.map(it => Outline { stone: it, kind })
 }
 
 // The slab in hand hovers straight above the place where it would land.
-fn raised(laid: Stone) -> Stone {
-  var seen = laid
-  if laid.slab == holding.slab and holding.held?.center is some(center) {
-    seen.center.y = max(laid.center.y, center.y)
+fn raised(landed: Stone) -> Stone {
+  var seen = landed
+  if landed.slab == holding.slab and holding.held?.center is some(center) {
+    seen.center.y = max(landed.center.y, center.y)
   }
 
   seen

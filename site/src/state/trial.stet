@@ -1,20 +1,36 @@
 // The travelers' try at what has been built.
 import ../play/journey { Journey }
 import ../play/words
+import ../play/wreck { Wreck }
+import ../rules/stack { Fall }
 import ./news
 import ./works
 
 const strides_a_second = 4.5
 const hurried_strides_a_second = 20.0
+const wreck_seconds = 3.5
 
 // This is kept after it ends, so that its marks show until the player builds again.
 pub var journey: Journey? = none
 pub var is_hurried = false
 
+// A fall that's being shown. What's built is untouched, and shows again afterward.
+pub var wreckage: Wreck? = none
+
 pub live is_under_way = @journey is some(trip) and not trip.has_ended()
+
+pub live fall: Fall? = if @journey is some(trip)
+    and trip.has_ended()
+    and trip.mishap is some(:fell(it)) {
+  it
+} else {
+  none
+}
+
 pub live is_won = @journey is some(trip) and trip.has_ended() and trip.crossing.is_over()
 
 pub fn start() {
+  @wreckage = none
   @journey = Journey(works.built)
   @is_hurried = false
   news.clear()
@@ -22,10 +38,26 @@ pub fn start() {
 
 pub fn hurry() { @is_hurried = true }
 
-pub fn call_back() { @journey = none }
+pub fn call_back() {
+  @journey = none
+  @wreckage = none
+}
+
+pub fn topple(what: Fall) { @wreckage = Wreck(what) }
+
+pub fn clear_wreckage() { @wreckage = none }
 
 pub fn advance(seconds: F64) {
-  if not @is_under_way { return }
+  if @is_under_way { walk(seconds) } else { tumble(seconds) }
+}
+
+fn tumble(seconds: F64) {
+  var next = @wreckage else return
+  next.advance(seconds)
+  @wreckage = if next.seconds < wreck_seconds { next } else { none }
+}
+
+fn walk(seconds: F64) {
   var trip = @journey else return
   trip.advance(seconds * (if @is_hurried { hurried_strides_a_second } else { strides_a_second }))
   @journey = trip
@@ -34,6 +66,7 @@ pub fn advance(seconds: F64) {
 
 fn conclude(trip: Journey) {
   if trip.mishap is some(mishap) {
+    if mishap is :fell(what) { topple(what) }
     return news.tell(words.describe_mishap(trip.last_tried(), mishap), tone: :bad)
   }
 
