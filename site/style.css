@@ -12,7 +12,7 @@ main {
   background: var(--paper);
   color: var(--ink);
   display: grid;
-  grid-template: auto minmax(20rem, 1fr) auto / minmax(0, 1fr);
+  grid-template: auto 1fr / minmax(0, 1fr);
   min-height: 100dvh;
 }
 
@@ -28,6 +28,27 @@ main > header {
 h1, h2 { font-family: var(--font-heading) }
 h1 { margin: 0; font-size: 1.6rem }
 h1 i { font-weight: 400 }
+
+main [role="tablist"] { gap: 0.2rem; border: 0; box-shadow: none }
+
+main [role="tab"] {
+  display: grid;
+  gap: 0;
+  justify-items: center;
+  height: auto;
+  padding: 0.3rem 0.55rem;
+  border: 0;
+  border-radius: 0.5rem;
+  box-shadow: none;
+  line-height: 1.1;
+}
+
+main [role="tab"][aria-selected="true"] { background: var(--primary); color: white }
+
+.stars { display: flex; font-size: 0.7rem; color: rgb(150 140 120 / 0.45) }
+.stars .earned { color: #e8a415 }
+
+.ford { display: grid; grid-template: minmax(18rem, 1fr) auto / minmax(0, 1fr); margin: 0; padding: 0 }
 
 /* The picture */
 
@@ -53,6 +74,30 @@ h1 i { font-weight: 400 }
 .stage h2 { font-size: 1.9rem; color: #1d3b47 }
 .stage hgroup p { font-size: 1rem; color: #274754 }
 .stage canvas.holding { cursor: grabbing }
+
+.triumph {
+  position: absolute;
+  top: 1.2rem;
+  right: 1.5rem;
+  z-index: 2;
+  display: grid;
+  justify-items: center;
+  gap: 0.4rem;
+  padding: 0.6rem 1.5rem 1.1rem;
+  border-radius: 1rem;
+  background: var(--paper);
+  box-shadow: 0 6px 24px rgb(30 60 70 / 0.3);
+}
+
+.triumph .stars { font-size: 2.8rem; line-height: 1.2 }
+
+@media (prefers-reduced-motion: no-preference) {
+  .triumph .earned { animation: pop 0.5s cubic-bezier(0.3, 1.8, 0.6, 1) backwards }
+  .triumph .earned:nth-child(2) { animation-delay: 0.15s }
+  .triumph .earned:nth-child(3) { animation-delay: 0.3s }
+}
+
+@keyframes pop { from { scale: 0; rotate: -60deg } }
 
 /* The toolbar and the pile */
 

@@ -68,3 +68,5 @@ pub fn send_over(tab: BrowserTab) {
   tab.click("Hurry")
   expect becomes_true(10s, () => tab.count(css(".plain-news")) == 0)
 }
+
+pub fn visit(tab: BrowserTab, ford: Str) { tab.click(css("[role=tab]", showing: ford)) }

@@ -16,7 +16,7 @@ pub view Toolbar() {
           <Icon name={icons.fast_forward}/>"Hurry"
         </button>
       } else {
-        <button class="primary" on.click={trial.start()}>
+        <button class.primary={not trial.is_won} on.click={trial.start()}>
           <Icon name={icons.footprints}/>"Send them over"
         </button>
       }

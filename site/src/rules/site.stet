@@ -1,4 +1,5 @@
 // A building site: the ground, the pile of slabs, and where a slab would lie.
+import json { Json }
 import ./block { Block }
 
 // No slab may reach above this height, which keeps the stack and its travelers in the picture.
@@ -25,6 +26,7 @@ pub data Site {
 
 // `slab` is a position in the pile. A slab that's turned has its width and height swapped.
 pub data Placement { slab: Int, left: Int, bottom: Int, is_turned: Bool = false }
+pub Placement is Json
 
 pub fn Site.has_slab(self, slab: Int) -> Bool { 0 <= slab < @pile.size }
 

@@ -70,5 +70,6 @@ fn conclude(trip: Journey) {
     return news.tell(words.describe_mishap(trip.last_tried(), mishap), tone: :bad)
   }
 
+  works.record_win()
   news.tell(words.describe_win(works.ford, trip.crossing.layout.laid.size), tone: :good)
 }

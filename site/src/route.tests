@@ -1,0 +1,80 @@
+import json
+import test_tabs { BrowserTab, css, wait }
+import ./play/progress { Progress }
+import ./player {
+  drop, finish_the_brook, laid_count, light, open_game, plank, send_over, status, visit,
+}
+import ./rules/samples { at }
+
+with test_tabs
+
+fn stars_at(tab: BrowserTab, number: Int) -> Text {
+  tab.name_of(css("[role=tab]:nth-child({number}) .stars"))
+}
+
+fn open_with(saved: Str) -> BrowserTab {
+  tab = open_game()
+  tab.store(:local, "dry-feet", saved)
+  tab.reload()
+  tab
+}
+
+test "each ford keeps what was built there, even after a reload" {
+  tab = open_game()
+  drop(tab, plank, 13.0)
+  visit(tab, "Heron Rock")
+  tab.reload()
+  expect tab.texts(css("h2")) == ["Heron Rock"] and laid_count(tab) == 0
+  visit(tab, "The Brook")
+  expect laid_count(tab) == 3
+}
+
+test "a crossing earns stars, and a worse one doesn't take them away" {
+  tab = open_game()
+  finish_the_brook(tab)
+  expect stars_at(tab, 1) == "0 stars"
+  send_over(tab)
+  expect tab.name_of(css(".triumph .stars")) == "3 stars"
+  drop(tab, light, 18.0)
+  expect tab.count(css(".triumph")) == 0
+  send_over(tab)
+  expect status(tab).ends_with("They crossed on 5 slabs. The mason can do it with 4.")
+  expect tab.name_of(css(".triumph .stars")) == "2 stars" and stars_at(tab, 1) == "3 stars"
+  tab.click("On to Mill Race")
+  expect tab.texts(css("h2")) == ["Mill Race"] and tab.count(css(".triumph")) == 0
+}
+
+test "leaving a ford calls off its crossing, and drops the slab in hand" {
+  tab = open_game()
+  finish_the_brook(tab)
+  tab.click("Send them over")
+  tab.click("Hurry")
+  visit(tab, "The Great Flood")
+  wait(4s)
+  expect stars_at(tab, 1) == "0 stars" and stars_at(tab, 8) == "0 stars"
+  tab.click("4 × 1 slab of weight 5")
+  visit(tab, "The Brook")
+  expect status(tab) == "Every footstep is on stone. But will it hold?"
+}
+
+test "the last ford leads back to one that was skipped, or else counts up the stars" {
+  last = fords.all[7]
+  var saved = Progress { last_visited: last.name }
+  saved.laid[last.name] = last.plan
+  skipped = each(0, 1)
+  for ford in fords.all[skipped..7] { saved.fewest[ford.name] = ford.plan.size + 1 }
+  tab = open_with(json.encode(saved))
+  send_over(tab)
+  expect tab.is_visible(["Every ford is crossed, with 17 of 24 stars.", "On to The Brook"][skipped])
+}
+
+test "a save that breaks the rules is set aside" {
+  var saved = Progress { last_visited: "Atlantis" }
+  saved.laid["The Brook"] = [
+    at(0, 0, 0),
+    at(1, 0, 1),
+    each(at(0, 13, 0), at(2, 7, 3), at(9, 13, 0)),
+  ]
+  tab = open_with(json.encode(saved))
+  expect tab.texts(css("h2")) == ["The Brook"] and laid_count(tab) == 2
+}
