@@ -164,4 +164,5 @@ main [role="tab"][aria-selected="true"] { background: var(--primary); color: whi
   color: #8d7d5e;
 }
 
+.slab.hinted { outline: 3px dashed #7a3fc4; outline-offset: 2px }
 .slab[aria-pressed="true"] { outline: 3px solid var(--primary); outline-offset: 2px }

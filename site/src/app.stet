@@ -1,5 +1,6 @@
 // Dry Feet at the Ford: a game of stacking loose slabs across a stream.
 import widgets/tabs
+import widgets/tooltips
 import ./pile { Pile }
 import ./route { FordTabs, Triumph }
 import ./stage { Stage }
@@ -27,5 +28,6 @@ view Page() {
         <Pile/>
       </section>
     </tabs.Panel>
+    <tooltips.Tooltips/>
   </main>
 }

@@ -2,7 +2,9 @@
 import icons { Icon }
 import ./state/advice
 import ./state/holding
+import ./state/moves
 import ./state/trial
+import ./state/works
 
 pub view Toolbar() {
   <div class="toolbar">
@@ -11,29 +13,51 @@ pub view Toolbar() {
       if holding.held is not none {
         <HoldingButtons/>
       } else if trial.is_under_way {
-        <button on.click={trial.call_back()}>"Call them back"</button>
-        <button class="primary" disabled={trial.is_hurried} on.click={trial.hurry()}>
-          <Icon name={icons.fast_forward}/>"Hurry"
-        </button>
+        <CrossingButtons/>
       } else {
-        <button class.primary={not trial.is_won} on.click={trial.start()}>
-          <Icon name={icons.footprints}/>"Send them over"
-        </button>
+        <BuildingButtons/>
       }
     </div>
   </div>
 }
 
+view BuildingButtons() {
+  <IconButton label="Undo" disabled={not works.history.can_undo()} on.click={moves.undo()}>
+    <Icon name={icons.undo_2}/>
+  </IconButton>
+  <IconButton label="Redo" disabled={not works.history.can_redo()} on.click={moves.redo()}>
+    <Icon name={icons.redo_2}/>
+  </IconButton>
+  <IconButton label="Start over" on.click={moves.start_over()}>
+    <Icon name={icons.eraser}/>
+  </IconButton>
+  <button on.click={moves.ask_for_hint()}><Icon name={icons.lightbulb}/>"Hint"</button>
+  <button class.primary={not trial.is_won} on.click={trial.start()}>
+    <Icon name={icons.footprints}/>"Send them over"
+  </button>
+}
+
+view CrossingButtons() {
+  <button on.click={trial.call_back()}>"Call them back"</button>
+  <button class="primary" disabled={trial.is_hurried} on.click={trial.hurry()}>
+    <Icon name={icons.fast_forward}/>"Hurry"
+  </button>
+}
+
 view HoldingButtons() {
-  <button class="icon" aria-label="Move left" on.click={holding.nudge(-1)}>
+  <IconButton label="Move left" on.click={holding.nudge(-1)}>
     <Icon name={icons.arrow_left}/>
-  </button>
-  <button class="icon" aria-label="Move right" on.click={holding.nudge(1)}>
+  </IconButton>
+  <IconButton label="Move right" on.click={holding.nudge(1)}>
     <Icon name={icons.arrow_right}/>
-  </button>
+  </IconButton>
   <button on.click={holding.turn()}><Icon name={icons.rotate_cw}/>"Turn"</button>
   <button on.click={holding.put_back()}>"To the pile"</button>
   <button class="primary" disabled={holding.landing is none} on.click={holding.let_go()}>
     "Lay it"
   </button>
+}
+
+pub view IconButton(label: Str, children: view(), ...button) {
+  <button class="icon" aria-label={label} data-tip={label} ...>children()</button>
 }

@@ -1,6 +1,7 @@
-import test_tabs { wait }
+import test_tabs { css, wait }
 import ./player {
   drop, finish_the_brook, heavy, laid_count, light, open_game, plank, seen_at, send_over, status,
+  visit,
 }
 
 with test_tabs
@@ -69,4 +70,44 @@ test "the slab that's tipped leaves the picture, and is back afterward with its 
   expect seen_at(tab, 10.68, 1.32) == "red"
   drop(tab, heavy, 14.5)
   expect seen_at(tab, 15.7, 0.5) == "sandstone" and seen_at(tab, 10.68, 1.32) == "scenery"
+}
+
+test "a move, and starting over, can be undone and redone" {
+  tab = open_game()
+  expect tab.is_disabled("Undo")
+  finish_the_brook(tab)
+  for (button, laid) in [("Start over", 2), ("Undo", 4), ("Undo", 3), ("Redo", 4), ("Undo", 3)] {
+    tab.click(button)
+    expect laid_count(tab) == laid
+  }
+
+  tab.reload()
+  expect laid_count(tab) == 3
+}
+
+test "there's nothing to undo after a fall, a move that changes nothing, or a change of ford" {
+  tab = open_game()
+  drop(tab, plank, 12.0)
+  tab.click("6 × 1 slab of weight 4, laid")
+  tab.click("Lay it")
+  expect tab.is_disabled("Undo")
+  drop(tab, plank, 13.0)
+  visit(tab, "Mill Race")
+  expect tab.is_disabled("Undo")
+}
+
+test "hints give the mason's plan, one slab at a time" {
+  tab = open_game()
+  tab.click("Hint")
+  expect status(tab) == "The mason would take the {plank}, and lay it at footsteps 11 to 16."
+  expect tab.name_of(css(".hinted")) == plank
+  drop(tab, plank, 13.0)
+  expect tab.count(css(".hinted")) == 0
+  drop(tab, light, 15.0)
+  tab.click("Hint")
+  expect status(tab).ends_with("{heavy}, and lay it at footsteps 14 to 16. Make room for it first.")
+  tab.click("Undo")
+  drop(tab, heavy, 14.5)
+  tab.click("Hint")
+  expect status(tab) == "Every slab that the mason would use is in its place."
 }

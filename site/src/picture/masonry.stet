@@ -8,6 +8,7 @@ pub table OutlineKind | color: Literal | wash: Literal {
   landing             | "#ffffff"      | "rgb(255 255 255 / 0.35)"
   doomed              | "#d12d2d"      | "rgb(225 50 40 / 0.4)"
   culprit             | "#d12d2d"      | "rgb(225 50 40 / 0.14)"
+  hint                | "#7a3fc4"      | "rgb(190 150 255 / 0.4)"
 }
 
 pub data Outline { stone: Stone, kind: OutlineKind }

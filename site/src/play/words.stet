@@ -2,7 +2,8 @@
 import ../rules/crossing { Mishap }
 import ../rules/footsteps { Footstep, highest_step }
 import ../rules/fords { Ford }
-import ../rules/site { Site, Slab }
+import ../rules/layout { Layout }
+import ../rules/site { Placement, Site, Slab }
 import ../rules/stack { Fall }
 import ./arrows { Arrow }
 
@@ -26,6 +27,27 @@ pub fn describe_slip(fall: Fall) -> Text {
 }
 
 // People count the footsteps from 1.
+pub fn footsteps_under(site: Site, placement: Placement) -> Text {
+  block = site.block_of(placement)
+  if block.width() == 1 {
+    "footstep {block.right}"
+  } else {
+    "footsteps {block.left + 1} to {block.right}"
+  }
+}
+
+pub fn describe_hint(built: Layout, hint: Placement?) -> Text {
+  place = hint else return "Every slab that the mason would use is in its place."
+  verb = if place.is_turned { "turn" } else { "take" }
+  advice = "The mason would {verb} the {slab_name(built.site.pile[place.slab])}, and lay it at "
+    + "{footsteps_under(built.site, place)}."
+  if built.without(place.slab).has_room_for(place) {
+    advice
+  } else {
+    "{advice} Make room for it first."
+  }
+}
+
 pub fn describe_mishap(step: Footstep, mishap: Mishap) -> Text {
   match mishap {
     :blocked(:open_water) =>

@@ -1,5 +1,6 @@
 // The puzzles, from the easiest to the hardest.
 import ./block { Block }
+import ./layout { Layout }
 import ./site { Placement, Positive, Site, Slab }
 
 // The ground goes this far beyond the site, which is out of the picture.
@@ -12,6 +13,14 @@ pub data Ford { name: Text, story: Text, site: Site, plan: List<Placement>, head
 // Three stars are for matching the mason, two for one slab more, and one for any other crossing.
 pub fn Ford.stars(self, slabs_used: Int) -> Int {
   if slabs_used <= @plan.size { 3 } else if slabs_used == @plan.size + 1 { 2 } else { 1 }
+}
+
+// The first slab of the mason's plan that doesn't lie where she'd have it. It's the blocks that are
+// compared, since turning a square slab changes nothing.
+pub fn Ford.hint(self, built: Layout) -> Placement? {
+  @plan.first_where(wanted => {
+    built.placement_of(wanted.slab).map(it => @site.block_of(it)) != @site.block_of(wanted)
+  })
 }
 
 pub const all: List<Ford> = [

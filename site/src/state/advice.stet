@@ -1,6 +1,7 @@
 // The line under the picture gives the latest news, or else says what to do next.
 import ../play/hand { Hand }
 import ../play/path { Footing }
+import ../play/words { footsteps_under }
 import ../rules/footsteps { highest_step }
 import ./holding
 import ./news { News }
@@ -42,7 +43,6 @@ fn forecast(held: Hand) -> News {
 }
 
 fn held_place() -> Text {
-  block = works.ford.site.block_of(holding.landing else return "Back on the pile")
-  if block.width() == 1 { return "At footstep {block.right}" }
-  "At footsteps {block.left + 1} to {block.right}"
+  place = holding.landing else return "Back on the pile"
+  "At {footsteps_under(works.ford.site, place)}"
 }

@@ -1,4 +1,6 @@
 // The moves that change the whole scene. Each first ends whatever was going on.
+import ../play/progress { opening_stack }
+import ../play/words
 import ./holding
 import ./news
 import ./trial
@@ -8,6 +10,27 @@ pub fn visit(index: Int) {
   if index == works.ford_index { return }
   interrupt()
   works.visit(index)
+}
+
+pub fn undo() {
+  interrupt()
+  works.step_back()
+}
+
+pub fn redo() {
+  interrupt()
+  works.step_forward()
+}
+
+pub fn start_over() {
+  interrupt()
+  works.build(opening_stack(works.ford))
+}
+
+pub fn ask_for_hint() {
+  interrupt()
+  works.ask_for_hint()
+  news.tell(words.describe_hint(works.built.layout, works.hint))
 }
 
 fn interrupt() {

@@ -9,8 +9,15 @@ import ../play/stone { Stone, stones_of }
 import ../play/wreck { Wreck }
 import ./holding
 import ./trial
+import ./works
 
 live laid = stones_of(holding.proposal)
+
+live hinted: List<Stone> = if works.hint is some(place) {
+  [Stone(works.ford.site, place)]
+} else {
+  []
+}
 
 pub live doomed = @laid.filter(it => holding.standing.layout.placement_of(it.slab) is none)
 pub live resting_arrows = arrows_of(holding.standing.layout, holding.standing.balance)
@@ -18,6 +25,7 @@ pub live marked = marks(holding.proposal, trial.journey)
 
 live outlines = outlined(@laid.filter(it => it.slab == holding.slab), :landing)
   + outlined(@laid.filter(it => it.slab == trial.fall?.first_slab().slab), :culprit)
+  + outlined(@hinted, :hint)
   + outlined(@doomed, :doomed)
 
 pub live current = trial.wreckage.map(falling) else upright()
