@@ -73,6 +73,7 @@ main [role="tab"][aria-selected="true"] { background: var(--primary); color: whi
 
 .stage h2 { font-size: 1.9rem; color: #1d3b47 }
 .stage hgroup p { font-size: 1rem; color: #274754 }
+.stage hgroup .tally { margin-top: 0.4rem; font-size: 0.85rem; font-weight: 600 }
 .stage canvas.holding { cursor: grabbing }
 
 .triumph {
@@ -166,3 +167,10 @@ main [role="tab"][aria-selected="true"] { background: var(--primary); color: whi
 
 .slab.hinted { outline: 3px dashed #7a3fc4; outline-offset: 2px }
 .slab[aria-pressed="true"] { outline: 3px solid var(--primary); outline-offset: 2px }
+
+/* The help */
+
+.help { width: min(36rem, 100vw - 2rem); background: var(--paper) }
+.help h2 { font-size: 1.6rem; outline: 0 }
+.help p { margin-block: 0.7rem; color: var(--ink) }
+.help details { margin-bottom: 1rem }

@@ -1,24 +1,37 @@
 // Dry Feet at the Ford: a game of stacking loose slabs across a stream.
+import icons { Icon }
 import widgets/tabs
 import widgets/tooltips
+import ./help { Help }
 import ./pile { Pile }
 import ./route { FordTabs, Triumph }
 import ./stage { Stage }
+import ./state/keys
 import ./state/trial
 import ./state/works
-import ./toolbar { Toolbar }
+import ./toolbar { IconButton, Toolbar }
 
 view Page() {
-  <main class="light">
+  var shows_help = false
+
+  <main class="light" on.keydown={keys.press(event)}>
     <header>
       <h1>"Dry Feet " <i>"at the"</i> " Ford"</h1>
       <FordTabs/>
+      <div class="buttons">
+        <IconButton label="How to play" on.click={@shows_help = true}>
+          <Icon name={icons.circle_question_mark}/>
+        </IconButton>
+      </div>
     </header>
     <tabs.Panel id="fords" class="ford">
       <section class="stage">
         <hgroup>
           <h2>{works.ford.name}</h2>
           <p>{works.ford.story}</p>
+          <p class="tally">
+            "{works.built.layout.laid.size.with_noun("slab", "slabs")} laid · three stars for {works.ford.plan.size}"
+          </p>
         </hgroup>
         <Stage/>
         if trial.is_won { <Triumph/> }
@@ -28,6 +41,7 @@ view Page() {
         <Pile/>
       </section>
     </tabs.Panel>
+    if @shows_help { <Help on.close={@shows_help = false}/> }
     <tooltips.Tooltips/>
   </main>
 }

@@ -1,5 +1,5 @@
-import test_tabs { css }
-import ./player { open_game, seen_at }
+import test_tabs { css, wait }
+import ./player { heavy, laid_count, open_game, plank, seen_at, status }
 
 with test_tabs
 
@@ -19,4 +19,42 @@ test "each contact has an arrow, which is also given in words" {
     "The ground pushes the 6 × 1 slab of weight 4 by 12, with room to spare.",
     "The 6 × 1 slab of weight 4 pushes the 2 × 1 slab of weight 8 by 8, with room to spare.",
   ]
+}
+
+test "a ford can be crossed with the keyboard alone" {
+  tab = open_game()
+  for (slab, nudges) in [(plank, 3), (heavy, 4)] {
+    tab.press_in(slab, "enter")
+    for _ in 0..nudges { tab.press("right") }
+    tab.press("down")
+  }
+
+  expect tab.texts(css(".tally")) == ["4 slabs laid · three stars for 4"]
+  for _ in 0..2 { tab.press("g") }
+  wait(3s)
+  expect status(tab).starts_with("Dry feet")
+  tab.press("ctrl+z")
+  expect tab.texts(css(".tally")) == ["3 slabs laid · three stars for 4"]
+  expect tab.count(css(".triumph")) == 0
+}
+
+test "a slab stops at the flag, and Escape leaves it where it was" {
+  tab = open_game()
+  tab.press_in(heavy, "enter")
+  for _ in 0..12 { tab.press("left") }
+  tab.press("right")
+  expect status(tab) == "At footsteps 2 to 4: everything would stand."
+  tab.press("r")
+  expect status(tab) == "At footstep 3: everything would stand."
+  tab.press("escape")
+  tab.press("down")
+  expect laid_count(tab) == 2
+}
+
+test "the help opens and closes, and keeps the keys from the game" {
+  tab = open_game()
+  tab.click("How to play")
+  tab.press("g")
+  tab.click("Back to the ford")
+  expect tab.count(css("dialog")) == 0 and tab.is_visible("Send them over")
 }

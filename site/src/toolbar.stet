@@ -32,7 +32,7 @@ view BuildingButtons() {
     <Icon name={icons.eraser}/>
   </IconButton>
   <button on.click={moves.ask_for_hint()}><Icon name={icons.lightbulb}/>"Hint"</button>
-  <button class.primary={not trial.is_won} on.click={trial.start()}>
+  <button class.primary={not trial.is_won} on.click={moves.send_over()}>
     <Icon name={icons.footprints}/>"Send them over"
   </button>
 }
@@ -51,7 +51,9 @@ view HoldingButtons() {
   <IconButton label="Move right" on.click={holding.nudge(1)}>
     <Icon name={icons.arrow_right}/>
   </IconButton>
-  <button on.click={holding.turn()}><Icon name={icons.rotate_cw}/>"Turn"</button>
+  <button data-tip="Or right-click" data-tip-keys="R" on.click={holding.turn()}>
+    <Icon name={icons.rotate_cw}/>"Turn"
+  </button>
   <button on.click={holding.put_back()}>"To the pile"</button>
   <button class="primary" disabled={holding.landing is none} on.click={holding.let_go()}>
     "Lay it"

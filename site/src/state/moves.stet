@@ -12,6 +12,11 @@ pub fn visit(index: Int) {
   works.visit(index)
 }
 
+pub fn send_over() {
+  interrupt()
+  trial.start()
+}
+
 pub fn undo() {
   interrupt()
   works.step_back()

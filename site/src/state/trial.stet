@@ -30,10 +30,8 @@ pub live fall: Fall? = if @journey is some(trip)
 pub live is_won = @journey is some(trip) and trip.has_ended() and trip.crossing.is_over()
 
 pub fn start() {
-  @wreckage = none
   @journey = Journey(works.built)
   @is_hurried = false
-  news.clear()
 }
 
 pub fn hurry() { @is_hurried = true }

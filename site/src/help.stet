@@ -1,0 +1,40 @@
+// How to play.
+import widgets/dialog
+import widgets/shortcuts
+import ./rules/footsteps { highest_step, walker_weight }
+import ./state/keys
+import ./state/works
+
+pub view Help(on.close) {
+  <dialog.Dialog class="help" aria-label="How to play" on.close={on.close()}>
+    <h2 tabindex="-1" autofocus>"How to play"</h2>
+    <p>
+      <b>"Build. "</b>
+      "Drag slabs from the pile to anywhere between the flags, or click one and then its place. "
+      "A right click turns the slab in your hand. A slab's number is its weight, and the dark "
+      "ones make the best counterweights."
+    </p>
+    <p>
+      <b>"Read the arrows. "</b>
+      "There's no mortar, so stones can only push. Each arrow shows how hard one contact pushes, "
+      "and where. It goes from green to amber to red as it nears the edge. If it would have to go "
+      "further, the slab tips."
+    </p>
+    <p>
+      <b>"Send them over. "</b>
+      "Every marked footstep has to be on stone, and no more than {highest_step} above or below "
+      "the last. The walker weighs {walker_weight}. The donkey follows, with "
+      "{works.ford.site.hoof_weight} on its front hooves and as much again two steps behind."
+    </p>
+    <p>
+      <b>"Match the mason. "</b>
+      "Use no more slabs than she would for three stars, or one more for two."
+    </p>
+    <details>
+      <summary>"Keys"</summary>
+      <p>"Tab to a slab in the pile, or to its hollow, and press Enter to pick it up."</p>
+      <shortcuts.Sheet commands={keys.while_holding + keys.at_any_time}/>
+    </details>
+    <button class="primary" on.click={on.close()}>"Back to the ford"</button>
+  </dialog.Dialog>
+}

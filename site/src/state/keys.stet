@@ -1,0 +1,41 @@
+// The keyboard's shortcuts.
+import widgets/shortcuts { Command }
+import ./holding
+import ./moves
+import ./trial
+
+pub type Action = left | right | turn | lay | put_back | cancel | send | hint | undo | redo
+
+pub const while_holding: List<Command<Action>> = [
+  Command { id: :left, label: "Move the slab left", keys: "left" },
+  Command { id: :right, label: "Move it right", keys: "right" },
+  Command { id: :turn, label: "Turn it", keys: "r" },
+  Command { id: :lay, label: "Lay it", keys: "down" },
+  Command { id: :put_back, label: "Put it on the pile", keys: "backspace" },
+  Command { id: :cancel, label: "Leave it where it was", keys: "escape" },
+]
+
+pub const at_any_time: List<Command<Action>> = [
+  Command { id: :send, label: "Send them over, or hurry", keys: "g" },
+  Command { id: :hint, label: "Ask for a hint", keys: "h" },
+  Command { id: :undo, label: "Undo", keys: "mod+z" },
+  Command { id: :redo, label: "Redo", keys: "mod+shift+z" },
+]
+
+var listener = shortcuts.Listener()
+
+pub fn press(event: KeyEvent) {
+  commands = if holding.held is none { at_any_time } else { while_holding + at_any_time }
+  match @listener.press(event, commands) else return {
+    :left => holding.nudge(-1)
+    :right => holding.nudge(1)
+    :turn => holding.turn()
+    :lay => holding.let_go()
+    :put_back => holding.put_back()
+    :cancel => holding.cancel()
+    :send => if trial.is_under_way { trial.hurry() } else { moves.send_over() }
+    :hint => moves.ask_for_hint()
+    :undo => moves.undo()
+    :redo => moves.redo()
+  }
+}
