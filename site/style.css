@@ -174,3 +174,42 @@ main [role="tab"][aria-selected="true"] { background: var(--primary); color: whi
 .help h2 { font-size: 1.6rem; outline: 0 }
 .help p { margin-block: 0.7rem; color: var(--ink) }
 .help details { margin-bottom: 1rem }
+
+/* On a phone, the words move out of the picture and the bars fold into two rows. */
+
+@media (max-width: 700px) {
+  main > header { padding: 0.5rem 0.75rem 0.35rem; row-gap: 0.2rem }
+  h1 { font-size: 1.35rem }
+  main [role="tablist"] { order: 1; width: 100%; justify-content: space-between; gap: 0 }
+  main [role="tab"] { padding-inline: 0.3rem }
+
+  .ford { grid-template-rows: auto 1fr }
+  .stage { background: #a5cfdc }
+  .stage canvas { position: static; display: block; height: 60vw }
+  .stage hgroup { position: static; padding: 0.6rem 0.75rem 0 }
+  .stage h2 { font-size: 1.35rem }
+  .stage hgroup p { font-size: 0.9rem }
+
+  .triumph { top: 0.4rem; right: 0.4rem; left: 0.4rem; padding-block: 0.3rem 0.8rem }
+
+  .yard { display: grid; grid-template-rows: auto 1fr }
+  .toolbar { flex-direction: column; align-items: stretch; padding: 0.6rem 0.75rem }
+  .news { flex: none; min-height: 2.6em; font-size: 0.95rem }
+  .toolbar .buttons { flex-wrap: wrap; gap: 0.25rem }
+  .toolbar .buttons > :last-child { flex: 1 }
+  .toolbar button:not(.icon) { padding-inline: 0.5rem; white-space: nowrap }
+  .pile { --column: clamp(1.15rem, 260vw / var(--columns), 1.9rem) }
+}
+
+/* A phone on its side has little height to spare. */
+@media (max-height: 520px) and (min-width: 701px) {
+  main > header { padding-block: 0.15rem }
+  .ford { grid-template-rows: minmax(12rem, 1fr) auto }
+  .toolbar { min-height: 2.8rem; padding-block: 0.1rem }
+  .news { font-size: 0.9rem }
+  .pile { --column: 1.1rem; min-height: 0; padding-block: 0.4rem }
+  .stage hgroup .tally { display: none }
+  .stage hgroup { max-width: none; padding-block: 0.4rem }
+  .stage h2 { font-size: 1.2rem }
+  .stage hgroup p { font-size: 0.85rem }
+}

@@ -1,5 +1,5 @@
 import test_tabs { css, wait }
-import ./player { heavy, laid_count, open_game, plank, seen_at, status }
+import ./player { heavy, laid_count, open_game, plank, seen_at, status, visit }
 
 with test_tabs
 
@@ -57,4 +57,15 @@ test "the help opens and closes, and keeps the keys from the game" {
   tab.press("g")
   tab.click("Back to the ford")
   expect tab.count(css("dialog")) == 0 and tab.is_visible("Send them over")
+}
+
+test "the widest ford fits a phone" {
+  tab = open_game()
+  tab.resize(360, 740)
+  visit(tab, "The Great Flood")
+  expect not tab.overflows_horizontally(css("html"))
+  tab.tap("9 × 1 slab of weight 7")
+  tab.click("Turn")
+  expect status(tab) == "There's no room for it here, this way up." and tab.is_disabled("Lay it")
+  expect not tab.overflows_horizontally(css("html"))
 }
