@@ -21,12 +21,9 @@ pub fn draw(pen: Pen, arrows: [Arrow]) {
   for arrow in pushing { draw_number(pen, arrow) }
 }
 
-// The square root lets a push of 1 and a push of 60 share a picture.
-fn length_of(arrow: Arrow) -> F64 { 0.6 + 0.26 * arrow.force.sqrt() }
-
 fn draw_arrow(pen: Pen, arrow: Arrow) {
   shaft = 0.035 + 0.014 * arrow.force.sqrt()
-  (head, neck, tail) = (shaft + 0.14, -0.3 - shaft, -length_of(arrow))
+  (head, neck, tail) = (shaft + 0.14, -0.3 - shaft, -arrow.length())
   outline = [
     (0.0, 0.0), (head, neck), (shaft, neck), (shaft, tail),
     (-shaft, tail), (-shaft, neck), (-head, neck), (0.0, 0.0),
@@ -40,7 +37,7 @@ fn draw_arrow(pen: Pen, arrow: Arrow) {
 fn draw_number(pen: Pen, arrow: Arrow) {
   text = amount(arrow.force)
   reach = 0.09 * F64(text.size) - 0.08
-  placed(pen, arrow.tip - Vector(0.0, length_of(arrow)), 0.0, () => {
+  placed(pen, arrow.tip - Vector(0.0, arrow.length()), 0.0, () => {
     line(pen, halo, 0.62, [(-reach, 0.0), (reach, 0.0)])
     line(pen, arrow.strain().color, 0.53, [(-reach, 0.0), (reach, 0.0)])
     label(pen, "white", 0.36, Vector {}, text)

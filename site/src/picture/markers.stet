@@ -25,6 +25,19 @@ pub fn draw_mark(pen: Pen, mark: Mark) {
   })
 }
 
+// The page speaks of footsteps by their numbers, so those run along the bottom of the picture.
+pub fn draw_numbers(pen: Pen, columns: Int, bottom: F64) {
+  for column in 0..columns {
+    label(
+      pen,
+      "rgb(255 250 240 / 0.55)",
+      0.34,
+      Vector(F64(column) + 0.5, bottom + 0.45),
+      "{column + 1}",
+    )
+  }
+}
+
 pub fn draw_stakes(pen: Pen, site: Site, seconds: F64) {
   (near, far) = (site.ground[0], site.ground[site.ground.size - 1])
   for foot in [Vector(-0.05, F64(near.top)), Vector(F64(site.width) + 0.05, F64(far.top))] {

@@ -27,7 +27,7 @@ pub fn draw_stone(pen: Pen, stone: Stone) {
     draw_flecks(pen, stone)
     draw_ruler(pen, stone)
     line(pen, stone.rock.edge, 0.05, rim)
-    label(pen, stone.rock.ink, 0.58, Vector {}, "{stone.weight}")
+    label(pen, stone.rock.ink, 0.58, Vector(stone.label_x, 0.0), "{stone.weight}")
   })
 }
 

@@ -39,6 +39,7 @@ pub fn paint(pen: Pen, camera: Camera, site: Site, scene: Scene, seconds: F64) {
   travelers.draw_walker(pen, walker, has_arms_up, seconds)
   river.draw_near_water(pen, camera, site.width, seconds)
   for ground in site.ground { river.draw_ground(pen, camera, ground) }
+  markers.draw_numbers(pen, site.width, camera.bottom_right().y)
   for splash in scene.splashes { river.draw_splash(pen, splash) }
   for outline in scene.outlines { masonry.draw_outline(pen, outline) }
   for mark in scene.marks { markers.draw_mark(pen, mark) }

@@ -1,6 +1,7 @@
 // Turns a balance into one arrow for each contact.
 import ../rules/layout { Layout }
 import ../rules/statics { Balance, Push, grain }
+import ./stone { Stone }
 import ./vector { Vector }
 
 // How near a push is to the end of its contact, beyond which it can't go.
@@ -17,6 +18,20 @@ pub data Arrow { upper: Int, lower: Int?, tip: Vector, force: F64, left: F64, ri
 pub fn Arrow.strain(self) -> Strain {
   off_center = (2.0 * @tip.x - @left - @right).abs() / (@right - @left)
   if off_center < 0.6 { :easy } else if off_center < 0.95 { :tight } else { :critical }
+}
+
+// The square root lets a push of 1 and a push of 60 share a picture.
+pub fn Arrow.length(self) -> F64 { 0.6 + 0.26 * @force.sqrt() }
+
+// Moves a stone's number aside, if an arrow would cover it and there's room.
+pub fn with_clear_label(under: Stone, arrows: [Arrow]) -> Stone {
+  passing = arrows.filter(arrow => 0.0 < arrow.tip.y - under.center.y < arrow.length() + 0.6)
+  clear = [0.0, -0.5, 0.5, -1.0, 1.0, -1.5, 1.5].first_where(x => {
+    2.0 * x.abs() < under.size.x
+      and passing.all(arrow => (under.center.x + x - arrow.tip.x).abs() > 0.7)
+  })
+
+  Stone { ..under, label_x: clear else 0.0 }
 }
 
 // A contact that bears nothing gets an arrow too, so that any two lists for a layout line up.

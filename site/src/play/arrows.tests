@@ -19,3 +19,9 @@ test "the strain grows as a plank is slid out" {
   expect strains == [:easy, :easy, :critical, :critical]
   expect arrows_at_rest(laid_out([slab(7, 1, 4)], [at(0, 3, 0)]))[0].strain() == :tight
 }
+
+test "a slab's number steps out from behind an arrow" {
+  column = laid_out([slab(6, 1, 4), slab(2, 1, 8)], [at(0, 0, 0), at(1, 2, 1)])
+  stones = column.laid.map(it => with_clear_label(Stone(column.site, it), arrows_at_rest(column)))
+  expect stones.map(it => it.label_x) == [-1.0, 0.0]
+}

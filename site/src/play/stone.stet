@@ -20,6 +20,8 @@ pub data Stone {
   center: Vector,
   size: Vector,
   angle: F64 = 0.0,
+  // How far from the center its weight is written.
+  label_x: F64 = 0.0,
 }
 
 pub fn rock_of(slab: Slab) -> Rock {

@@ -1,7 +1,7 @@
 // What there is to see just now.
 import ../picture/masonry { Outline, OutlineKind }
 import ../picture/scene { Scene }
-import ../play/arrows { arrows_of }
+import ../play/arrows { arrows_of, with_clear_label }
 import ../play/journey { Journey, waiting_place }
 import ../play/party { Party }
 import ../play/path { marks }
@@ -11,7 +11,7 @@ import ./holding
 import ./trial
 import ./works
 
-live laid = stones_of(holding.proposal)
+live laid = stones_of(holding.proposal).map(it => with_clear_label(it, @resting_arrows))
 
 live hinted: List<Stone> = if works.hint is some(place) {
   [Stone(works.ford.site, place)]
@@ -21,7 +21,7 @@ live hinted: List<Stone> = if works.hint is some(place) {
 
 pub live doomed = @laid.filter(it => holding.standing.layout.placement_of(it.slab) is none)
 pub live resting_arrows = arrows_of(holding.standing.layout, holding.standing.balance)
-pub live marked = marks(holding.proposal, trial.journey)
+pub live marked = marks(holding.standing.layout, trial.journey)
 
 live outlines = outlined(@laid.filter(it => it.slab == holding.slab), :landing)
   + outlined(@laid.filter(it => it.slab == trial.fall?.first_slab().slab), :culprit)
