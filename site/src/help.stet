@@ -33,7 +33,7 @@ pub view Help(on.close) {
     <details>
       <summary>"Keys"</summary>
       <p>"Tab to a slab in the pile, or to its hollow, and press Enter to pick it up."</p>
-      <shortcuts.Sheet commands={keys.while_holding + keys.at_any_time}/>
+      <shortcuts.Sheet commands={keys.all}/>
     </details>
     <button class="primary" on.click={on.close()}>"Back to the ford"</button>
   </dialog.Dialog>

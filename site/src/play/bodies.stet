@@ -87,7 +87,7 @@ fn Body.corners(self) -> List<Vector> {
   )
 }
 
-pub fn Body.velocity_at(self, point: Vector) -> Vector {
+fn Body.velocity_at(self, point: Vector) -> Vector {
   @velocity + (point - @center).across() * @spin
 }
 

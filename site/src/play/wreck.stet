@@ -11,25 +11,24 @@ const gravity = 26.0
 const tick_seconds = 0.005
 const passes = 4
 
-// A traveler who feels a slab go bears down on it this much harder for a moment, so that even the
-// narrowest fall is brisk. The limit on its speed keeps the slab from becoming a catapult.
-const lurch = 3.0
-const lurch_seconds = 1.2
-const lurch_speed = 3.0
+// The first slab is kept turning at least this fast until it has tipped this far. Left to itself,
+// it might creep, or shrug off its load and settle back.
+const tipping_spin = 1.0
+const tipping_angle = 0.9
 
 // A slab that's on the move is treated as a little shorter, so it can't jam against its neighbor.
 const slack = 0.36
 
 pub data Splash { x: F64, size: F64, age: F64 = 0.0 }
 
-// A foot's weight on one of the bodies. The offset is from its center, and turns with it.
-type Tread { body: Int, offset: Vector, weight: F64 }
-
 // There's a body for each stone, then for each piece of ground, and last for a traveler who falls.
 pub type Wreck {
   stones: List<Stone>,
   bodies: List<Body>,
-  treads: List<Tread>,
+  has_traveler: Bool,
+  // The body that tips first, and which way it turns.
+  first: Int,
+  turning: F64,
   pub readonly splashes: List<Splash> = [],
   pub readonly seconds: F64 = 0.0,
 }
@@ -42,15 +41,16 @@ pub fn Wreck.new(fall: Fall) -> Wreck {
     if survivors.placement_of(it.slab) is not none { continue }
     all[index].mobility = 1.0 / F64(it.weight)
     all[index].size.x -= slack
-    all[index].spin = 0.5 * F64(fall.collapse.motions[index].tilt.sign())
   }
 
-  treads = treads_of(fall, all)
-  if treads.first() is some(tread) {
-    all.push(traveler_body(fall, all[tread.body].center.x + tread.offset.x))
-  }
+  lost_foot = fall.feet.first_where(foot => {
+    underfoot(fall.layout.blocks(), foot.column) is some(index) and all[index].mobility > 0.0
+  })
 
-  Wreck { stones, bodies: all, treads }
+  if lost_foot is some(foot) { all.push(traveler_body(fall, foot.column)) }
+  first = fall.layout.laid.find(fall.first_slab()) else panic("it's one of the layout's")
+  turning = F64(fall.collapse.motions[first].tilt.sign())
+  Wreck { stones, bodies: all, has_traveler: lost_foot is not none, first, turning }
 }
 
 pub fn Wreck.stones_now(self) -> List<Stone> {
@@ -61,7 +61,7 @@ pub fn Wreck.stones_now(self) -> List<Stone> {
 
 // The point between the feet of the traveler who's falling, if there is one.
 pub fn Wreck.traveler(self) -> Vector? {
-  if @treads.is_empty() { return none }
+  if not @has_traveler { return none }
   body = try @bodies.last()
   body.center - Vector(0.0, body.size.y / 2.0)
 }
@@ -75,6 +75,7 @@ fn Wreck.tick(edit self, seconds: F64) {
   @seconds += seconds
   for edit splash in @splashes { splash.age += seconds }
   @weigh_down(seconds)
+  @keep_tipping()
   @collide()
   for edit body in @bodies {
     was_dry = body.center.y > water_level
@@ -98,13 +99,12 @@ fn Wreck.weigh_down(edit self, seconds: F64) {
   if @traveler() is some(feet) and feet.y < water_level {
     @bodies[@bodies.size - 1].velocity.y += 0.75 * gravity * (water_level - feet.y) * seconds
   }
+}
 
-  if @seconds > lurch_seconds { return }
-  for tread in @treads {
-    edit body = @bodies[tread.body]
-    point = body.center + tread.offset.turned(body.angle)
-    if body.velocity_at(point).y < -lurch_speed { continue }
-    body.shove(point, Vector(0.0, -lurch * tread.weight * gravity * seconds))
+fn Wreck.keep_tipping(edit self) {
+  edit body = @bodies[@first]
+  if body.angle.abs() < tipping_angle {
+    body.spin = @turning * max(tipping_spin, @turning * body.spin)
   }
 }
 
@@ -131,19 +131,9 @@ fn fixed_body(block: Block) -> Body {
   Body { center: Vector(F64(block.left), F64(block.bottom)) + size / 2.0, size }
 }
 
-// The feet that are on a slab that falls.
-fn treads_of(fall: Fall, all: [Body]) -> List<Tread> {
-  fall.feet.filter_map(foot => {
-    body = try underfoot(fall.layout.blocks(), foot.column)
-    if all[body].mobility == 0.0 { return none }
-    offset = Vector(F64(foot.column) + 0.5 - all[body].center.x, all[body].size.y / 2.0)
-    Tread { body, offset, weight: F64(foot.weight) }
-  })
-}
-
 // A traveler collides as a light box around the feet, and pitches toward the foot that has lost
 // its hold.
-fn traveler_body(fall: Fall, lost_x: F64) -> Body {
+fn traveler_body(fall: Fall, lost_column: Int) -> Body {
   columns = fall.feet.map(foot => foot.column).sorted()
   (left, right) = (columns[0], columns[columns.size - 1] + 1)
   var bottom = 0
@@ -152,6 +142,6 @@ fn traveler_body(fall: Fall, lost_x: F64) -> Body {
   }
 
   box = fixed_body(Block { left, right, bottom, top: bottom + 1 })
-  velocity = Vector(3.5 * (lost_x - box.center.x), 0.0)
+  velocity = Vector(3.5 * (F64(lost_column) + 0.5 - box.center.x), 0.0)
   Body { ..box, size: box.size - Vector(slack, 0.0), velocity, mobility: 0.5 }
 }

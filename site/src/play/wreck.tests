@@ -1,6 +1,10 @@
+import ../rules/crossing { Crossing }
+import ../rules/fords
 import ../rules/layout { Layout }
 import ../rules/loading { Foot }
 import ../rules/samples { at, fall_of, laid_out, slab }
+import ../rules/site { Placement }
+import ../rules/stack { Stack }
 
 fn after_the_fall(layout: Layout, feet: [Foot]) -> Wreck {
   var wreck = Wreck(fall_of(layout, feet))
@@ -27,4 +31,60 @@ test "the narrowest fall still dunks the walker, and leaves the other bank's sla
 test "a slab that slips off over dry land comes to rest on the bank" {
   wreck = after_the_fall(laid_out([slab(2, 1, 4)], [at(0, 1, 2)]), [])
   expect wreck.stones_now()[0].center.y.is_near(0.5, 0.05) and wreck.splashes.is_empty()
+}
+
+type FordIndex = Int where 0 <= it < 8
+type Shift = Int where -1 <= it <= 1
+type Column = Int where 0 <= it < 32
+
+// A careless copy of the mason's plan, with the spare slabs thrown on anywhere. Each slab that
+// won't stand is left out, and then the travelers are sent.
+fn falls_of_a_botched_plan(ford: fords.Ford, errors: [(Shift, Column, Bool)]) -> List<Fall> {
+  spares = List.filled_by(ford.site.pile.size, index => {
+    Placement { slab: index, left: errors[index].1, bottom: 0, is_turned: errors[index].2 }
+  })
+
+  var built = Stack(Layout(ford.site)), falls = List<Fall>()
+  for wanted in ford.plan + spares {
+    held = Placement { ..wanted, left: wanted.left + errors[wanted.slab].0, bottom: 9 }
+    next = built.layout.adding(built.layout.landing(held) else continue) else panic("it has room")
+    built = Stack(next) catch fall {
+      falls.push(fall)
+      continue
+    }
+  }
+
+  var trip = Crossing(built)
+  while not trip.is_over() {
+    if (trip.step() else continue) is :fell(fall) { falls.push(fall) }
+    break
+  }
+
+  falls
+}
+
+test "at the real fords, the slab that's blamed for a fall is seen to go" (
+  index: FordIndex,
+  errors: [(Shift, Column, Bool); 12],
+) {
+  set_time_limit(120s)
+  for fall in falls_of_a_botched_plan(fords.all[index], errors) {
+    first = fall.layout.laid.find(fall.first_slab()) else panic("it was laid")
+    var wreck = Wreck(fall), furthest = 0.0
+    start = wreck.stones_now()[first]
+    while furthest < 0.3 and wreck.seconds < 3.0 {
+      wreck.advance(0.1)
+      now = wreck.stones_now()[first]
+      furthest =
+        max(furthest, (now.center - start.center).length() + now.angle.abs() * now.size.x / 2.0)
+    }
+
+    expect furthest >= 0.3
+  }
+}
+
+test "a stocky slab goes right over, though it could shrug off its load" {
+  pile = [slab(3, 2, 20), slab(3, 2, 16), slab(2, 2, 11)]
+  wreck = after_the_fall(laid_out(pile, [at(0, 3, 0), at(1, 2, 2), at(2, 1, 4)]), [])
+  expect wreck.stones_now()[1].center.x < 3.0
 }

@@ -6,7 +6,7 @@ import ./trial
 
 pub type Action = left | right | turn | lay | put_back | cancel | send | hint | undo | redo
 
-pub const while_holding: List<Command<Action>> = [
+const while_holding: List<Command<Action>> = [
   Command { id: :left, label: "Move the slab left", keys: "left" },
   Command { id: :right, label: "Move it right", keys: "right" },
   Command { id: :turn, label: "Turn it", keys: "r" },
@@ -15,17 +15,19 @@ pub const while_holding: List<Command<Action>> = [
   Command { id: :cancel, label: "Leave it where it was", keys: "escape" },
 ]
 
-pub const at_any_time: List<Command<Action>> = [
+const at_any_time: List<Command<Action>> = [
   Command { id: :send, label: "Send them over, or hurry", keys: "g" },
   Command { id: :hint, label: "Ask for a hint", keys: "h" },
   Command { id: :undo, label: "Undo", keys: "mod+z" },
   Command { id: :redo, label: "Redo", keys: "mod+shift+z" },
 ]
 
+pub const all = while_holding + at_any_time
+
 var listener = shortcuts.Listener()
 
 pub fn press(event: KeyEvent) {
-  commands = if holding.held is none { at_any_time } else { while_holding + at_any_time }
+  commands = if holding.held is none { at_any_time } else { all }
   match @listener.press(event, commands) else return {
     :left => holding.nudge(-1)
     :right => holding.nudge(1)
