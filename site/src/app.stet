@@ -7,6 +7,7 @@ import ./pile { Pile }
 import ./route { FordTabs, Triumph }
 import ./stage { Stage }
 import ./state/keys
+import ./state/sound
 import ./state/trial
 import ./state/works
 import ./toolbar { IconButton, Toolbar }
@@ -19,6 +20,9 @@ view Page() {
       <h1>"Dry Feet " <i>"at the"</i> " Ford"</h1>
       <FordTabs/>
       <div class="buttons">
+        <IconButton label={if sound.is_on { "Mute" } else { "Unmute" }} on.click={sound.toggle()}>
+          <Icon name={if sound.is_on { icons.volume_2 } else { icons.volume_x }}/>
+        </IconButton>
         <IconButton label="How to play" on.click={@shows_help = true}>
           <Icon name={icons.circle_question_mark}/>
         </IconButton>

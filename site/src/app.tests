@@ -69,3 +69,11 @@ test "the widest ford fits a phone" {
   expect status(tab) == "There's no room for it here, this way up." and tab.is_disabled("Lay it")
   expect not tab.overflows_horizontally(css("html"))
 }
+
+test "the sound stays off after a reload" {
+  tab = open_game()
+  tab.click("Mute")
+  tab.reload()
+  tab.click("Unmute")
+  expect tab.is_visible("Mute")
+}

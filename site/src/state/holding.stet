@@ -6,6 +6,7 @@ import ../rules/layout { Layout }
 import ../rules/site { Placement }
 import ../rules/stack { Stack }
 import ./news
+import ./sound
 import ./trial
 import ./works
 
@@ -51,7 +52,8 @@ pub fn put_back() {
 
 // A slab that has no room where it's held stays in the hand.
 pub fn let_go() {
-  if @held is none or (@held?.center is not none and @landing is none) { return }
+  Hand { slab: index, center, .. } = @held else return
+  if center is not none and @landing is none { return }
   next = @proposal
   @held = none
   works.build(Stack(next) catch fall {
@@ -59,4 +61,6 @@ pub fn let_go() {
     news.tell(words.describe_slip(fall), tone: :bad)
     return
   })
+
+  sound.thud(works.ford.site.pile[index].weight)
 }

@@ -4,6 +4,7 @@ import ../play/words
 import ../play/wreck { Wreck }
 import ../rules/stack { Fall }
 import ./news
+import ./sound
 import ./works
 
 const strides_a_second = 4.5
@@ -51,13 +52,17 @@ pub fn advance(seconds: F64) {
 
 fn tumble(seconds: F64) {
   var next = @wreckage else return
+  splashes = next.splashes.size
   next.advance(seconds)
+  if next.splashes.size > splashes { sound.splash() }
   @wreckage = if next.seconds < wreck_seconds { next } else { none }
 }
 
 fn walk(seconds: F64) {
   var trip = @journey else return
+  steps = trip.crossing.held.size
   trip.advance(seconds * (if @is_hurried { hurried_strides_a_second } else { strides_a_second }))
+  if trip.crossing.held.size > steps { sound.footfall() }
   @journey = trip
   if trip.has_ended() { conclude(trip) }
 }
@@ -69,5 +74,6 @@ fn conclude(trip: Journey) {
   }
 
   works.record_win()
+  sound.fanfare()
   news.tell(words.describe_win(works.ford, trip.crossing.layout.laid.size), tone: :good)
 }
