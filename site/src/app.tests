@@ -77,3 +77,8 @@ test "the sound stays off after a reload" {
   tab.click("Unmute")
   expect tab.is_visible("Mute")
 }
+
+test "clicking and typing at random breaks nothing" {
+  set_time_limit(120s)
+  open_game().run_random_steps(60)
+}

@@ -32,6 +32,7 @@ const known_colors: List<(Text, Int, Int, Int)> = [
   ("sandstone", 230, 207, 162),
   ("ironstone", 90, 94, 112),
   ("green", 26, 127, 90),
+  ("amber", 199, 111, 0),
   ("red", 209, 45, 45),
 ]
 

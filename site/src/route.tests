@@ -68,6 +68,17 @@ test "the last ford leads back to one that was skipped, or else counts up the st
   expect tab.is_visible(["Every ford is crossed, with 17 of 24 stars.", "On to The Brook"][skipped])
 }
 
+test "two tabs keep each other's progress" {
+  (first, second) = (open_game(), open_game())
+  visit(second, "Mill Race")
+  finish_the_brook(first)
+  send_over(first)
+  drop(second, light, 2.0)
+  first.reload()
+  expect first.texts(css("h2")) == ["Mill Race"] and laid_count(first) == 1
+  expect stars_at(first, 1) == "3 stars" and stars_at(second, 1) == "3 stars"
+}
+
 test "a save that breaks the rules is set aside" {
   var saved = Progress { last_visited: "Atlantis" }
   saved.laid["The Brook"] = [

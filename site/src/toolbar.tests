@@ -24,6 +24,14 @@ test "the walker won't step into the water" {
   expect status(tab) == "The walker stops short: footstep 11 is still in the water."
 }
 
+test "the bank's arrow moves out toward the edge as the walker does" {
+  tab = open_game()
+  send_over(tab)
+
+  // She adds 3 at column 9½, which makes 15 at about 6.43.
+  expect seen_at(tab, 6.43, -0.8) == "amber" and seen_at(tab, 5.67, -0.8) == "scenery"
+}
+
 test "the walker crosses, and then the donkey" {
   tab = open_game()
   finish_the_brook(tab)

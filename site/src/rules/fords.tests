@@ -11,6 +11,17 @@ test "the mason's plan stands after each slab, and then carries both travelers" 
   expect outcome(built.layout) == "over in {2 * (ford.site.width + 2)} steps"
 }
 
+test "following the hints, and dropping each slab from above, builds the plan" {
+  ford = all[each(0..all.size)]
+  var built = Layout(ford.site)
+  while ford.hint(built) is some(wanted) {
+    expect built.landing(Placement { ..wanted, bottom: 9 }) == wanted
+    built = built.adding(wanted) else panic("a landing has room")
+  }
+
+  expect built.laid == ford.plan
+}
+
 test "stars go by how many more slabs than the mason were used" {
   expect [3, 4, 5, 6, 9].map(used => all[0].stars(used)) == [3, 3, 2, 1, 1]
 }
