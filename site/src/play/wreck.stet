@@ -29,6 +29,8 @@ pub type Wreck {
   // The body that tips first, and which way it turns.
   first: Int,
   turning: F64,
+  // It slips past these standing slabs, which never bore it, so that they can't wedge it in place.
+  bystanders: List<Int>,
   pub readonly splashes: List<Splash> = [],
   pub readonly seconds: F64 = 0.0,
 }
@@ -50,7 +52,12 @@ pub fn Wreck.new(fall: Fall) -> Wreck {
   if lost_foot is some(foot) { all.push(traveler_body(fall, foot.column)) }
   first = fall.layout.laid.find(fall.first_slab()) else panic("it's one of the layout's")
   turning = F64(fall.collapse.motions[first].tilt.sign())
-  Wreck { stones, bodies: all, has_traveler: lost_foot is not none, first, turning }
+  blocks = fall.layout.blocks()
+  bystanders = List.filled_by(stones.size, index => index).filter(index => {
+    all[index].mobility == 0.0 and not blocks[index].shares_a_column(blocks[first])
+  })
+
+  Wreck { stones, bodies: all, has_traveler: lost_foot is not none, first, turning, bystanders }
 }
 
 pub fn Wreck.stones_now(self) -> List<Stone> {
@@ -112,7 +119,7 @@ fn Wreck.collide(edit self) {
   var found = List<(Int, Int, Touch)>()
   for second, other in @bodies {
     for first, one in @bodies[..second] {
-      if one.mobility + other.mobility == 0.0 { continue }
+      if one.mobility + other.mobility == 0.0 or @slips_past(first, second) { continue }
       for touch in touches(one, other) { found.push((first, second, touch)) }
     }
   }
@@ -124,6 +131,10 @@ fn Wreck.collide(edit self) {
       @bodies[second].shove(touch.point, impulse)
     }
   }
+}
+
+fn Wreck.slips_past(self, one: Int, other: Int) -> Bool {
+  (one == @first and @bystanders.has(other)) or (other == @first and @bystanders.has(one))
 }
 
 fn fixed_body(block: Block) -> Body {

@@ -88,3 +88,11 @@ test "a stocky slab goes right over, though it could shrug off its load" {
   wreck = after_the_fall(laid_out(pile, [at(0, 3, 0), at(1, 2, 2), at(2, 1, 4)]), [])
   expect wreck.stones_now()[1].center.x < 3.0
 }
+
+test "a slab that's hemmed in by standing neighbors still tips" {
+  pile = [slab(1, 1, 9), slab(2, 2, 11), slab(2, 3, 20), slab(2, 3, 16)]
+  hemmed_in = laid_out(pile, [at(0, 3, 0), at(1, 2, 1), at(2, 0, 0), at(3, 4, 0)])
+  var wreck = Wreck(fall_of(hemmed_in, [Foot { column: 2, weight: 3 }]))
+  wreck.advance(1.0)
+  expect wreck.stones_now()[1].angle > 0.5
+}
