@@ -64,16 +64,20 @@ main [role="tab"][aria-selected="true"] { background: var(--primary); color: whi
 }
 
 .stage hgroup {
+  display: flex;
+  flex-flow: row wrap;
+  align-items: baseline;
+  gap: 0.2rem 1rem;
   position: absolute;
   z-index: 1;
-  max-width: 31rem;
+  max-width: 36rem;
   padding: 1.1rem 1.5rem;
   pointer-events: none;
 }
 
 .stage h2 { font-size: 1.9rem; color: #1d3b47 }
-.stage hgroup p { font-size: 1rem; color: #274754 }
-.stage hgroup .tally { margin-top: 0.4rem; font-size: 0.85rem; font-weight: 600 }
+.stage hgroup p { order: 1; width: 100%; margin: 0; font-size: 1rem; color: #274754 }
+.stage hgroup .tally { order: 0; width: auto; font-size: 0.85rem; font-weight: 600 }
 .stage canvas.holding { cursor: grabbing }
 
 .triumph {
@@ -173,6 +177,7 @@ main [role="tab"][aria-selected="true"] { background: var(--primary); color: whi
 .help { width: min(36rem, 100vw - 2rem); background: var(--paper) }
 .help h2 { font-size: 1.6rem; outline: 0 }
 .help p { margin-block: 0.7rem; color: var(--ink) }
+.help kbd { color: var(--ink) }
 .help details { margin-bottom: 1rem }
 
 /* On a phone, the words move out of the picture and the bars fold into two rows. */
@@ -191,6 +196,7 @@ main [role="tab"][aria-selected="true"] { background: var(--primary); color: whi
   .stage hgroup p { font-size: 0.9rem }
 
   .triumph { top: 0.4rem; right: 0.4rem; left: 0.4rem; padding-block: 0.3rem 0.8rem }
+  .triumph .stars { font-size: 2rem }
 
   .yard { display: grid; grid-template-rows: auto 1fr }
   .toolbar { flex-direction: column; align-items: stretch; padding: 0.6rem 0.75rem }
@@ -207,7 +213,7 @@ main [role="tab"][aria-selected="true"] { background: var(--primary); color: whi
   .ford { grid-template-rows: minmax(12rem, 1fr) auto }
   .toolbar { min-height: 2.8rem; padding-block: 0.1rem }
   .news { font-size: 0.9rem }
-  .pile { --column: 1.1rem; min-height: 0; padding-block: 0.4rem }
+  .pile { --column: 1rem; min-height: 0; padding-block: 0.4rem }
   .stage hgroup .tally { display: none }
   .stage hgroup { max-width: none; padding-block: 0.4rem }
   .stage h2 { font-size: 1.2rem }
