@@ -8,6 +8,7 @@ test "the page opens on the mason's start" {
   expect tab.texts(css("h2")) == ["The Brook"]
   expect seen_at(tab, 9.7, 0.5) == "sandstone" and seen_at(tab, 10.3, 0.5) == "scenery"
   expect seen_at(tab, 5.7, 1.5) == "ironstone" and seen_at(tab, 6.3, 1.7) == "scenery"
+  expect seen_at(tab, -5.3, 1.4) == "donkey" and seen_at(tab, -1.7, 1.4) == "scenery"
 }
 
 test "each contact has an arrow, which is also given in words" {

@@ -31,6 +31,7 @@ test "a slab that would fall is warned of, and is never part of what's built" {
   tab.click(plank)
   for _ in 0..2 { tab.click("Move right") }
   expect status(tab) == "At footsteps 10 to 15: 1 slab would fall."
+  expect seen_at(tab, 14.5, 1.3) == "warning"
   tab.click("Lay it")
   expect status(tab).starts_with("The 6 × 1 slab of weight 3 lost its support.")
   expect laid_count(tab) == 2
@@ -72,4 +73,14 @@ test "a tap picks a slab up, and leaves it in the hand" {
   expect status(tab) == "At footsteps 10 to 11: everything would stand."
   tab.click("To the pile")
   expect laid_count(tab) == 2 and not tab.is_visible("To the pile")
+}
+
+test "a turned slab is still turned when it's picked up again" {
+  tab = open_game()
+  tab.click(heavy)
+  tab.click("Turn")
+  point_to(tab, 16.5, 4.0)
+  tab.press("down")
+  tab.click("{heavy}, laid")
+  expect status(tab) == "At footstep 17: everything would stand."
 }

@@ -33,6 +33,8 @@ const known_colors: List<(Text, Int, Int, Int)> = [
   ("ironstone", 90, 94, 112),
   ("green", 26, 127, 90),
   ("amber", 199, 111, 0),
+  ("warning", 207, 149, 137),
+  ("donkey", 141, 129, 120),
   ("red", 209, 45, 45),
 ]
 

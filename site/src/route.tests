@@ -89,3 +89,11 @@ test "a save that breaks the rules is set aside" {
   tab = open_with(json.encode(saved))
   expect tab.texts(css("h2")) == ["The Brook"] and laid_count(tab) == 2
 }
+
+test "the mason can be beaten, with a plank whose ends rest right over the banks' edges" {
+  var saved = Progress {}
+  saved.laid["The Brook"] = [at(4, 6, 0), at(1, 12, 0), at(0, 7, 1)]
+  tab = open_with(json.encode(saved))
+  send_over(tab)
+  expect status(tab).ends_with("They crossed on 3 slabs. That beats the mason!")
+}

@@ -13,6 +13,13 @@ pub fn Block.shares_a_column(self, other: Block) -> Bool {
 }
 
 pub fn Block.overlaps(self, other: Block) -> Bool {
+  // Blocks that don't overlap have no square of the grid in common.
+  claim every column: Int {
+    every row in @bottom..@top {
+      result or not (@covers(column) and other.covers(column) and other.bottom <= row < other.top)
+    }
+  }
+
   @shares_a_column(other) and @bottom < other.top and other.bottom < @top
 }
 

@@ -1,4 +1,5 @@
 import ./samples { at, laid_out, outcome, slab }
+import ./site { Site }
 
 test "the walker stops at the water's edge" {
   expect outcome(laid_out([], [])) == "walker at 7: open_water"
@@ -33,4 +34,13 @@ test "a counterweight that's enough for the walker may not be for the donkey" {
   expect outcome(two_levers(5, 6)) == "donkey at 9: slab 0 falls"
   expect outcome(two_levers(6, 5)) == "donkey at 12: slab 2 falls"
   expect outcome(two_levers(6, 6)) == "over in 44 steps"
+}
+
+// With 7 on each pair of hooves, the donkey's leverage at the tip is 21.
+test "a laden donkey needs heavier counterweights" {
+  for (weight, expected) in [(10, "donkey at 9: slab 0 falls"), (11, "over in 44 steps")] {
+    levers = two_levers(weight, weight)
+    laden = Stack.rebuild(Site { ..levers.site, hoof_weight: 7 }, levers.laid)
+    expect laden.map(it => outcome(it.layout)) == expected
+  }
 }

@@ -32,6 +32,9 @@ pub fn Site.has_slab(self, slab: Int) -> Bool { 0 <= slab < @pile.size }
 
 pub fn Site.block_of(self, placement: Placement) -> Block {
   require @has_slab(placement.slab)
+  spec size = (result.right - result.left, result.top - result.bottom)
+  spec cut = @pile[placement.slab]
+  claim size == if placement.is_turned { (cut.height, cut.width) } else { (cut.width, cut.height) }
 
   slab = @pile[placement.slab]
   Block {
