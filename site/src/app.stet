@@ -14,6 +14,7 @@ import ./toolbar { IconButton, Toolbar }
 
 view Page() {
   var shows_help = false
+  live used = works.built.layout.laid.size.with_noun("slab", "slabs")
 
   <main class="light" on.keydown={keys.press(event)}>
     <header>
@@ -33,9 +34,7 @@ view Page() {
         <hgroup>
           <h2>{works.ford.name}</h2>
           <p>{works.ford.story}</p>
-          <p class="tally">
-            "{works.built.layout.laid.size.with_noun("slab", "slabs")} laid · three stars for {works.ford.plan.size}"
-          </p>
+          <p class="tally">"{@used} laid · three stars for {works.ford.plan.size}"</p>
         </hgroup>
         <Stage/>
         if trial.is_won { <Triumph/> }

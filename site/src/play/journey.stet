@@ -2,7 +2,7 @@
 // is shown when the foot lands.
 import ../rules/crossing { Crossing, Mishap }
 import ../rules/footsteps { Footstep, Traveler, steps_each }
-import ../rules/stack { Stack }
+import ../rules/stack { Fall, Stack }
 import ./arrows { Arrow, arrows_of }
 
 pub type Journey {
@@ -23,6 +23,10 @@ pub fn Journey.new(stack: Stack) -> Journey {
 
 pub fn Journey.has_ended(self) -> Bool {
   @progress >= 1.0 and (@mishap is not none or @crossing.is_over())
+}
+
+pub fn Journey.fall(self) -> Fall? {
+  if @has_ended() and @mishap is some(:fell(it)) { it } else { none }
 }
 
 // However far this goes at once, it skips no footstep.

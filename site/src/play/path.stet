@@ -29,8 +29,7 @@ fn trouble(blocks: [Block], column: Int) -> Footing? {
 }
 
 fn tried(journey: Journey, column: Int) -> Footing {
-  has_fallen = journey.has_ended() and journey.mishap is some(:fell(_))
-  if has_fallen and journey.last_tried().column == column { return :gave_way }
+  if journey.fall() is not none and journey.last_tried().column == column { return :gave_way }
   if journey.position(:donkey) >= F64(column) { return :bore_both }
   if journey.position(:walker) >= F64(column) { :bore_walker } else { :untried }
 }

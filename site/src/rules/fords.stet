@@ -105,7 +105,7 @@ pub const all: List<Ford> = [
   },
   Ford {
     name: "High Bank",
-    story: "One bank stands well above the other, and nobody will step up or down by more than two.",
+    story: "One bank stands well above the other, and nobody steps up or down by more than two.",
     site: Site {
       width: 24,
       ground: [near_bank(7, top: 3), far_bank(17)],

@@ -18,11 +18,13 @@ fn next_move() -> Text {
   }
 
   if count_of(:steep) > 0 {
-    return "The path is too steep at the red marks. Nobody steps up or down by more than {highest_step}."
+    return "The path is too steep at the red marks. "
+      + "Nobody steps up or down by more than {highest_step}."
   }
 
   if count_of(:wet) == 0 { return "Every footstep is on stone. But will it hold?" }
-  "{count_of(:wet).with_noun("footstep is", "footsteps are")} still in the water. Drag a slab up from the pile."
+  "{count_of(:wet).with_noun("footstep is", "footsteps are")} still in the water. "
+    + "Drag a slab up from the pile."
 }
 
 fn count_of(footing: Footing) -> Int { sight.marked.count(mark => mark.footing == footing) }

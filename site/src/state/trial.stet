@@ -19,15 +19,7 @@ pub var is_hurried = false
 pub var wreckage: Wreck? = none
 
 pub live is_under_way = @journey is some(trip) and not trip.has_ended()
-
-pub live fall: Fall? = if @journey is some(trip)
-    and trip.has_ended()
-    and trip.mishap is some(:fell(it)) {
-  it
-} else {
-  none
-}
-
+pub live fall = @journey?.fall()
 pub live is_won = @journey is some(trip) and trip.has_ended() and trip.crossing.is_over()
 
 pub fn start() {
