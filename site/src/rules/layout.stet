@@ -11,6 +11,74 @@ pub type Layout { pub readonly site: Site, pub readonly laid: List<Placement> }
   claim every i in 0..@laid.size {
     every j in 0..i { @laid[j].slab != @laid[i].slab }
   }
+  // No slab is in the ground, outside the flags or above the ceiling.
+  claim every placement in @laid { is_in_open_air(@site, placement) }
+  // No square of the grid has two slabs in it.
+  claim every i in 0..@laid.size {
+    every j in 0..i { share_no_square(@site, @laid[j], @laid[i]) }
+  }
+
+// These go square by square, and call none of the checks that the code makes, so a slip in one of
+// those can't hide here too.
+spec fn fills(site: Site, placement: Placement, column: Int, row: Int) -> Bool {
+  slab = site.pile.get(placement.slab) else return false
+  (across, up) = (column - placement.left, row - placement.bottom)
+  if placement.is_turned {
+    0 <= across < slab.height and 0 <= up < slab.width
+  } else {
+    0 <= across < slab.width and 0 <= up < slab.height
+  }
+}
+
+spec fn is_ground(site: Site, column: Int, row: Int) -> Bool {
+  any rock in site.ground {
+    rock.left <= column < rock.right and rock.bottom <= row < rock.top
+  }
+}
+
+spec fn is_in_open_air(site: Site, placement: Placement) -> Bool {
+  every column: Int {
+    every row: Int {
+      if fills(site, placement, column, row) {
+        0 <= column < site.width and 0 <= row < 8 and not is_ground(site, column, row)
+      }
+    }
+  }
+}
+
+spec fn share_no_square(site: Site, one: Placement, other: Placement) -> Bool {
+  every column: Int {
+    every row: Int {
+      not (fills(site, one, column, row) and fills(site, other, column, row))
+    }
+  }
+}
+
+// A slab from the pile is never refused a place whose squares are all free.
+pub proof fn free_squares_are_room(layout: Layout, placement: Placement) {
+  require every rock in layout.site.ground { rock.left < rock.right and rock.bottom < rock.top }
+  require 0 <= placement.slab < layout.site.pile.size, is_in_open_air(layout.site, placement)
+  require every other in layout.laid {
+    other.slab != placement.slab and share_no_square(layout.site, other, placement)
+  }
+
+  claim layout.has_room_for(placement)
+
+  // Each refusal would have a square to show for it: at the slab's corner, past an edge of the
+  // site, or at the corner of an overlap.
+  (site, left, bottom) = (layout.site, placement.left, placement.bottom)
+  prove fills(site, placement, left, bottom)
+  prove not fills(site, placement, site.width, bottom) and not fills(site, placement, left, 8)
+  prove every rock in site.ground { not rock.overlaps(site.block_of(placement)) } by {
+    (column, row) = (max(left, rock.left), max(bottom, rock.bottom))
+    prove not (fills(site, placement, column, row) and is_ground(site, column, row))
+  }
+
+  prove every other in layout.laid { site.are_apart(other, placement) } by {
+    (column, row) = (max(left, other.left), max(bottom, other.bottom))
+    prove not (fills(site, other, column, row) and fills(site, placement, column, row))
+  }
+}
 
 pub fn Layout.new(take site: Site) -> Layout {
   claim result.site == site and result.laid.is_empty()
@@ -48,6 +116,18 @@ pub fn Layout.without(take self, slab: Int) -> Layout {
 
 // The slabs in the order that they were laid, and then the ground.
 pub fn Layout.blocks(self) -> List<Block> {
+  claim result.size == @laid.size + @site.ground.size and result[@laid.size..] == @site.ground
+
+  // The blocks that are judged are just the squares that the slabs fill.
+  claim every index, placement in @laid {
+    every column: Int {
+      every row: Int {
+        Block { left, right, bottom, top } = result[index]
+        fills(@site, placement, column, row) == (left <= column < right and bottom <= row < top)
+      }
+    }
+  }
+
   @laid.map(placement => @site.block_of(placement)) + @site.ground
 }
 

@@ -14,6 +14,14 @@ test "a slab may touch another, but not run into it" {
   expect not one_plank().has_room_for(at(1, 2, 0))
 }
 
+test "a slab may lie against a high bank or on it, but not in it" {
+  cliff = Block { left: -9, right: 7, bottom: -9, top: 3 }
+  bare = Layout(Site { width: 20, ground: [cliff], pile: [slab(3, 2, 9)] })
+  expect bare.has_room_for(at(0, 7, 0)) and bare.has_room_for(at(0, 6, 3))
+  expect not bare.has_room_for(at(0, 6, 2))
+  expect bare.landing(at(0, 6, 0)) == at(0, 6, 3)
+}
+
 test "a slab has to be from the pile, and stay within the site" {
   expect one_plank().has_room_for(at(1, 17, 6))
   for place in [at(3, 0, 0), at(-1, 0, 0), at(1, -1, 0), at(1, 18, 0), at(1, 0, 7), at(1, 9, -2)] {
