@@ -1,7 +1,7 @@
 // The test of a stack: the walker and then the donkey go over it, a footstep at a time.
-import ./footsteps { Footstep, Obstacle, footstep, obstacle, steps_each }
+import ./footsteps { Footstep, Obstacle, footstep, is_gentle, obstacle, steps_each }
 import ./layout { Layout }
-import ./loading { loaded }
+import ./loading { Foot, loaded }
 import ./solver { judge }
 import ./stack { Fall, Stack, bear }
 import ./statics { Balance, is_balance }
@@ -11,13 +11,21 @@ pub type Mishap = blocked(Obstacle) | fell(Fall)
 // `held` has the pushes that bore each footstep so far.
 pub type Crossing { pub readonly layout: Layout, pub readonly held: List<Balance> }
   claim every number, balance in @held { is_safe(@layout, footstep(@layout.site, number), balance) }
+  // The walker has made no steep step, even onto the first footstep or off the last.
+  claim every column in 0..min(@held.size, @layout.site.width + 1) {
+    is_gentle(@layout.blocks(), column)
+  }
 
 spec fn is_safe(layout: Layout, step: Footstep, balance: Balance) -> Bool {
   obstacle(layout.blocks(), step.column) is none
     and is_balance(loaded(layout, step.feet(layout.site)), balance)
 }
 
-pub fn Crossing.new(stack: Stack) -> Crossing { Crossing { layout: stack.layout, held: [] } }
+pub fn Crossing.new(stack: Stack) -> Crossing {
+  claim result.layout == stack.layout and result.held.is_empty()
+
+  Crossing { layout: stack.layout, held: [] }
+}
 
 pub fn Crossing.next_step(self) -> Footstep { footstep(@layout.site, @held.size) }
 
@@ -31,6 +39,12 @@ pub fn Crossing.step(edit self) -> Mishap? {
   claim (result is none)
     == (obstacle(@layout.blocks(), tried.column) is none
       and judge(loaded(@layout, tried.feet(@layout.site))) is :stands(_))
+
+  // The mishap that's reported is the one that this footstep met, on this stack.
+  claim if result is some(:blocked(found)) { obstacle(@layout.blocks(), tried.column) == found }
+  claim if result is some(:fell(fall)) {
+    fall.layout == @layout and fall.feet == tried.feet(@layout.site)
+  }
 
   step = @next_step()
   if obstacle(@layout.blocks(), step.column) is some(found) { return :blocked(found) }
@@ -46,5 +60,21 @@ pub proof fn feet_stay_dry(crossing: Crossing, step: Footstep) {
 
   spec earlier = if step.traveler == :walker { 0 } else { steps_each(crossing.layout.site) }
   claim is_safe(crossing.layout, step, crossing.held[earlier + step.column])
-  claim any block in crossing.layout.blocks() { block.covers(step.column) }
+  claim any block in crossing.layout.blocks() { block.left <= step.column < block.right }
+}
+
+// Each marked footstep has borne the walker, the donkey's front hooves and its hind ones. The
+// weights and distances are written out, so that this doesn't depend on how the code gets them.
+pub proof fn every_foot_treads_every_footstep(crossing: Crossing, column: Size) {
+  require crossing.is_over(), column < crossing.layout.site.width
+
+  spec weight = crossing.layout.site.hoof_weight
+  spec later = steps_each(crossing.layout.site) + column
+  claim bore(crossing, column, [Foot { column, weight: 3 }])
+  claim bore(crossing, later, [Foot { column, weight }, Foot { column: column - 2, weight }])
+  claim bore(crossing, later + 2, [Foot { column: column + 2, weight }, Foot { column, weight }])
+}
+
+spec fn bore(crossing: Crossing, number: Int, feet: [Foot]) -> Bool {
+  crossing.held.get(number) is some(balance) and is_balance(loaded(crossing.layout, feet), balance)
 }

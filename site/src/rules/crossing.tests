@@ -36,6 +36,14 @@ test "a counterweight that's enough for the walker may not be for the donkey" {
   expect outcome(two_levers(6, 6)) == "over in 44 steps"
 }
 
+// The plank pivots at 19 and ends at the flag. Its own leverage of 3 × ½ just holds the walker's,
+// and the front hooves have the hind ones to balance them.
+test "the donkey's hind hooves can tip a slab at the very last footstep" {
+  pile = [slab(8, 1, 4), slab(2, 1, 9), slab(3, 1, 3)]
+  expect outcome(laid_out(pile, [at(0, 6, 0), at(1, 17, 0), at(2, 17, 1)]))
+    == "donkey at 21: slab 2 falls"
+}
+
 // With 7 on each pair of hooves, the donkey's leverage at the tip is 21.
 test "a laden donkey needs heavier counterweights" {
   for (weight, expected) in [(10, "donkey at 9: slab 0 falls"), (11, "over in 44 steps")] {

@@ -48,7 +48,26 @@ pub fn obstacle(blocks: [Block], column: Int) -> Obstacle? {
     (result is none) == (from - highest_step <= to <= from + highest_step)
   }
 
+  claim if result is none { is_gentle(blocks, column) }
+
   height = surface(blocks, column) else return :open_water
   previous = try surface(blocks, column - 1)
   if (height - previous).abs() > highest_step { :too_steep } else { none }
+}
+
+// The top of this column is within 2 of the top of the one before.
+pub spec fn is_gentle(blocks: [Block], column: Int) -> Bool {
+  every from in blocks {
+    every to in blocks {
+      if is_highest(blocks, from, column - 1) and is_highest(blocks, to, column) {
+        from.top - 2 <= to.top <= from.top + 2
+      }
+    }
+  }
+}
+
+spec fn is_highest(blocks: [Block], block: Block, column: Int) -> Bool {
+  block.left <= column < block.right and every other in blocks {
+    if other.left <= column < other.right { other.top <= block.top }
+  }
 }

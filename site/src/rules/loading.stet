@@ -15,6 +15,15 @@ pub fn underfoot(blocks: [Block], column: Int) -> Int? {
     }
   }
 
+  // The same again without `covers`, which the code calls too.
+  claim every block in blocks {
+    if block.left <= column < block.right {
+      result is some(found) and block.top <= blocks[found].top
+    }
+  }
+
+  claim if result is some(found) { blocks[found].left <= column < blocks[found].right }
+
   var highest: Int? = none
   for index, block in blocks {
     if not block.covers(column) { continue }
