@@ -1,6 +1,9 @@
 // Turns a balance into one arrow for each contact.
+import ../rules/contacts { Contact, contacts_of }
 import ../rules/layout { Layout }
-import ../rules/statics { Balance, Push, grain }
+import ../rules/loading { Foot, loaded }
+import ../rules/stack { Stack }
+import ../rules/statics { Balance, grain, is_balance }
 import ./stone { Stone }
 import ./vector { Vector }
 
@@ -35,31 +38,45 @@ pub fn with_clear_label(under: Stone, arrows: [Arrow]) -> Stone {
 }
 
 // A contact that bears nothing gets an arrow too, so that any two lists for a layout line up.
-pub fn arrows_of(layout: Layout, balance: Balance) -> List<Arrow> {
-  blocks = layout.blocks()
-  var arrows = List<Arrow>()
-  for upper, placement in layout.laid {
-    for lower, support in blocks {
-      if not blocks[upper].rests_on(support) { continue }
-      pushes = balance.pushes.filter(push => push.upper == upper and push.lower == lower)
-      left = F64(max(blocks[upper].left, support.left))
-      right = F64(min(blocks[upper].right, support.right))
-      arrows.push(Arrow {
-        upper: placement.slab,
-        lower: layout.laid.get(lower)?.slab,
-        tip: Vector(center_of(pushes) else ((left + right) / 2.0), F64(support.top)),
-        force: F64(pushes.sum(push => push.force)) / F64(balance.scale),
-        left,
-        right,
-      })
-    }
-  }
+pub fn arrows_of(layout: Layout, feet: [Foot], balance: Balance) -> List<Arrow> {
+  proved require is_balance(loaded(layout, feet), balance)
+  spec exact = contacts_of(loaded(layout, feet), balance)
+  claim result.size == exact.size
+  claim every index, contact in exact { shows(result[index], layout, contact, balance.scale) }
 
-  arrows
+  structure = loaded(layout, feet)
+  contacts_of(structure, balance).map(contact => {
+    (upper, lower) = (structure.blocks[contact.upper], structure.blocks[contact.lower])
+    (left, right) = (F64(max(upper.left, lower.left)), F64(min(upper.right, lower.right)))
+    Arrow {
+      upper: layout.laid[contact.upper].slab,
+      lower: layout.laid.get(contact.lower)?.slab,
+      tip: Vector(center_of(contact) else ((left + right) / 2.0), F64(lower.top)),
+      force: F64(contact.force) / F64(balance.scale),
+      left,
+      right,
+    }
+  })
 }
 
-fn center_of(pushes: [Push]) -> F64? {
-  force = pushes.sum(push => push.force)
-  if force == 0 { return none }
-  F64(pushes.sum(push => push.force * push.x)) / F64(force * grain)
+pub fn arrows_at_rest(stack: Stack) -> List<Arrow> { arrows_of(stack.layout, [], stack.balance) }
+
+fn center_of(contact: Contact) -> F64? {
+  if contact.force == 0 { return none }
+  F64(contact.moment) / F64(contact.force) / F64(grain)
+}
+
+// The arrow names the contact's two stones, and has its force and its place, but for rounding.
+spec fn shows(arrow: Arrow, layout: Layout, contact: Contact, scale: Int) -> Bool {
+  slab = layout.laid.get(contact.upper) else return false
+  upper = layout.blocks().get(contact.upper) else return false
+  lower = layout.blocks().get(contact.lower) else return false
+  arrow.upper == slab.slab
+    and arrow.lower == layout.laid.get(contact.lower)?.slab
+    and identical(arrow.force, F64(contact.force) / F64(scale))
+    and identical(arrow.left, F64(max(upper.left, lower.left)))
+    and identical(arrow.right, F64(min(upper.right, lower.right)))
+    and identical(arrow.tip.y, F64(slab.bottom))
+    and (contact.force == 0
+      or identical(arrow.tip.x, F64(contact.moment) / F64(contact.force) / 4.0))
 }

@@ -1,9 +1,9 @@
 // Plays a crossing out in time. Each footstep is judged as its stride begins, and what comes of it
 // is shown when the foot lands.
 import ../rules/crossing { Crossing, Mishap }
-import ../rules/footsteps { Footstep, Traveler, steps_each }
+import ../rules/footsteps { Footstep, Traveler, footstep, steps_each }
 import ../rules/stack { Fall, Stack }
-import ./arrows { Arrow, arrows_of }
+import ./arrows { Arrow, arrows_at_rest, arrows_of }
 
 pub type Journey {
   pub readonly crossing: Crossing,
@@ -15,9 +15,19 @@ pub type Journey {
   arrows_before: List<Arrow>,
   arrows_after: List<Arrow>,
 }
+  // A journey that has met a mishap is never also won.
+  claim @mishap is none or not @crossing.is_over()
+  // The arrows glide toward the pushes that bore the latest footstep.
+  claim if @crossing.held.last() is some(balance) {
+    site = @crossing.layout.site
+    feet = footstep(site, @crossing.held.size - 1).feet(site)
+    identical(@arrows_after, arrows_of(@crossing.layout, feet, balance))
+  }
 
 pub fn Journey.new(stack: Stack) -> Journey {
-  at_rest = arrows_of(stack.layout, stack.balance)
+  claim result.crossing.layout == stack.layout
+
+  at_rest = arrows_at_rest(stack)
   Journey { crossing: Crossing(stack), arrows_before: at_rest, arrows_after: at_rest }
 }
 
@@ -31,12 +41,17 @@ pub fn Journey.fall(self) -> Fall? {
 
 // However far this goes at once, it skips no footstep.
 pub fn Journey.advance(edit self, strides: F64) {
+  claim @crossing.layout == old @crossing.layout
+
   @progress += strides
   while @progress >= 1.0 and not @has_ended() { @begin_stride() }
   @progress = min(@progress, 1.0)
 }
 
 fn Journey.begin_stride(edit self) {
+  proved require @mishap is none and not @crossing.is_over()
+
+  feet = @crossing.next_step().feet(@crossing.layout.site)
   @mishap = @crossing.step()
 
   // Nobody steps into open water, or off a ledge.
@@ -44,7 +59,9 @@ fn Journey.begin_stride(edit self) {
   @strides += 1
   @progress -= 1.0
   @arrows_before = @arrows_after
-  if @crossing.held.last() is some(balance) { @arrows_after = arrows_of(@crossing.layout, balance) }
+  if @mishap is none and @crossing.held.last() is some(balance) {
+    @arrows_after = arrows_of(@crossing.layout, feet, balance)
+  }
 }
 
 // The last marked footstep that was tried. The donkey's front hooves may be beyond that.

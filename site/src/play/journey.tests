@@ -1,4 +1,6 @@
+import ../rules/fords
 import ../rules/samples { at, laid_out, slab }
+import ./stone { Stone, stones_of }
 
 fn onto_a_lever(counterweight: Int) -> Journey {
   Journey(Stack(laid_out([slab(6, 1, 4), slab(2, 1, counterweight)], [at(0, 4, 0), at(1, 4, 1)])))
@@ -28,4 +30,39 @@ test "the donkey's weight is where the donkey is" {
 
   // Its hind hooves are over the near support, and its front ones 2 along a span of 7.
   expect trip.arrows()[1].force.is_near(2.0 + 4.0 * 2.0 / 7.0, 1e-9)
+}
+
+// Goes only by what's in the picture. Each foot is its `x` and its weight.
+fn expect_balanced(stones: [Stone], feet: [(F64, F64)], shown: [Arrow]) {
+  for it in stones {
+    var forces: List<(F64, F64)> = [(it.center.x, -F64(it.weight))]
+    for (x, weight) in feet {
+      below = stones.filter(other => (x - other.center.x).abs() < other.size.x / 2.0)
+      if below.max_by(other => other.center.y)?.slab == it.slab { forces.push((x, -weight)) }
+    }
+
+    for arrow in shown {
+      if arrow.upper == it.slab { forces.push((arrow.tip.x, arrow.force)) }
+      if arrow.lower == it.slab { forces.push((arrow.tip.x, -arrow.force)) }
+    }
+
+    expect forces.sum(((_, force)) => force).abs() < 1e-9
+    expect forces.sum(((x, force)) => x * force).abs() < 1e-9
+  }
+}
+
+test "at each footstep of each ford, the arrows balance the travelers where they're seen" {
+  ford = fords.all[each(0..fords.all.size)]
+  built = Stack.rebuild(ford.site, ford.plan) else panic("the plan stands")
+  hooves = F64(ford.site.hoof_weight)
+  var trip = Journey(built)
+  expect_balanced(stones_of(built.layout), [], trip.arrows())
+  while not trip.has_ended() {
+    trip.advance(1.0)
+    (walker, donkey) = (trip.position(:walker) + 0.5, trip.position(:donkey) + 0.5)
+    feet = [(walker, 3.0), (donkey, hooves), (donkey - 2.0, hooves)]
+    expect_balanced(stones_of(built.layout), feet, trip.arrows())
+  }
+
+  expect trip.position(:donkey) == F64(ford.site.width + 1)
 }

@@ -1,7 +1,7 @@
 // What there is to see just now.
 import ../picture/masonry { Outline, OutlineKind }
 import ../picture/scene { Scene }
-import ../play/arrows { arrows_of, with_clear_label }
+import ../play/arrows { arrows_at_rest, with_clear_label }
 import ../play/journey { Journey, waiting_place }
 import ../play/party { Party }
 import ../play/path { marks }
@@ -20,7 +20,7 @@ live hinted: List<Stone> = if works.hint is some(place) {
 }
 
 pub live doomed = @laid.filter(it => holding.standing.layout.placement_of(it.slab) is none)
-pub live resting_arrows = arrows_of(holding.standing.layout, holding.standing.balance)
+pub live resting_arrows = arrows_at_rest(holding.standing)
 pub live marked = marks(holding.standing.layout, trial.journey)
 
 live outlines = outlined(@laid.filter(it => it.slab == holding.slab), :landing)
