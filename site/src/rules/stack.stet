@@ -1,9 +1,9 @@
 // A layout that has been judged, and either stands or falls.
 import ./layout { Layout }
-import ./loading { Foot, loaded }
+import ./loading { Foot, loaded, underfoot }
 import ./site { Placement, Site }
 import ./solver { judge, moving_slabs }
-import ./statics { Balance, Collapse, is_balance, is_collapse }
+import ./statics { Balance, Collapse, Motion, is_balance, is_collapse, moves }
 
 // Whatever the player has built is kept as one of these, so it always has pushes that hold it up.
 pub type Stack { pub readonly layout: Layout, pub readonly balance: Balance }
@@ -15,6 +15,7 @@ pub type Fall {
   pub readonly collapse: Collapse,
 }
   claim is_collapse(loaded(@layout, @feet), @collapse)
+  claim @collapse.motions.size == @layout.laid.size
 
 // Fails with a Fall if the layout can't bear its own weight.
 pub fn Stack.new(take layout: Layout) -> Stack {
@@ -37,6 +38,7 @@ pub fn Stack.rebuild(take site: Site, placements: [Placement]) -> Stack? {
 // Returns the pushes that hold up both the layout and these feet, or fails with a Fall.
 pub fn bear(layout: Layout, feet: [Foot]) -> Balance {
   claim if succeeds { is_balance(loaded(layout, feet), result) }
+  claim if fails fall { fall.layout == layout and fall.feet == feet }
   claim fails == (judge(loaded(layout, feet)) is :falls(_))
 
   match judge(loaded(layout, feet)) {
@@ -51,9 +53,62 @@ pub fn Fall.first_slab(self) -> Placement {
   moving.min_by(placement => placement.bottom) else panic("a collapse moves something")
 }
 
-// What's left once the slabs that move have gone, and any that they were holding in place.
+// What's left once the slabs that move have gone, and any others that can't stand without them or
+// under a foot of their own.
 pub fn Fall.survivors(self) -> Stack {
+  // No slab is added or shifted, and none that moves is left.
+  claim result.layout.site == @layout.site
+  claim every placement in result.layout.laid { @layout.laid.has(placement) }
+  claim every index, placement in @layout.laid {
+    if moves(@collapse.motions, index) { not result.layout.laid.has(placement) }
+  }
+
+  // All the others are left, unless they have a fall of their own.
+  claim if @settle() returns rest { result.layout == rest.layout }
+  claim if @settle() fails next { result.layout == next.survivors().layout }
+
+  @settle() catch next { next.survivors() }
+}
+
+// The slabs that don't move have to bear any foot that's still on them, and then stand alone. This
+// fails with their Fall if they can't.
+fn Fall.settle(self) -> Stack {
+  claim if succeeds { result.layout == @unmoved() }
+  claim if succeeds and not @firm_feet().is_empty() { bear(@unmoved(), @firm_feet()) succeeds }
+  claim if fails next {
+    next.layout == @unmoved() and (next.feet == @firm_feet() or next.feet.is_empty())
+  }
+
+  (rest, feet) = (@unmoved(), @firm_feet())
+  if not feet.is_empty() { _ = bear(rest, feet) }
+  Stack(rest)
+}
+
+fn Fall.unmoved(self) -> Layout {
+  claim result.site == @layout.site
+  claim every placement in result.laid { @layout.laid.has(placement) }
+  claim every index, placement in @layout.laid {
+    result.laid.has(placement) != moves(@collapse.motions, index)
+  }
+
   var rest = @layout
-  for index in moving_slabs(@collapse) { rest = rest.without(@layout.laid[index].slab) }
-  Stack(rest) catch next { next.survivors() }
+  for index, placement in @layout.laid {
+    if @collapse.motions[index] != Motion {} { rest = rest.without(placement.slab) }
+  }
+
+  rest
+}
+
+// The feet that are on a slab that doesn't move.
+fn Fall.firm_feet(self) -> List<Foot> {
+  claim result == @feet.filter(foot => {
+    underfoot(@layout.blocks(), foot.column) is some(index)
+      and index < @layout.laid.size
+      and not moves(@collapse.motions, index)
+  })
+
+  blocks = @layout.blocks()
+  @feet.filter(foot => {
+    underfoot(blocks, foot.column) is some(index) and @collapse.motions.get(index) == Motion {}
+  })
 }

@@ -1,4 +1,4 @@
-import ./samples { at, brook, fall_of, laid_out, slab }
+import ./samples { at, brook, fall_of, laid_out, outcome, slab }
 
 test "a slab that slips off the top leaves the one below" {
   fall = fall_of(laid_out([slab(6, 1, 20), slab(4, 1, 1)], [at(0, 2, 0), at(1, 7, 1)]), [])
@@ -17,6 +17,21 @@ test "a plank follows the counterweight that's knocked off its tail" {
   fall = fall_of(lever, [Foot { column: 3, weight: 1 }])
   expect fall.first_slab() == at(1, 3, 1)
   expect fall.survivors().layout.laid.is_empty()
+}
+
+test "if the donkey tips one slab with its front hooves and another with its hind, both go" {
+  pile = [slab(8, 1, 4), slab(2, 1, 9), slab(3, 1, 3), slab(3, 1, 3)]
+  ledges = laid_out(pile, [at(0, 6, 0), at(1, 17, 0), at(2, 12, 1), at(3, 16, 1)])
+  expect outcome(ledges).starts_with("donkey at 16:")
+  fall = fall_of(ledges, [Foot { column: 16, weight: 4 }, Foot { column: 14, weight: 4 }])
+  expect fall.survivors().layout.laid == [at(0, 6, 0), at(1, 17, 0)]
+}
+
+test "a foot that goes down with its slab doesn't then weigh on the one below" {
+  pile = [slab(6, 1, 4), slab(1, 1, 1), slab(6, 1, 1)]
+  shelves = laid_out(pile, [at(0, 4, 0), at(1, 5, 1), at(2, 3, 2)])
+  fall = fall_of(shelves, [Foot { column: 8, weight: 3 }])
+  expect fall.survivors().layout.laid == [at(0, 4, 0), at(1, 5, 1)]
 }
 
 test "only placements that fit and stand are rebuilt" {

@@ -68,6 +68,10 @@ pub spec fn is_balance(structure: Structure, balance: Balance) -> Bool {
     and (every slab in 0..structure.loose { is_at_rest(structure, balance, slab) })
 }
 
+pub spec fn moves(motions: [Motion], block: Int) -> Bool {
+  0 <= block < motions.size and (motions[block].lift != 0 or motions[block].tilt != 0)
+}
+
 // The ground never moves.
 pub spec fn rise(motions: [Motion], block: Int, x: Int) -> Int {
   if 0 <= block < motions.size { motions[block].lift + motions[block].tilt * x } else { 0 }
