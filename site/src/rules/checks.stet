@@ -1,8 +1,8 @@
 // The solver only proposes an answer. These checks decide whether it's right.
 import ./block { Block }
 import ./statics {
-  Balance, Collapse, Motion, Push, Structure, grain, is_at_rest, is_balance, is_collapse, is_push,
-  rise, stays_clear,
+  Balance, Collapse, Motion, Push, Structure, grain, is_at_rest, is_balance, is_balance_of,
+  is_collapse, is_push, rise, stays_clear,
 }
 
 pub fn balances(structure: Structure, balance: Balance) -> Bool {
@@ -11,6 +11,14 @@ pub fn balances(structure: Structure, balance: Balance) -> Bool {
   balance.scale > 0
     and balance.pushes.all(push => can_push(structure, push))
     and every slab in 0..structure.loose { rests(structure, balance, slab) }
+}
+
+pub fn balances_some(structure: Structure, balance: Balance, free: [Int]) -> Bool {
+  claim result == is_balance_of(structure, balance, free)
+
+  balance.scale > 0
+    and balance.pushes.all(push => can_push(structure, push))
+    and free.all(slab => rests(structure, balance, slab))
 }
 
 pub fn collapses(structure: Structure, collapse: Collapse) -> Bool {

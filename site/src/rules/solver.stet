@@ -1,8 +1,11 @@
 // Finds the pushes that hold a stack up, or else the way that it falls.
-import ./checks { balances, collapses, shared_ends }
+import ./checks { balances, balances_some, collapses, shared_ends }
 import ./simplex
-import ./statics { Balance, Collapse, Motion, Push, Structure, grain, is_balance, is_collapse }
-import ./virtual_work { nothing_holds_a_collapse }
+import ./statics {
+  Balance, Collapse, Motion, Push, Structure, grain, is_balance, is_collapse, is_minimal, is_needed,
+  is_within, moves, is_balance_of,
+}
+import ./virtual_work { nothing_holds_a_collapse, nothing_holds_what_moves }
 
 // A contact may push at five evenly spaced points. Its two ends would be enough to decide whether
 // the stack stands. But many balances may be possible, and with these costs the one that's chosen
@@ -17,6 +20,7 @@ type Point { upper: Int, lower: Int, x: Int, cost: Size }
 pub fn judge(structure: Structure) -> Verdict {
   claim if result is :stands(balance) { is_balance(structure, balance) }
   claim if result is :falls(collapse) { is_collapse(structure, collapse) }
+  claim if result is :falls(collapse) { is_minimal(structure, collapse) }
 
   match propose(structure, List.filled_by(structure.loose, slab => slab)) {
     :stands(balance) => {
@@ -41,17 +45,54 @@ pub proof fn falls_are_fair(structure: Structure, balance: Balance) {
 // A collapse may happen to move slabs that have no part in it, such as one that's balanced on the
 // other bank. This holds each slab still in turn, and leaves it so if the rest fall anyway.
 fn narrowed(structure: Structure, take proposed: Collapse) -> Collapse {
+  claim is_minimal(structure, result)
+
   var collapse = proposed
   for slab in 0..structure.loose {
+    invariant every done in 0..slab {
+      if moves(collapse.motions, done) { is_needed(structure, collapse, done) }
+    }
+
     if collapse.motions[slab] == Motion {} { continue }
-    others = moving_slabs(collapse).filter(other => other != slab)
-    if propose(structure, others) is :falls(smaller) { collapse = smaller }
+    if sparing(structure, collapse, slab) is some(smaller) { collapse = smaller }
   }
 
   collapse
 }
 
+// Proposes a part of the collapse in which this slab is still. If there's none, the pushes that
+// show it are checked.
+fn sparing(structure: Structure, collapse: Collapse, slab: Int) -> Collapse? {
+  claim if result is some(part) { is_within(part, collapse) and not moves(part.motions, slab) }
+  claim if result is none { is_needed(structure, collapse, slab) }
+
+  others = moving_slabs(collapse).filter(other => other != slab)
+  match propose(structure, others) {
+    :falls(part) => part
+    :stands(balance) => {
+      if not balances_some(structure, balance, others) {
+        panic("the solver's pushes don't balance")
+      }
+
+      prove every part: Collapse {
+        if is_collapse(structure, part) and is_within(part, collapse) { moves(part.motions, slab) }
+      } by {
+        if not moves(part.motions, slab) {
+          nothing_holds_what_moves(structure, part, balance, others)
+        }
+      }
+
+      none
+    }
+  }
+}
+
 pub fn moving_slabs(collapse: Collapse) -> List<Int> {
+  claim every slab in result { moves(collapse.motions, slab) }
+  claim every slab in 0..collapse.motions.size {
+    if moves(collapse.motions, slab) { result.has(slab) }
+  }
+
   slabs = List.filled_by(collapse.motions.size, slab => slab)
   slabs.filter(slab => collapse.motions[slab] != Motion {})
 }
@@ -59,6 +100,12 @@ pub fn moving_slabs(collapse: Collapse) -> List<Int> {
 // Each free slab gives two equations, which balance the leverage about each of its ends. The other
 // slabs are taken to be as firm as the ground.
 fn propose(structure: Structure, free: [Int]) -> Verdict {
+  claim if result is :falls(collapse) {
+    every slab in 0..collapse.motions.size {
+      if moves(collapse.motions, slab) { free.has(slab) }
+    }
+  }
+
   points = contact_points(structure)
   columns = points.map(point => simplex.Column {
     entries: free.flat_map(slab => leverage_of_push(structure, slab, point)),

@@ -3,7 +3,8 @@ import ./layout { Layout }
 import ./loading { Foot, loaded, underfoot }
 import ./site { Placement, Site }
 import ./solver { judge, moving_slabs }
-import ./statics { Balance, Collapse, Motion, is_balance, is_collapse, moves }
+import ./statics { Balance, Collapse, Motion, dips, is_balance, is_collapse, is_minimal, moves }
+import ./virtual_work { needed_slab_dips }
 
 // Whatever the player has built is kept as one of these, so it always has pushes that hold it up.
 pub type Stack { pub readonly layout: Layout, pub readonly balance: Balance }
@@ -15,6 +16,7 @@ pub type Fall {
   pub readonly collapse: Collapse,
 }
   claim is_collapse(loaded(@layout, @feet), @collapse)
+  claim is_minimal(loaded(@layout, @feet), @collapse)
   claim @collapse.motions.size == @layout.laid.size
 
 // Fails with a Fall if the layout can't bear its own weight.
@@ -49,8 +51,30 @@ pub fn bear(layout: Layout, feet: [Foot]) -> Balance {
 
 // The first slab to lose its support is the lowest one that moves. The rest go because it does.
 pub fn Fall.first_slab(self) -> Placement {
+  claim @layout.laid.has(result)
+  claim every index, placement in @layout.laid {
+    if moves(@collapse.motions, index) {
+      result.bottom <= placement.bottom
+    } else {
+      result != placement
+    }
+  }
+
   moving = moving_slabs(@collapse).map(index => @layout.laid[index])
   moving.min_by(placement => placement.bottom) else panic("a collapse moves something")
+}
+
+// The slab that's named does lose its support: it goes down, though nothing that's under it moves.
+pub proof fn first_slab_tips(fall: Fall, index: Size) {
+  require every foot in fall.feet { foot.weight >= 0 }
+  require fall.layout.laid.get(index) == fall.first_slab()
+  claim if loaded(fall.layout, fall.feet) returns structure {
+    dips(fall.collapse.motions[index], structure.blocks[index])
+  }
+
+  if loaded(fall.layout, fall.feet) returns structure {
+    needed_slab_dips(structure, fall.collapse, index)
+  }
 }
 
 // What's left once the slabs that move have gone, and any others that can't stand without them or

@@ -1,3 +1,5 @@
+import ./contacts { contacts_of }
+import ./fords
 import ./samples { at, brook, fall_of, laid_out, outcome, slab }
 
 test "a slab that slips off the top leaves the one below" {
@@ -40,4 +42,31 @@ test "only placements that fit and stand are rebuilt" {
   expect Stack.rebuild(site, [at(0, 5, 0)]) is none
   expect Stack.rebuild(site, [at(0, 1, 1)]) is none
   expect Stack.rebuild(site, [at(0, 4, 0), at(0, 10, 0)]) is none
+}
+
+type FordIndex = Int where 0 <= it < 8
+type Column = Int where 0 <= it < 12
+
+// Crowding a whole pile onto one bank gives the most contacts, and so the largest fractions. The
+// proofs leave out a panic, such as an overflow or an answer that fails its check.
+test "a ford's whole pile in one heap is judged under the donkey, and any fall is followed through" (
+  index: FordIndex,
+  drops: [(Column, Bool); 12],
+  hooves: Column,
+) {
+  set_time_limit(120s)
+  var heap = Layout(fords.all[index].site)
+  weight = heap.site.hoof_weight
+  feet = [Foot { column: hooves, weight }, Foot { column: hooves - 2, weight }]
+  for which, (left, is_turned) in drops[..heap.site.pile.size] {
+    place = heap.landing(Placement { slab: which, left, bottom: 9, is_turned }) else continue
+    heap = heap.adding(place) else panic("a landing has room")
+    balance = bear(heap, feet) catch fall {
+      heap = fall.survivors().layout
+      expect not heap.laid.has(fall.first_slab())
+      continue
+    }
+
+    expect contacts_of(loaded(heap, feet), balance).size >= heap.laid.size
+  }
 }

@@ -68,6 +68,13 @@ pub spec fn is_balance(structure: Structure, balance: Balance) -> Bool {
     and (every slab in 0..structure.loose { is_at_rest(structure, balance, slab) })
 }
 
+// The same, if all but the free slabs are taken to be as firm as the ground.
+pub spec fn is_balance_of(structure: Structure, balance: Balance, free: [Int]) -> Bool {
+  balance.scale > 0
+    and (every push in balance.pushes { is_push(structure, push) })
+    and (every slab in free { is_at_rest(structure, balance, slab) })
+}
+
 pub spec fn moves(motions: [Motion], block: Int) -> Bool {
   0 <= block < motions.size and (motions[block].lift != 0 or motions[block].tilt != 0)
 }
@@ -97,4 +104,31 @@ pub spec fn is_collapse(structure: Structure, collapse: Collapse) -> Bool {
         stays_clear(structure, collapse.motions, upper, lower)
       }
     })
+}
+
+// Every slab that moves in the part also moves in the whole.
+pub spec fn is_within(part: Collapse, whole: Collapse) -> Bool {
+  every slab in 0..part.motions.size {
+    if moves(part.motions, slab) { moves(whole.motions, slab) }
+  }
+}
+
+// If this slab were held still, the others that move in the collapse couldn't fall.
+pub spec fn is_needed(structure: Structure, collapse: Collapse, slab: Int) -> Bool {
+  every other: Collapse {
+    if is_collapse(structure, other) and is_within(other, collapse) { moves(other.motions, slab) }
+  }
+}
+
+// The collapse moves no slab that has no part in it.
+pub spec fn is_minimal(structure: Structure, collapse: Collapse) -> Bool {
+  every slab in 0..structure.loose {
+    if moves(collapse.motions, slab) { is_needed(structure, collapse, slab) }
+  }
+}
+
+// One end of the block at least goes down.
+pub spec fn dips(motion: Motion, block: Block) -> Bool {
+  motion.lift + motion.tilt * grain * block.left < 0
+    or motion.lift + motion.tilt * grain * block.right < 0
 }

@@ -4,8 +4,8 @@
 // to lift the loads. In a collapse the loads sink, so that work is negative. But a push can't do
 // negative work, since the stones that it's between only ever part.
 import ./statics {
-  Balance, Collapse, Load, Motion, Push, Structure, downward, is_at_rest, is_balance, is_collapse,
-  rise, upward,
+  Balance, Collapse, Load, Motion, Push, Structure, downward, is_at_rest, is_balance, is_balance_of,
+  is_collapse, dips, grain, is_needed, is_within, moves, rise, stays_clear, upward,
 }
 
 spec fn push_work(motions: [Motion], push: Push) -> Int {
@@ -26,9 +26,32 @@ pub proof fn nothing_holds_a_collapse(structure: Structure, collapse: Collapse, 
   }
 }
 
+// Nor can pushes hold up just the slabs that move, however firm the others are.
+pub proof fn nothing_holds_what_moves(
+  structure: Structure,
+  collapse: Collapse,
+  balance: Balance,
+  free: [Int],
+) {
+  require is_collapse(structure, collapse)
+  require every slab in 0..structure.loose {
+    if moves(collapse.motions, slab) { free.has(slab) }
+  }
+
+  claim not is_balance_of(structure, balance, free)
+
+  if is_balance_of(structure, balance, free) {
+    works_match(structure, balance, collapse.motions)
+    prove every push in balance.pushes { push_work(collapse.motions, push) >= 0 }
+  }
+}
+
 // This sets the slabs moving one at a time.
 proof fn works_match(structure: Structure, balance: Balance, motions: [Motion]) {
-  require every slab in 0..motions.size { is_at_rest(structure, balance, slab) }
+  require every slab in 0..motions.size {
+    if moves(motions, slab) { is_at_rest(structure, balance, slab) }
+  }
+
   claim balance.pushes.sum(push => push_work(motions, push))
     == balance.scale * structure.loads.sum(load => load_work(motions, load))
 
@@ -37,7 +60,7 @@ proof fn works_match(structure: Structure, balance: Balance, motions: [Motion]) 
     works_match(structure, balance, motions[..last])
     work_of_pushes_on_last(balance.pushes, motions, last)
     work_of_loads_on_last(structure.loads, motions, last)
-    prove is_at_rest(structure, balance, last)
+    prove if moves(motions, last) { is_at_rest(structure, balance, last) }
   }
 }
 
@@ -62,5 +85,40 @@ proof fn work_of_loads_on_last(loads: [Load], motions: [Motion], last: Int) {
 
   if loads.size > 0 {
     work_of_loads_on_last(loads[..loads.size - 1], motions, last)
+  }
+}
+
+// A slab whose supports are still is only needed if it dips. If it only rose, the collapse would go
+// at least as well without it.
+pub proof fn needed_slab_dips(structure: Structure, collapse: Collapse, slab: Size) {
+  require is_collapse(structure, collapse), slab < structure.loose
+  require is_needed(structure, collapse, slab)
+  require every lower, support in structure.blocks {
+    if support.top == structure.blocks[slab].bottom { not moves(collapse.motions, lower) }
+  }
+
+  require every load in structure.loads {
+    block = structure.blocks[slab]
+    if load.block == slab {
+      load.weight >= 0 and grain * block.left <= load.x <= grain * block.right
+    }
+  }
+
+  claim dips(collapse.motions[slab], structure.blocks[slab])
+
+  (motions, block) = (collapse.motions, structure.blocks[slab])
+  if not dips(motions[slab], block) {
+    prove every x: Int {
+      if grain * block.left <= x <= grain * block.right { rise(motions, slab, x) >= 0 }
+    }
+
+    part = Collapse { motions: motions.with_item_at(slab, Motion {}) }
+    sum_le(structure.loads, load => load_work(part.motions, load), load => load_work(motions, load))
+    prove every upper in 0..structure.loose {
+      every lower in 0..structure.blocks.size { stays_clear(structure, part.motions, upper, lower) }
+    }
+
+    prove is_collapse(structure, part)
+    prove is_within(part, collapse)
   }
 }
