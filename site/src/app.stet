@@ -37,7 +37,7 @@ view Page() {
           <p class="tally">"{@used} laid · three stars for {works.ford.plan.size}"</p>
         </hgroup>
         <Stage/>
-        if trial.is_won { <Triumph/> }
+        if trial.won is some(won) { <Triumph won={won}/> }
       </section>
       <section class="yard">
         <Toolbar/>

@@ -1,6 +1,7 @@
 // The way from ford to ford: a tab for each, and the card that's shown when one is crossed.
 import widgets/tabs
 import ./rules/fords
+import ./rules/win { Win }
 import ./state/moves
 import ./state/works
 
@@ -26,7 +27,7 @@ view Stars(count: Int) {
   </span>
 }
 
-pub view Triumph() {
+pub view Triumph(won: Win) {
   // After the last ford, the way leads back to any that was skipped.
   live next: Int? = if works.ford_index + 1 < fords.all.size {
     works.ford_index + 1
@@ -35,7 +36,7 @@ pub view Triumph() {
   }
 
   <div class="triumph">
-    <Stars count={works.ford.stars(works.built.layout.laid.size)}/>
+    <Stars count={won.stars()}/>
     if @next is some(index) {
       <button class="primary" on.click={moves.visit(index)}>"On to {fords.all[index].name}"</button>
     } else {

@@ -1,12 +1,21 @@
-import json
+import json { Json }
 import test_tabs { BrowserTab, css, wait }
-import ./play/progress { Progress }
 import ./player {
   drop, finish_the_brook, laid_count, light, open_game, plank, send_over, status, visit,
 }
 import ./rules/samples { at }
+import ./rules/site { Placement }
 
 with test_tabs
+
+// What the browser keeps. Unlike a Progress, it can be given stars that weren't earned.
+data Save {
+  last_visited: Text = "",
+  laid: Map<Text, List<Placement>> = Map(),
+  fewest: Map<Text, Int> = Map(),
+}
+
+Save is Json
 
 fn stars_at(tab: BrowserTab, number: Int) -> Text {
   tab.name_of(css("[role=tab]:nth-child({number}) .stars"))
@@ -59,7 +68,7 @@ test "leaving a ford calls off its crossing, and drops the slab in hand" {
 
 test "the last ford leads back to one that was skipped, or else counts up the stars" {
   last = fords.all[7]
-  var saved = Progress { last_visited: last.name }
+  var saved = Save { last_visited: last.name }
   saved.laid[last.name] = last.plan
   skipped = each(0, 1)
   for ford in fords.all[skipped..7] { saved.fewest[ford.name] = ford.plan.size + 1 }
@@ -79,8 +88,25 @@ test "two tabs keep each other's progress" {
   expect stars_at(first, 1) == "3 stars" and stars_at(second, 1) == "3 stars"
 }
 
+test "stars are for the stack that was crossed, though another tab builds there meanwhile" {
+  first = open_game()
+  finish_the_brook(first)
+  drop(first, light, 18.0)
+  second = open_game()
+  first.click("Send them over")
+  wait(2s)
+  second.click("Start over")
+  first.click("Hurry")
+  wait(3s)
+  expect stars_at(first, 1) == "2 stars" and stars_at(second, 1) == "2 stars"
+
+  // The other tab's was the later move.
+  first.reload()
+  expect laid_count(first) == 2 and stars_at(first, 1) == "2 stars"
+}
+
 test "a save that breaks the rules is set aside" {
-  var saved = Progress { last_visited: "Atlantis" }
+  var saved = Save { last_visited: "Atlantis" }
   saved.laid["The Brook"] = [
     at(0, 0, 0),
     at(1, 0, 1),
@@ -91,7 +117,7 @@ test "a save that breaks the rules is set aside" {
 }
 
 test "the mason can be beaten, with a plank whose ends rest right over the banks' edges" {
-  var saved = Progress {}
+  var saved = Save {}
   saved.laid["The Brook"] = [at(4, 6, 0), at(1, 12, 0), at(0, 7, 1)]
   tab = open_with(json.encode(saved))
   send_over(tab)

@@ -3,6 +3,7 @@
 import ../rules/crossing { Crossing, Mishap }
 import ../rules/footsteps { Footstep, Traveler, footstep, steps_each }
 import ../rules/stack { Fall, Stack }
+import ../rules/win { Win }
 import ./arrows { Arrow, arrows_at_rest, arrows_of }
 
 pub type Journey {
@@ -37,6 +38,12 @@ pub fn Journey.has_ended(self) -> Bool {
 
 pub fn Journey.fall(self) -> Fall? {
   if @has_ended() and @mishap is some(:fell(it)) { it } else { none }
+}
+
+pub fn Journey.won(self) -> Win? {
+  claim if result is some(it) { it.crossing == @crossing and @mishap is none }
+
+  if @has_ended() { Win.of(@crossing) } else { none }
 }
 
 // However far this goes at once, it skips no footstep.

@@ -3,15 +3,23 @@ import json { Json }
 import ../rules/fords { Ford }
 import ../rules/site { Placement }
 import ../rules/stack { Stack }
+import ../rules/win { Win }
 
 // Fords are known by their names. `fewest` has the fewest slabs that each has been crossed on.
-pub data Progress {
-  last_visited: Text = "",
-  laid: Map<Text, List<Placement>> = Map(),
+// It's private, so that other modules can change it only with a Win.
+pub type Progress {
+  pub last_visited: Text = "",
+  pub laid: Map<Text, List<Placement>> = Map(),
   fewest: Map<Text, Int> = Map(),
 }
 
 pub Progress is Json
+
+pub fn Progress.new() -> Progress {
+  claim result.fewest.is_empty()
+
+  Progress {}
+}
 
 pub fn Progress.ford_index(self) -> Int {
   fords.all.find_where(ford => ford.name == @last_visited) else 0
@@ -24,13 +32,30 @@ pub fn Progress.stack_at(self, ford: Ford) -> Stack {
 }
 
 pub fn Progress.stars_at(self, ford: Ford) -> Int {
+  claim if @fewest.get(ford.name) is some(slabs) {
+    result == ford.stars(slabs)
+  } else {
+    result == 0
+  }
+
   ford.stars(@fewest.get(ford.name) else return 0)
 }
 
-pub fn Progress.record_win(edit self, name: Str, slabs: Int) {
+pub fn Progress.record_win(edit self, won: Win) {
+  spec name = won.ford.name
+  spec slabs = won.crossing.layout.laid.size
   claim @fewest.get(name) == min(slabs, (old @fewest).get(name) else slabs)
 
-  @fewest[name] = min(slabs, @fewest.get(name) else slabs)
+  // The ford gets the stars for the stack that was crossed, unless it had more. No other gets any.
+  claim @stars_at(won.ford) == max(old @stars_at(won.ford), won.ford.stars(slabs))
+  claim every other: Text {
+    other == name or @fewest.get(other) == (old @fewest).get(other)
+  }
+
+  claim identical(@laid, old @laid)
+
+  edit best = @fewest.get_or_insert(won.ford.name, won.slabs())
+  best = min(best, won.slabs())
 }
 
 pub fn opening_stack(ford: Ford) -> Stack {

@@ -1,10 +1,10 @@
 // What the page says about slabs and what happens to them.
 import ../rules/crossing { Mishap }
 import ../rules/footsteps { Footstep, highest_step }
-import ../rules/fords { Ford }
 import ../rules/layout { Layout }
 import ../rules/site { Placement, Site, Slab }
 import ../rules/stack { Fall }
+import ../rules/win { Win }
 import ./arrows { Arrow }
 
 pub fn slab_name(slab: Slab) -> Text {
@@ -59,7 +59,8 @@ pub fn describe_mishap(step: Footstep, mishap: Mishap) -> Text {
   }
 }
 
-pub fn describe_win(ford: Ford, used: Int) -> Text {
+pub fn describe_win(won: Win) -> Text {
+  (ford, used) = (won.ford, won.slabs())
   comparison = match (used - ford.plan.size).sign() {
     1 => "The mason can do it with {ford.plan.size}."
     0 => "The mason would have used as many."

@@ -12,6 +12,8 @@ pub data Ford { name: Text, story: Text, site: Site, plan: List<Placement>, head
 
 // Three stars are for matching the mason, two for one slab more, and one for any other crossing.
 pub fn Ford.stars(self, slabs_used: Int) -> Int {
+  claim result == max(1, 3 - max(0, slabs_used - @plan.size))
+
   if slabs_used <= @plan.size { 3 } else if slabs_used == @plan.size + 1 { 2 } else { 1 }
 }
 

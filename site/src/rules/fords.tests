@@ -26,6 +26,10 @@ test "stars go by how many more slabs than the mason were used" {
   expect [3, 4, 5, 6, 9].map(used => all[0].stars(used)) == [3, 3, 2, 1, 1]
 }
 
+test "no two fords share a site, since that's how a crossing's ford is found" {
+  expect all.all(ford => all.count(other => other.site == ford.site) == 1)
+}
+
 test "no two fords share a name, since that's what their progress is saved under" {
   expect Set.of(all.map(ford => ford.name)).size == all.size
 }

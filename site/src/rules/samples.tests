@@ -42,6 +42,16 @@ pub fn outcome(layout: Layout) -> Text {
   "over in {trip.held.size} steps"
 }
 
+// The crossing as it is when the travelers are over, or have been stopped.
+pub fn walked(built: Stack) -> Crossing {
+  var trip = Crossing(built)
+  while not trip.is_over() {
+    if trip.step() is not none { break }
+  }
+
+  trip
+}
+
 pub fn fall_of(layout: Layout, feet: [Foot]) -> Fall {
   _ = bear(layout, feet) catch fall { return fall }
   panic("it stood")

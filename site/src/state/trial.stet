@@ -3,6 +3,7 @@ import ../play/journey { Journey }
 import ../play/words
 import ../play/wreck { Wreck }
 import ../rules/stack { Fall }
+import ../rules/win { Win }
 import ./news
 import ./sound
 import ./works
@@ -20,7 +21,11 @@ pub var wreckage: Wreck? = none
 
 pub live is_under_way = @journey is some(trip) and not trip.has_ended()
 pub live fall = @journey?.fall()
-pub live is_won = @journey is some(trip) and trip.has_ended() and trip.crossing.is_over()
+pub live won = @journey?.won()
+pub live is_won = @won is not none
+
+// The travelers are only ever on the stack that's built.
+tested claim if @journey is some(trip) { trip.crossing.layout == works.built.layout }
 
 pub fn start() {
   @journey = Journey(works.built)
@@ -65,7 +70,8 @@ fn conclude(trip: Journey) {
     return news.tell(words.describe_mishap(trip.last_tried(), mishap), tone: :bad)
   }
 
-  works.record_win()
+  earned = trip.won() else panic("a journey ends in a mishap or a win")
+  works.record_win(earned)
   sound.fanfare()
-  news.tell(words.describe_win(works.ford, trip.crossing.layout.laid.size), tone: :good)
+  news.tell(words.describe_win(earned), tone: :good)
 }

@@ -4,8 +4,9 @@ import extra/undo
 import ../play/progress { Progress }
 import ../rules/fords
 import ../rules/stack { Stack }
+import ../rules/win { Win }
 
-live saved = storage.slot("dry-feet", Progress {})
+live saved = storage.slot("dry-feet", Progress())
 
 pub var ford_index = @saved.value.ford_index()
 pub var built = @saved.value.stack_at(fords.all[@ford_index])
@@ -49,10 +50,7 @@ pub fn step_forward() {
 
 pub fn ask_for_hint() { @wants_hint = true }
 
-pub fn record_win() {
-  (name, slabs) = (@ford.name, @built.layout.laid.size)
-  @saved.change(it => it.record_win(name, slabs))
-}
+pub fn record_win(won: Win) { @saved.change(it => it.record_win(won)) }
 
 fn save() {
   (name, laid) = (@ford.name, @built.layout.laid)
