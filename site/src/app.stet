@@ -4,6 +4,7 @@ import widgets/tabs
 import widgets/tooltips
 import ./help { Help }
 import ./pile { Pile }
+import ./play/building { Building }
 import ./route { FordTabs, Triumph }
 import ./stage { Stage }
 import ./state/keys
@@ -11,6 +12,12 @@ import ./state/sound
 import ./state/trial
 import ./state/works
 import ./toolbar { IconButton, Toolbar }
+
+// No handler goes around the proved move, which leaves what's built alone if it topples.
+claim never uses Building.replace except [Building.move_slab, works.start_over]
+
+// Nothing is saved in any other way, so no other handler can give stars or wipe them.
+claim never uses Storage.set except [works.record_win, works.save, works.visit, sound.toggle]
 
 view Page() {
   var shows_help = false

@@ -37,6 +37,17 @@ test "a slab that would fall is warned of, and is never part of what's built" {
   expect laid_count(tab) == 2
 }
 
+test "a laid slab whose move topples is back in its place, even after a reload" {
+  tab = open_game()
+  drop(tab, plank, 13.0)
+  pushes = tab.texts(css(".pushes li"))
+  drop(tab, "{plank}, laid", 12.0)
+  expect status(tab).starts_with("The {plank} lost its support.")
+  expect tab.texts(css(".pushes li")) == pushes
+  tab.reload()
+  expect tab.texts(css(".pushes li")) == pushes and seen_at(tab, 15.7, 0.5) == "sandstone"
+}
+
 test "taking a slab from the pile a second time moves it" {
   tab = open_game()
   drop(tab, heavy, 14.5)

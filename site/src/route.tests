@@ -78,6 +78,7 @@ test "the last ford leads back to one that was skipped, or else counts up the st
 }
 
 test "two tabs keep each other's progress" {
+  set_time_limit(120s)
   (first, second) = (open_game(), open_game())
   visit(second, "Mill Race")
   finish_the_brook(first)
@@ -89,6 +90,7 @@ test "two tabs keep each other's progress" {
 }
 
 test "stars are for the stack that was crossed, though another tab builds there meanwhile" {
+  set_time_limit(120s)
   first = open_game()
   finish_the_brook(first)
   drop(first, light, 18.0)

@@ -22,10 +22,10 @@ pub view Toolbar() {
 }
 
 view BuildingButtons() {
-  <IconButton label="Undo" disabled={not works.history.can_undo()} on.click={moves.undo()}>
+  <IconButton label="Undo" disabled={not works.can_undo} on.click={moves.undo()}>
     <Icon name={icons.undo_2}/>
   </IconButton>
-  <IconButton label="Redo" disabled={not works.history.can_redo()} on.click={moves.redo()}>
+  <IconButton label="Redo" disabled={not works.can_redo} on.click={moves.redo()}>
     <Icon name={icons.redo_2}/>
   </IconButton>
   <IconButton label="Start over" on.click={moves.start_over()}>

@@ -27,6 +27,8 @@ pub fn Progress.ford_index(self) -> Int {
 
 // If what was saved doesn't fit or doesn't stand, the player starts that ford afresh.
 pub fn Progress.stack_at(self, ford: Ford) -> Stack {
+  claim result.layout.site == ford.site
+
   placements = @laid.get(ford.name) else return opening_stack(ford)
   Stack.rebuild(ford.site, placements) else opening_stack(ford)
 }

@@ -114,6 +114,29 @@ pub fn Layout.without(take self, slab: Int) -> Layout {
   Layout { site: @site, laid }
 }
 
+// The slab is lifted if it's laid, and then laid at `to`, which must have room, or left on the
+// pile.
+pub fn Layout.moving(take self, slab: Int, to: Placement?) -> Layout {
+  claim result.site == @site
+  claim every placement: Placement {
+    result.laid.has(placement)
+      == (to == placement or (placement.slab != slab and @laid.has(placement)))
+  }
+
+  rest = @without(slab)
+  rest.adding(to else return rest) else panic("a landing has room")
+}
+
+// Whether the same slabs lie in the same places, in whatever order they were laid.
+pub fn Layout.is_same_as(self, other: Layout) -> Bool {
+  claim result
+    == (@site == other.site and every it: Placement { @laid.has(it) == other.laid.has(it) })
+
+  @site == other.site
+    and @laid.all(it => other.laid.has(it))
+    and other.laid.all(it => @laid.has(it))
+}
+
 // The slabs in the order that they were laid, and then the ground.
 pub fn Layout.blocks(self) -> List<Block> {
   claim result.size == @laid.size + @site.ground.size and result[@laid.size..] == @site.ground

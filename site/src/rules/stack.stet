@@ -22,6 +22,7 @@ pub type Fall {
 // Fails with a Fall if the layout can't bear its own weight.
 pub fn Stack.new(take layout: Layout) -> Stack {
   claim if succeeds { result.layout == layout }
+  claim if fails fall { fall.layout == layout and fall.feet.is_empty() }
 
   Stack { balance: bear(layout, []), layout }
 }
@@ -32,6 +33,10 @@ pub fn Stack.bare(take site: Site) -> Stack {
 
 // Returns none unless all of these fit, and stand together.
 pub fn Stack.rebuild(take site: Site, placements: [Placement]) -> Stack? {
+  claim if result is some(built) {
+    built.layout.site == site and built.layout.laid == placements
+  }
+
   var layout = Layout(site)
   for placement in placements { layout = try layout.adding(placement) }
   Stack(layout) catch _ { return none }

@@ -2,8 +2,6 @@
 import ../play/hand { Hand }
 import ../play/vector { Vector }
 import ../play/words
-import ../rules/layout { Layout }
-import ../rules/site { Placement }
 import ../rules/stack { Stack }
 import ./news
 import ./sound
@@ -16,13 +14,13 @@ pub live slab = @held?.slab
 pub live landing = if @held is some(it) { it.landing(works.built.layout) } else { none }
 
 // The layout that letting go would make, and the part of that which would stay up.
-pub live proposal = moved(works.built.layout, @slab, @landing)
-pub live standing = Stack(@proposal) catch fall { fall.survivors() }
-
-fn moved(from: Layout, lifted: Int?, to: Placement?) -> Layout {
-  rest = from.without(lifted else return from)
-  rest.adding(to else return rest) else panic("a landing has room")
+pub live proposal = if @slab is some(index) {
+  works.built.layout.moving(index, @landing)
+} else {
+  works.built.layout
 }
+
+pub live standing = Stack(@proposal) catch fall { fall.survivors() }
 
 pub fn pick_up(index: Int) {
   @held = Hand(works.built.layout, index)
@@ -54,13 +52,13 @@ pub fn put_back() {
 pub fn let_go() {
   Hand { slab: index, center, .. } = @held else return
   if center is not none and @landing is none { return }
-  next = @proposal
+  place = @landing
   @held = none
-  works.build(Stack(next) catch fall {
+  works.move_slab(index, place) catch fall {
     trial.topple(fall)
     news.tell(words.describe_slip(fall), tone: :bad)
     return
-  })
+  }
 
   sound.thud(works.ford.site.pile[index].weight)
 }

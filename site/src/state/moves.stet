@@ -1,5 +1,4 @@
 // The moves that change the whole scene. Each first ends whatever was going on.
-import ../play/progress { opening_stack }
 import ../play/words
 import ./holding
 import ./news
@@ -29,7 +28,7 @@ pub fn redo() {
 
 pub fn start_over() {
   interrupt()
-  works.build(opening_stack(works.ford))
+  works.start_over()
 }
 
 pub fn ask_for_hint() {
