@@ -13,7 +13,6 @@ pub fn contacts_of(structure: Structure, balance: Balance) -> List<Contact> {
 
   var contacts = idle_contacts(structure)
   for done, push in balance.pushes {
-    invariant has_each_contact_once(structure, contacts)
     invariant every contact in contacts { pushes_within(structure, contact) }
     invariant every slab in 0..structure.loose {
       force_on(contacts, slab) == balance.pushes[..done].sum(it => upward(it, slab))
@@ -38,8 +37,6 @@ fn idle_contacts(structure: Structure) -> List<Contact> {
 
   var contacts = List<Contact>()
   for upper in 0..structure.loose {
-    invariant has_contacts_before(structure, contacts, upper, 0)
-
     for lower, support in structure.blocks {
       invariant has_contacts_before(structure, contacts, upper, lower)
 

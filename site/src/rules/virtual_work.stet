@@ -40,10 +40,7 @@ pub proof fn nothing_holds_what_moves(
 
   claim not is_balance_of(structure, balance, free)
 
-  if is_balance_of(structure, balance, free) {
-    works_match(structure, balance, collapse.motions)
-    prove every push in balance.pushes { push_work(collapse.motions, push) >= 0 }
-  }
+  if is_balance_of(structure, balance, free) { works_match(structure, balance, collapse.motions) }
 }
 
 // This sets the slabs moving one at a time.
@@ -60,7 +57,6 @@ proof fn works_match(structure: Structure, balance: Balance, motions: [Motion]) 
     works_match(structure, balance, motions[..last])
     work_of_pushes_on_last(balance.pushes, motions, last)
     work_of_loads_on_last(structure.loads, motions, last)
-    prove if moves(motions, last) { is_at_rest(structure, balance, last) }
   }
 }
 
@@ -113,12 +109,9 @@ pub proof fn needed_slab_dips(structure: Structure, collapse: Collapse, slab: Si
     }
 
     part = Collapse { motions: motions.with_item_at(slab, Motion {}) }
-    sum_le(structure.loads, load => load_work(part.motions, load), load => load_work(motions, load))
-    prove every upper in 0..structure.loose {
-      every lower in 0..structure.blocks.size { stays_clear(structure, part.motions, upper, lower) }
-    }
 
+    // Holding the slab still lifts no load any faster.
+    sum_le(structure.loads, load => load_work(part.motions, load), load => load_work(motions, load))
     prove is_collapse(structure, part)
-    prove is_within(part, collapse)
   }
 }
