@@ -1,5 +1,5 @@
 import test_tabs { css, wait }
-import ./player { heavy, laid_count, open_game, plank, seen_at, status, visit }
+import ./player { finish_the_brook, heavy, laid_count, open_game, plank, seen_at, status, visit }
 
 with test_tabs
 
@@ -20,6 +20,16 @@ test "each contact has an arrow, which is also given in words" {
     "The ground pushes the 6 × 1 slab of weight 4 by 12, with room to spare.",
     "The 6 × 1 slab of weight 4 pushes the 2 × 1 slab of weight 8 by 8, with room to spare.",
   ]
+}
+
+test "all four arrows of a finished bridge are painted, on the slabs as well as on the banks" {
+  tab = open_game()
+  finish_the_brook(tab)
+
+  // The far bank bears 3 at column 13 and 9 at 14½, which is 12 at 14⅛.
+  for (x, y) in [(5.67, 0.0), (5.0, 1.0), (14.125, 0.0), (14.5, 1.0)] {
+    expect seen_at(tab, x, y - 0.3) == "green"
+  }
 }
 
 test "a ford can be crossed with the keyboard alone" {

@@ -49,6 +49,7 @@ pub fn obstacle(blocks: [Block], column: Int) -> Obstacle? {
   }
 
   claim if result is none { is_gentle(blocks, column) }
+  claim if result == :too_steep { not is_gentle(blocks, column) }
 
   height = surface(blocks, column) else return :open_water
   previous = try surface(blocks, column - 1)
