@@ -1,6 +1,7 @@
 // Plays a fall out in time: the slabs that the rules have doomed tumble, and the rest stay put.
 import ../rules/block { Block }
 import ../rules/footsteps { surface }
+import ../rules/layout { Layout }
 import ../rules/loading { underfoot }
 import ../rules/stack { Fall }
 import ./bodies { Body, Touch, rebound, touches }
@@ -21,16 +22,16 @@ const slack = 0.36
 
 pub data Splash { x: F64, size: F64, age: F64 = 0.0 }
 
+// A body that's first to go in a fall, and which way it turns. It slips past the bystanders, which
+// are standing slabs that never bore it, so that they can't wedge it in place.
+type Tipper { body: Int, turning: F64, bystanders: List<Int> }
+
 // There's a body for each stone, then for each piece of ground, and last for a traveler who falls.
 pub type Wreck {
   stones: List<Stone>,
   bodies: List<Body>,
   has_traveler: Bool,
-  // The body that tips first, and which way it turns.
-  first: Int,
-  turning: F64,
-  // It slips past these standing slabs, which never bore it, so that they can't wedge it in place.
-  bystanders: List<Int>,
+  tippers: List<Tipper>,
   pub readonly splashes: List<Splash> = [],
   pub readonly seconds: F64 = 0.0,
 }
@@ -50,14 +51,26 @@ pub fn Wreck.new(fall: Fall) -> Wreck {
   })
 
   if lost_foot is some(foot) { all.push(traveler_body(fall, foot.column)) }
+  var tippers: List<Tipper> = [Tipper(fall, fall.layout, all)]
+
+  // The donkey's other hooves may tip a slab of their own.
+  if fall.sequel() is some(next) and not next.feet.is_empty() {
+    tippers.push(Tipper(next, fall.layout, all))
+  }
+
+  Wreck { stones, bodies: all, has_traveler: lost_foot is not none, tippers }
+}
+
+// The bodies are those of `whole`, and the fall may be of just a part of that.
+fn Tipper.new(fall: Fall, whole: Layout, all: [Body]) -> Tipper {
   first = fall.layout.laid.find(fall.first_slab()) else panic("it's one of the layout's")
-  turning = F64(fall.collapse.motions[first].tilt.sign())
-  blocks = fall.layout.blocks()
-  bystanders = List.filled_by(stones.size, index => index).filter(index => {
-    all[index].mobility == 0.0 and not blocks[index].shares_a_column(blocks[first])
+  body = whole.laid.find(fall.first_slab()) else panic("a fall adds no slab")
+  blocks = whole.blocks()
+  bystanders = List.filled_by(whole.laid.size, index => index).filter(index => {
+    all[index].mobility == 0.0 and not blocks[index].shares_a_column(blocks[body])
   })
 
-  Wreck { stones, bodies: all, has_traveler: lost_foot is not none, first, turning, bystanders }
+  Tipper { body, turning: F64(fall.collapse.motions[first].tilt.sign()), bystanders }
 }
 
 pub fn Wreck.stones_now(self) -> List<Stone> {
@@ -109,9 +122,11 @@ fn Wreck.weigh_down(edit self, seconds: F64) {
 }
 
 fn Wreck.keep_tipping(edit self) {
-  edit body = @bodies[@first]
-  if body.angle.abs() < tipping_angle {
-    body.spin = @turning * max(tipping_spin, @turning * body.spin)
+  for tipper in @tippers {
+    edit body = @bodies[tipper.body]
+    if body.angle.abs() < tipping_angle {
+      body.spin = tipper.turning * max(tipping_spin, tipper.turning * body.spin)
+    }
   }
 }
 
@@ -134,7 +149,9 @@ fn Wreck.collide(edit self) {
 }
 
 fn Wreck.slips_past(self, one: Int, other: Int) -> Bool {
-  (one == @first and @bystanders.has(other)) or (other == @first and @bystanders.has(one))
+  @tippers.any(it => {
+    (one == it.body and it.bystanders.has(other)) or (other == it.body and it.bystanders.has(one))
+  })
 }
 
 fn fixed_body(block: Block) -> Body {

@@ -96,3 +96,12 @@ test "a slab that's hemmed in by standing neighbors still tips" {
   wreck.advance(1.0)
   expect wreck.stones_now()[1].angle > 0.5
 }
+
+test "two slabs that the donkey tips at once are both seen to go" {
+  pile = [slab(8, 1, 4), slab(2, 1, 9), slab(3, 1, 3), slab(3, 1, 3)]
+  ledges = each([at(2, 12, 1), at(3, 16, 1)], [at(3, 16, 1), at(2, 12, 1)])
+  hooves = [Foot { column: 16, weight: 4 }, Foot { column: 14, weight: 4 }]
+  var wreck = Wreck(fall_of(laid_out(pile, [at(0, 6, 0), at(1, 17, 0)] + ledges), hooves))
+  wreck.advance(1.0)
+  expect wreck.stones_now().map(it => it.angle.abs() > 0.5) == [false, false, true, true]
+}

@@ -99,6 +99,12 @@ pub fn Fall.survivors(self) -> Stack {
   @settle() catch next { next.survivors() }
 }
 
+// The fall of the slabs that don't move in this one, if they have one.
+pub fn Fall.sequel(self) -> Fall? {
+  _ = @settle() catch next { return next }
+  none
+}
+
 // The slabs that don't move have to bear any foot that's still on them, and then stand alone. This
 // fails with their Fall if they can't.
 fn Fall.settle(self) -> Stack {
