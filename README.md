@@ -34,22 +34,31 @@ Decided here, where the brief is silent:
 
 ## What's proved
 
-These claims are in site/src/rules. They're about calls that return: a panic, such as an overflow, isn't ruled out.
+The claims are about calls that return: a panic, such as an overflow, isn't ruled out. The files are in site/src/rules, unless a folder is given.
 
-- **No slab is laid twice.** Each keeps its size, turned or not, and none overlaps another or the ground (layout.stet).
+- **No slab is laid twice.** Each keeps its size, turned or not. None shares a square with another or with the ground, or reaches past the flags or above 8. A slab from the pile is never refused a place whose squares are free (layout.stet).
 - **What you've built stands.** It's kept with pushes that never pull, act only where stones touch, and exactly balance the weight and the leverage on every slab (statics.stet, loading.stet, stack.stet).
+- **A move that topples changes nothing,** in the stack or in what can be undone. Any other move is made, and shifts no other slab (play/building.stet).
+- **Each contact has one arrow, and the arrows balance every slab,** at rest and at each footstep that's borne. None pulls, or acts outside its contact (contacts.stet). That's proved of exact fractions, and each arrow is proved to be its fraction worked out in floats (play/arrows.stet, play/journey.stet). The proof stops before the painting, which leaves out an arrow whose force is zero. Between footsteps the arrows just glide, and needn't balance.
 - **A fall is fair.** Each comes with a motion that lowers the weight without any slab sinking into what it rests on. Given such a motion, no pushes could have held the stack (virtual_work.stet). That covers vertical pushes of any fractional size, at any quarter of a column along a contact, ends included.
-- **No footstep is skipped.** A crossing isn't over until both travelers have had stone underfoot, and pushes that bear them, in every column. It's only stopped by water, a steep step or a fall (crossing.stet).
+- **The slab that's named has lost its support.** It's the lowest that moves, and one of its ends goes down. No slab moves needlessly: if any one were held still, the others that move couldn't fall (stack.stet, solver.stet).
+- **What's left after a fall stands where it stood.** Every slab that moves is gone. The others are all left, unless they then have a fair fall of their own, alone or under a foot that's still on them (stack.stet).
+- **No footstep is skipped.** A crossing isn't over until every column has had stone in it, and has borne the walker's 3, the donkey's front hooves, and its hind ones two columns behind. No step on the way was more than 2 up or down. It's only stopped by water, a steeper step or a fall (crossing.stet, footsteps.stet).
+- **Stars are for a finished crossing.** They go by the number of slabs in the very stack that was crossed, to the ford that it was built at. No other ford's stars change, and a worse crossing takes none away (win.stet, play/progress.stet). Stars that are read from the browser's storage are believed, though a stack that's read is judged again.
 
-The solver, an exact simplex method, isn't proved. Its answer is **checked on every call**, by checks that are proved to match the definitions (checks.stet), and a wrong one would panic.
+The solver, an exact simplex method, isn't proved. Its answer is **checked on every call**, by checks that are proved to match the definitions (checks.stet), and a wrong one would panic. That goes for whether a stack stands, and for whether a slab is needed in a fall.
+
+The compiler also checks that the page saves only through four named functions, and that only a move or starting over adds a step to undo (site/src/app.stet).
 
 ## What's only tested
 
 - That the solver always finds an answer. It's compared with the schoolbook rule on generated towers, and run on generated heaps and botched crossings.
-- The weight and spacing of the travelers' feet, which slab is named as the first to go, and which go with it.
-- That each ford can be crossed by following its hints. The mason's plans aren't claimed to be the smallest.
-- That the page gives stars only for a finished crossing, and how many. Also dragging, the keys, undo and saving.
-- The arrows, marks and words, against answers worked out by hand, and that the slab that's named is seen to move. The canvas is only sampled at a few pixels.
+- That the page hands the rules the right things: the slab and the place that you chose, and the stack and the ford that you see. The last two are looked at after every event of the page tests.
+- Where a held slab lands, dragging, the keys and saving, also from two tabs at once. Undo and redo are compared with a plain list on generated moves.
+- That each ford has its own name and site, and can be crossed by following its hints. The mason's plans aren't claimed to be the smallest.
+- That the page does give the stars when a crossing ends.
+- That the rounded arrows balance the travelers where they're drawn, at every footstep of the mason's plans.
+- The painted arrows, their colors, the marks and the words, against answers worked out by hand, and that the slab that's named is seen to move. The canvas is only sampled at a few pixels.
 
 The scenery was checked by eye. Nobody has listened to the sounds.
 
@@ -57,8 +66,8 @@ The scenery was checked by eye. Nobody has listened to the sounds.
 
 | In site/src | |
 |-|-|
-| rules/ | Slabs, statics, the solver, the crossing and the fords, all in whole numbers |
-| play/ | Plain functions that turn those into arrows, strides, tumbling and words |
+| rules/ | Slabs, statics, the solver, the crossing, the fords and a win, all in whole numbers |
+| play/ | Plain functions that turn those into arrows, strides, tumbling and words, and keep moves and stars |
 | picture/ | Painting on the canvas |
 | state/ | The page's vars, and the moves that change them |
 | the top | The views, and the page tests |
