@@ -28,6 +28,12 @@ fn open_with(saved: Str) -> BrowserTab {
   tab
 }
 
+fn brook_with(laid: [Placement]) -> Text {
+  var saved = Save {}
+  saved.laid["The Brook"] = laid
+  json.encode(saved)
+}
+
 test "each ford keeps what was built there, even after a reload" {
   tab = open_game()
   drop(tab, plank, 13.0)
@@ -87,6 +93,24 @@ test "two tabs keep each other's progress" {
   first.reload()
   expect first.texts(css("h2")) == ["Mill Race"] and laid_count(first) == 1
   expect stars_at(first, 1) == "3 stars" and stars_at(second, 1) == "3 stars"
+}
+
+test "a move in a tab that was left open keeps what another tab has built at that ford" {
+  set_time_limit(120s)
+  (first, second) = (open_game(), open_game())
+  finish_the_brook(first)
+  drop(second, light, 18.0)
+  first.reload()
+  expect laid_count(first) == 5
+}
+
+test "Undo doesn't go back to before another tab's work" {
+  tab = open_game()
+  drop(tab, light, 18.0)
+  tab.store(:local, "dry-feet", brook_with(fords.all[0].plan))
+  tab.press("ctrl+z")
+  tab.reload()
+  expect laid_count(tab) == 4
 }
 
 test "stars are for the stack that was crossed, though another tab builds there meanwhile" {
