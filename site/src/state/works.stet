@@ -21,6 +21,9 @@ pub live hint = if @wants_hint { @ford.hint(@built.layout) } else { none }
 
 tested claim @built.layout.site == @ford.site
 
+// The stack in view is the one that's saved, so a move can't erase work that the player can't see.
+tested claim @built.layout.is_same_as(@saved.value.stack_at(@ford).layout)
+
 pub fn visit(index: Int) {
   @ford_index = index
   @work = Building(@saved.value.stack_at(@ford))
