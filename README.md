@@ -13,7 +13,7 @@ It's written in Stet, whose pages are experimental. It has only been tried in Ch
 
 Drag a slab from the pile to anywhere between the flags, or click it and then click its place. R, a right click or the Turn button turns it. While you hold it, the arrows show what laying it would do, and anything that would fall is red. When every footstep is on stone, press **Send them over**.
 
-There are eight fords. Use no more slabs than the village mason for three stars, or one more for two. She gives hints, and at some fords she can be beaten. Your stacks and stars are kept in the browser, and if two tabs build at the same ford, the later move is the one that's kept. The page also works by touch or by keyboard, and its help lists the keys.
+There are eight fords. Use no more slabs than the village mason for three stars, or one more for two. She gives hints, and at some fords she can be beaten. Your stacks and stars are kept in the browser, and every tab shows the same ones. If another tab builds at the ford in view, this one calls off its crossing, puts down the slab in hand, and forgets what it could undo. The page also works by touch or by keyboard, and its help lists the keys.
 
 ## The rules
 

@@ -113,7 +113,7 @@ test "Undo doesn't go back to before another tab's work" {
   expect laid_count(tab) == 4
 }
 
-test "stars are for the stack that was crossed, though another tab builds there meanwhile" {
+test "a crossing is called off if another tab changes its stack, but not for any other save" {
   set_time_limit(120s)
   first = open_game()
   finish_the_brook(first)
@@ -122,13 +122,48 @@ test "stars are for the stack that was crossed, though another tab builds there 
   first.click("Send them over")
   wait(2s)
   second.click("Start over")
+  expect status(first) == "The slabs at this ford were moved in another tab."
+  expect laid_count(first) == 2 and not first.is_visible("Hurry")
+  second.click("Undo")
+  first.click("Send them over")
+  visit(second, "Mill Race")
   first.click("Hurry")
   wait(3s)
   expect stars_at(first, 1) == "2 stars" and stars_at(second, 1) == "2 stars"
 
-  // The other tab's was the later move.
+  // The stars outlast the stack.
+  visit(second, "The Brook")
+  second.click("Start over")
   first.reload()
   expect laid_count(first) == 2 and stars_at(first, 1) == "2 stars"
+}
+
+test "a slab in hand is put down if another tab builds at the ford" {
+  tab = open_game()
+  tab.press_in(light, "enter")
+  tab.store(:local, "dry-feet", brook_with(fords.all[0].plan))
+  tab.press("down")
+  expect laid_count(tab) == 4
+}
+
+test "a tab that slept through another's moves catches up when it's shown" {
+  tab = open_game()
+  tab.hide()
+  tab.store(:local, "dry-feet", brook_with(fords.all[0].plan), is_heard: false)
+  tab.show()
+  expect laid_count(tab) == 4
+}
+
+test "moves that couldn't be saved aren't lost when the tab wakes, or another saves" {
+  tab = open_game()
+  tab.set_storage_full(true)
+  drop(tab, plank, 13.0)
+  tab.hide()
+  tab.show()
+  expect laid_count(tab) == 3
+  tab.set_storage_full(false)
+  tab.store(:local, "dry-feet", json.encode(Save { last_visited: "Mill Race" }))
+  expect laid_count(tab) == 3
 }
 
 test "a save that breaks the rules is set aside" {

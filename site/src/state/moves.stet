@@ -37,6 +37,14 @@ pub fn ask_for_hint() {
   news.tell(words.describe_hint(works.built.layout, works.hint))
 }
 
+// Another tab has saved something, which may or may not be a move at this ford.
+pub fn catch_up() {
+  if works.is_up_to_date { return }
+  interrupt()
+  works.read_saved_stack()
+  news.tell("The slabs at this ford were moved in another tab.")
+}
+
 fn interrupt() {
   holding.cancel()
   trial.call_back()

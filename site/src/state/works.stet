@@ -5,8 +5,9 @@ import ../play/progress { Progress, opening_stack }
 import ../rules/fords
 import ../rules/site { Placement }
 import ../rules/win { Win }
+import ./moves
 
-live saved = storage.slot("dry-feet", Progress())
+live saved = storage.slot("dry-feet", Progress(), on.outside_change: moves.catch_up())
 
 pub var ford_index = @saved.value.ford_index()
 var work = Building(@saved.value.stack_at(fords.all[@ford_index]))
@@ -18,18 +19,32 @@ pub live can_redo = @work.history.can_redo()
 pub live ford = fords.all[@ford_index]
 pub live stars = fords.all.map(it => @saved.value.stars_at(it))
 pub live hint = if @wants_hint { @ford.hint(@built.layout) } else { none }
+pub live is_up_to_date = @built.layout.is_same_as(@saved.value.stack_at(@ford).layout)
 
 tested claim @built.layout.site == @ford.site
 
 // The stack in view is the one that's saved, so a move can't erase work that the player can't see.
-tested claim @built.layout.is_same_as(@saved.value.stack_at(@ford).layout)
+tested claim @is_up_to_date
+
+// A tab that the browser has put to sleep isn't told what the others save.
+task read_on_waking {
+  loop {
+    await Window.wait_for(["visibilitychange"])
+    @saved.read_again()
+  }
+}
 
 pub fn visit(index: Int) {
   @ford_index = index
-  @work = Building(@saved.value.stack_at(@ford))
-  @wants_hint = false
+  read_saved_stack()
   name = @ford.name
   @saved.change(it => it.last_visited = name)
+}
+
+// The steps to undo are forgotten, since they led to some other stack.
+pub fn read_saved_stack() {
+  @work = Building(@saved.value.stack_at(@ford))
+  @wants_hint = false
 }
 
 // Fails with a Fall if the move topples anything.
