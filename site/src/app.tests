@@ -1,5 +1,7 @@
 import test_tabs { css, wait }
-import ./player { finish_the_brook, heavy, laid_count, open_game, plank, seen_at, status, visit }
+import ./player {
+  drop, finish_the_brook, heavy, laid_count, light, open_game, plank, seen_at, status, visit,
+}
 
 with test_tabs
 
@@ -47,6 +49,20 @@ test "a ford can be crossed with the keyboard alone" {
   tab.press("ctrl+z")
   expect tab.texts(css(".tally")) == ["3 slabs laid · three stars for 4"]
   expect tab.count(css(".triumph")) == 0
+}
+
+test "the keys can move a slab under an overhang, and back on top" {
+  tab = open_game()
+  drop(tab, heavy, 18.5)
+  drop(tab, plank, 17.0)
+  tab.press_in(light, "enter")
+  for _ in 0..5 { tab.press("right") }
+  tab.press("shift+down")
+  expect status(tab) == "At footsteps 15 to 16: everything would stand."
+  tab.press("shift+up")
+  expect status(tab) == "At footsteps 15 to 16: 2 slabs would fall."
+  for key in ["shift+down", "down"] { tab.press(key) }
+  expect tab.texts(css(".pushes li")).has("The ground pushes the {light} by 4, with room to spare.")
 }
 
 test "a slab stops at the flag, and Escape leaves it where it was" {
