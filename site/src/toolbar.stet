@@ -45,10 +45,10 @@ view CrossingButtons() {
 }
 
 view HoldingButtons() {
-  <IconButton label="Move left" on.click={holding.nudge(-1)}>
+  <IconButton label="Move left" on.click={holding.nudge(:left)}>
     <Icon name={icons.arrow_left}/>
   </IconButton>
-  <IconButton label="Move right" on.click={holding.nudge(1)}>
+  <IconButton label="Move right" on.click={holding.nudge(:right)}>
     <Icon name={icons.arrow_right}/>
   </IconButton>
   <button data-tip="Or right-click" data-tip-keys="R" on.click={holding.turn()}>

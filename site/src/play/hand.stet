@@ -7,6 +7,9 @@ import ./vector { Vector }
 // `center` is none while the slab is held outside the picture, on its way back to the pile.
 pub data Hand { slab: Int, is_turned: Bool = false, center: Vector? }
 
+// The ways that a key or a button can move the slab.
+pub type Way = left | right
+
 // A slab that's laid is taken hold of where it lies. One from the pile is held over the site.
 pub fn Hand.new(layout: Layout, slab: Int) -> Hand {
   if layout.placement_of(slab) is some(place) {
@@ -26,8 +29,15 @@ pub fn Hand.landing(self, layout: Layout) -> Placement? {
   })
 }
 
+pub fn Hand.nudge(edit self, layout: Layout, way: Way) {
+  match way {
+    :left => @slide(layout.site, -1)
+    :right => @slide(layout.site, 1)
+  }
+}
+
 // Moves the slab sideways, as far as the ends of the site.
-pub fn Hand.nudge(edit self, site: Site, columns: Int) {
+fn Hand.slide(edit self, site: Site, columns: Int) {
   center = @center else return
   half = @size(site).x / 2.0
   (least, most) = (half, F64(site.width) - half)

@@ -1,5 +1,5 @@
 // The slab in the player's hand, and what would happen if they let go.
-import ../play/hand { Hand }
+import ../play/hand { Hand, Way }
 import ../play/vector { Vector }
 import ../play/words
 import ../rules/stack { Stack }
@@ -32,8 +32,8 @@ pub fn move_to(center: Vector?) {
   if edit @held is some(it) { it.center = center }
 }
 
-pub fn nudge(columns: Int) {
-  if edit @held is some(it) { it.nudge(works.ford.site, columns) }
+pub fn nudge(way: Way) {
+  if edit @held is some(it) { it.nudge(works.built.layout, way) }
 }
 
 pub fn turn() {

@@ -29,8 +29,8 @@ var listener = shortcuts.Listener()
 pub fn press(event: KeyEvent) {
   commands = if holding.held is none { at_any_time } else { all }
   match @listener.press(event, commands) else return {
-    :left => holding.nudge(-1)
-    :right => holding.nudge(1)
+    :left => holding.nudge(:left)
+    :right => holding.nudge(:right)
     :turn => holding.turn()
     :lay => holding.let_go()
     :put_back => holding.put_back()
