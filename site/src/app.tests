@@ -62,7 +62,10 @@ test "the keys can move a slab under an overhang, and back on top" {
   tab.press("shift+up")
   expect status(tab) == "At footsteps 15 to 16: 2 slabs would fall."
   for key in ["shift+down", "down"] { tab.press(key) }
-  expect tab.texts(css(".pushes li")).has("The ground pushes the {light} by 4, with room to spare.")
+
+  // The plank's middle is 1½ from one leg, and 2 from this one.
+  pushes = tab.texts(css(".pushes li"))
+  expect pushes.has("The {light} pushes the {plank} by 1.3, with room to spare.")
 }
 
 test "a slab stops at the flag, and Escape leaves it where it was" {

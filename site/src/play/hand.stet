@@ -1,6 +1,6 @@
 // A slab that the player has picked up. Nothing that's built changes until they let go of it.
 import ../rules/layout { Layout }
-import ../rules/site { Placement, Site }
+import ../rules/site { Placement, Site, ceiling, lowest_ground }
 import ./stone { Stone }
 import ./vector { Vector }
 
@@ -8,7 +8,7 @@ import ./vector { Vector }
 pub data Hand { slab: Int, is_turned: Bool = false, center: Vector? }
 
 // The ways that a key or a button can move the slab.
-pub type Way = left | right
+pub type Way = left | right | up | down
 
 // A slab that's laid is taken hold of where it lies. One from the pile is held over the site.
 pub fn Hand.new(layout: Layout, slab: Int) -> Hand {
@@ -33,6 +33,8 @@ pub fn Hand.nudge(edit self, layout: Layout, way: Way) {
   match way {
     :left => @slide(layout.site, -1)
     :right => @slide(layout.site, 1)
+    :up => @climb(layout, 1)
+    :down => @climb(layout, -1)
   }
 }
 
@@ -42,6 +44,22 @@ fn Hand.slide(edit self, site: Site, columns: Int) {
   half = @size(site).x / 2.0
   (least, most) = (half, F64(site.width) - half)
   @center = Vector((center.x.clamp(least, most) + F64(columns)).clamp(least, most), center.y)
+}
+
+// Moves the slab past an overhang, to the next height at which it can land, if there is one.
+fn Hand.climb(edit self, layout: Layout, direction: Int) {
+  center = @center else return
+  (from, half) = (@landing(layout), @size(layout.site).y / 2.0)
+  var bottom = from?.bottom else ceiling
+  while lowest_ground <= bottom <= ceiling {
+    tried = Hand { ..self, center: Vector(center.x, F64(bottom) + half) }
+    if tried.landing(layout) is some(place) and place != from {
+      @center = Vector(center.x, F64(place.bottom) + half)
+      return
+    }
+
+    bottom += direction
+  }
 }
 
 fn Hand.size(self, site: Site) -> Vector {

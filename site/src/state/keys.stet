@@ -1,14 +1,17 @@
 // The keyboard's shortcuts.
 import widgets/shortcuts { Command }
+import ../play/hand { Way }
 import ./holding
 import ./moves
 import ./trial
 
-pub type Action = left | right | turn | lay | put_back | cancel | send | hint | undo | redo
+pub type Action = nudge(Way) | turn | lay | put_back | cancel | send | hint | undo | redo
 
 const while_holding: List<Command<Action>> = [
-  Command { id: :left, label: "Move the slab left", keys: "left" },
-  Command { id: :right, label: "Move it right", keys: "right" },
+  Command { id: :nudge(:left), label: "Move the slab left", keys: "left" },
+  Command { id: :nudge(:right), label: "Move it right", keys: "right" },
+  Command { id: :nudge(:down), label: "Move it under an overhang", keys: "shift+down" },
+  Command { id: :nudge(:up), label: "Move it on top of one", keys: "shift+up" },
   Command { id: :turn, label: "Turn it", keys: "r" },
   Command { id: :lay, label: "Lay it", keys: "down" },
   Command { id: :put_back, label: "Put it on the pile", keys: "backspace" },
@@ -29,8 +32,7 @@ var listener = shortcuts.Listener()
 pub fn press(event: KeyEvent) {
   commands = if holding.held is none { at_any_time } else { all }
   match @listener.press(event, commands) else return {
-    :left => holding.nudge(:left)
-    :right => holding.nudge(:right)
+    :nudge(way) => holding.nudge(way)
     :turn => holding.turn()
     :lay => holding.let_go()
     :put_back => holding.put_back()
