@@ -177,6 +177,18 @@ test "a save that breaks the rules is set aside" {
   expect tab.texts(css("h2")) == ["The Brook"] and laid_count(tab) == 2
 }
 
+test "a slab that the hind hooves tip is blamed on their footstep" {
+  market = fords.all[5]
+  var saved = Save { last_visited: market.name }
+
+  // The last slab juts out over footstep 5, by enough for the donkey to tip it as it steps off.
+  ledge = [at(5, 0, 0), Placement { ..at(7, 2, 1), is_turned: true }, at(8, 1, 2)]
+  saved.laid[market.name] = market.plan + ledge
+  tab = open_with(json.encode(saved))
+  send_over(tab)
+  expect status(tab) == "At footstep 5, the donkey tipped the 4 × 1 slab of weight 3."
+}
+
 test "the mason can be beaten, with a plank whose ends rest right over the banks' edges" {
   var saved = Save {}
   saved.laid["The Brook"] = [at(4, 6, 0), at(1, 12, 0), at(0, 7, 1)]

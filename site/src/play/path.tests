@@ -27,6 +27,13 @@ test "the marks show where the donkey fell" {
   expect after_a_try(weak) == "ddddddddddddXwwwwwww"
 }
 
+test "the cross is under the hind hooves if they tip a slab, and not on the bank ahead" {
+  pile = [slab(8, 1, 4), slab(2, 1, 9), slab(3, 1, 3)]
+  for (left, expected) in [(14, "ddddddddddddddddXddw"), (16, "ddddddddddddddddddXd")] {
+    expect after_a_try(laid_out(pile, [at(0, 6, 0), at(1, left, 0), at(2, left, 1)])) == expected
+  }
+}
+
 test "at a footstep, both feet are on its mark" {
   blocks = laid_out([slab(6, 1, 4)], [at(0, 4, 0)]).blocks()
   expect legs_at(blocks, 9.0).feet.all(foot => foot == Vector(9.5, 1.0))
