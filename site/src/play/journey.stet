@@ -2,7 +2,7 @@
 // is shown when the foot lands.
 import ../rules/crossing { Crossing, Mishap }
 import ../rules/footsteps { Footstep, Traveler, footstep, steps_each }
-import ../rules/stack { Fall, Stack }
+import ../rules/stack { Fall, Stack, gives_way_at }
 import ../rules/win { Win }
 import ./arrows { Arrow, arrows_at_rest, arrows_of }
 
@@ -73,6 +73,8 @@ fn Journey.begin_stride(edit self) {
 
 // The last marked footstep that was tried. The donkey's front hooves may be beyond that.
 pub fn Journey.last_tried(self) -> Footstep {
+  claim if @mishap is some(:fell(it)) { gives_way_at(it, result.column) }
+
   step = @crossing.next_step()
   Footstep { ..step, column: min(step.column, @crossing.layout.site.width - 1) }
 }

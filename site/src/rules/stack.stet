@@ -3,7 +3,9 @@ import ./layout { Layout }
 import ./loading { Foot, loaded, underfoot }
 import ./site { Placement, Site }
 import ./solver { judge, moving_slabs }
-import ./statics { Balance, Collapse, Motion, dips, is_balance, is_collapse, is_minimal, moves }
+import ./statics {
+  Balance, Collapse, Motion, dips, is_balance, is_collapse, is_minimal, moves, grain, rise,
+}
 import ./virtual_work { needed_slab_dips }
 
 // Whatever the player has built is kept as one of these, so it always has pushes that hold it up.
@@ -79,6 +81,15 @@ pub proof fn first_slab_tips(fall: Fall, index: Size) {
 
   if loaded(fall.layout, fall.feet) returns structure {
     needed_slab_dips(structure, fall.collapse, index)
+  }
+}
+
+// A foot is in this column, and the stone goes down under it.
+pub spec fn gives_way_at(fall: Fall, column: Int) -> Bool {
+  any foot in fall.feet {
+    foot.column == column
+      and underfoot(fall.layout.blocks(), foot.column) is some(block)
+      and rise(fall.collapse.motions, block, grain * column + grain / 2) < 0
   }
 }
 
