@@ -71,12 +71,20 @@ fn Journey.begin_stride(edit self) {
   }
 }
 
-// The last marked footstep that was tried. The donkey's front hooves may be beyond that.
+// Where a mishap happened. For a fall, that may be under the donkey's hind hooves.
 pub fn Journey.last_tried(self) -> Footstep {
-  claim if @mishap is some(:fell(it)) { gives_way_at(it, result.column) }
+  claim if @mishap is some(:fell(it)) {
+    gives_way_at(it, result.column)
+  } else {
+    result == @crossing.next_step()
+  }
+
+  claim result.traveler == @crossing.next_step().traveler
 
   step = @crossing.next_step()
-  Footstep { ..step, column: min(step.column, @crossing.layout.site.width - 1) }
+  some(:fell(it)) = @mishap else return step
+  foot = it.sinking_foot() else panic("the stack stood until it was trodden on")
+  Footstep { ..step, column: foot.column }
 }
 
 // The column that a traveler has got to. It's a fraction in the middle of a stride.

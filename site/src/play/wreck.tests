@@ -69,6 +69,7 @@ test "at the real fords, the slab that's blamed for a fall is seen to go" (
 ) {
   set_time_limit(120s)
   for fall in falls_of_a_botched_plan(fords.all[index], errors) {
+    expect fall.feet.is_empty() or fall.sinking_foot() is not none
     first = fall.layout.laid.find(fall.first_slab()) else panic("it was laid")
     var wreck = Wreck(fall), furthest = 0.0
     start = wreck.stones_now()[first]

@@ -60,7 +60,7 @@ pub fn loaded(layout: Layout, feet: [Foot]) -> Structure {
   Structure { blocks, loose: layout.laid.size, loads: own_weights + footfalls }
 }
 
-fn footfall(blocks: [Block], foot: Foot) -> Load? {
+pub fn footfall(blocks: [Block], foot: Foot) -> Load? {
   claim result?.block == underfoot(blocks, foot.column)
   claim if result is some(load) {
     load.weight == foot.weight and 2 * load.x == grain * (2 * foot.column + 1)

@@ -1,6 +1,7 @@
 // A layout that has been judged, and either stands or falls.
+import ./checks { speed_at }
 import ./layout { Layout }
-import ./loading { Foot, loaded, underfoot }
+import ./loading { Foot, footfall, loaded, underfoot }
 import ./site { Placement, Site }
 import ./solver { judge, moving_slabs }
 import ./statics {
@@ -91,6 +92,19 @@ pub spec fn gives_way_at(fall: Fall, column: Int) -> Bool {
       and underfoot(fall.layout.blocks(), foot.column) is some(block)
       and rise(fall.collapse.motions, block, grain * column + grain / 2) < 0
   }
+}
+
+// The first of the feet that the stone goes down under.
+pub fn Fall.sinking_foot(self) -> Foot? {
+  claim if result is some(foot) { gives_way_at(self, foot.column) }
+  claim if result is none {
+    every foot in @feet { not gives_way_at(self, foot.column) }
+  }
+
+  blocks = @layout.blocks()
+  @feet.first_where(foot => {
+    footfall(blocks, foot) is some(load) and speed_at(@collapse.motions, load.block, load.x) < 0
+  })
 }
 
 // What's left once the slabs that move have gone, and any others that can't stand without them or
