@@ -95,3 +95,15 @@ test "a turned slab is still turned when it's picked up again" {
   tab.click("{heavy}, laid")
   expect status(tab) == "At footstep 17: everything would stand."
 }
+
+test "a slab that's picked up by a key isn't held by the pointer's grip on the one before" {
+  tab = open_game()
+  point_to(tab, 9.5, 0.5)
+  tab.pointer_down()
+  point_to(tab, 9.5, 2.5)
+  tab.press_in(light, "enter")
+  tab.pointer_up()
+  expect laid_count(tab) == 2
+  point_to(tab, 17.0, 3.0)
+  expect status(tab) == "At footsteps 17 to 18: everything would stand."
+}
