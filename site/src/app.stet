@@ -7,7 +7,9 @@ import ./pile { Pile }
 import ./play/building { Building }
 import ./route { FordTabs, Triumph }
 import ./stage { Stage }
+import ./state/holding
 import ./state/keys
+import ./state/pointing
 import ./state/sound
 import ./state/trial
 import ./state/works
@@ -18,6 +20,9 @@ claim never uses Building.replace except [Building.move_slab, works.start_over]
 
 // Nothing is saved in any other way, so no other handler can give stars or wipe them.
 claim never uses Storage.set except [works.record_win, works.save, works.visit, sound.toggle]
+
+// No slab is picked up while the pointer keeps its hold on another.
+claim never uses holding.pick_up except [pointing.pick_up]
 
 view Page() {
   var shows_help = false

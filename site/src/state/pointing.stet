@@ -19,11 +19,17 @@ var press: Press? = none
 // This runs from the pointer to the slab's center, so that a slab doesn't jump when it's grabbed.
 var grip = Vector {}
 
+// However a slab is picked up, the pointer's hold on the one before is over.
+pub fn pick_up(slab: Int) {
+  holding.pick_up(slab)
+  @press = none
+  @grip = Vector {}
+}
+
 pub fn press_pile(event: PointerEvent, slab: Int) {
   if not can_begin(event) { return }
   if holding.slab == slab { return holding.put_back() }
-  holding.pick_up(slab)
-  @grip = Vector {}
+  pick_up(slab)
   begin(event, lets_go: false)
 }
 
@@ -38,7 +44,7 @@ pub fn press_picture(event: PointerEvent) {
   // Nobody has to wait for a fall to finish.
   trial.clear_wreckage()
   reach = if event.touch { 0.8 } else { 0.1 }
-  holding.pick_up(slab_near(works.built.layout, point, reach) else return)
+  pick_up(slab_near(works.built.layout, point, reach) else return)
   @grip = (holding.held?.center else point) - point
   begin(event, lets_go: false)
 }
