@@ -25,7 +25,7 @@ view PileSlab(index: Int, slab: Slab) {
   // A click that no pointer made is from the keyboard, or from a screen reader.
   fn choose(event: PointerEvent) {
     if event.click_count > 0 { return }
-    if @is_held { holding.let_go() } else { holding.pick_up(index) }
+    if @is_held { holding.let_go() } else { pointing.pick_up(index) }
   }
 
   <button
