@@ -38,7 +38,12 @@ pub fn footsteps_under(site: Site, placement: Placement) -> Text {
 
 pub fn describe_hint(built: Layout, hint: Placement?) -> Text {
   place = hint else return "Every slab that the mason would use is in its place."
-  verb = if place.is_turned { "turn" } else { "take" }
+  as_it_lies = Placement {
+    ..place,
+    is_turned: built.placement_of(place.slab)?.is_turned else false,
+  }
+
+  verb = if built.site.block_of(as_it_lies) == built.site.block_of(place) { "take" } else { "turn" }
   advice = "The mason would {verb} the {slab_name(built.site.pile[place.slab])}, and lay it at "
     + "{footsteps_under(built.site, place)}."
   if built.without(place.slab).has_room_for(place) {
