@@ -106,3 +106,11 @@ test "two slabs that the donkey tips at once are both seen to go" {
   wreck.advance(1.0)
   expect wreck.stones_now().map(it => it.angle.abs() > 0.5) == [false, false, true, true]
 }
+
+test "a stocky slab goes over even if it's another part's fall that is named" {
+  pile = [slab(3, 2, 20), slab(3, 2, 16), slab(2, 2, 11), slab(1, 1, 9)]
+  tower = [at(0, 3, 0), at(1, 2, 2), at(2, 1, 4)]
+  both = laid_out(pile, tower + [at(3, 10, 0)])
+  expect fall_of(both, []).first_slab().slab == 3
+  expect after_the_fall(both, []).stones_now()[1].center.x < 3.0
+}
