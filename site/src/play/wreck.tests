@@ -3,7 +3,7 @@ import ../rules/fords
 import ../rules/layout { Layout }
 import ../rules/loading { Foot }
 import ../rules/samples { at, fall_of, laid_out, slab }
-import ../rules/site { Placement }
+import ../rules/site { Placement, Slab }
 import ../rules/stack { Stack }
 
 fn after_the_fall(layout: Layout, feet: [Foot]) -> Wreck {
@@ -63,6 +63,20 @@ fn falls_of_a_botched_plan(ford: fords.Ford, errors: [(Shift, Column, Bool)]) ->
   falls
 }
 
+fn is_seen_to_go(fall: Fall, place: Placement) -> Bool {
+  index = fall.layout.laid.find(place) else panic("it was laid")
+  var wreck = Wreck(fall)
+  start = wreck.stones_now()[index]
+  while wreck.seconds < 3.0 {
+    wreck.advance(0.1)
+    now = wreck.stones_now()[index]
+    moved = (now.center - start.center).length() + now.angle.abs() * now.size.x / 2.0
+    if moved >= 0.3 { return true }
+  }
+
+  false
+}
+
 test "at the real fords, the slab that's blamed for a fall is seen to go" (
   index: FordIndex,
   errors: [(Shift, Column, Bool); 12],
@@ -70,17 +84,7 @@ test "at the real fords, the slab that's blamed for a fall is seen to go" (
   set_time_limit(120s)
   for fall in falls_of_a_botched_plan(fords.all[index], errors) {
     expect fall.feet.is_empty() or fall.sinking_foot() is not none
-    first = fall.layout.laid.find(fall.first_slab()) else panic("it was laid")
-    var wreck = Wreck(fall), furthest = 0.0
-    start = wreck.stones_now()[first]
-    while furthest < 0.3 and wreck.seconds < 3.0 {
-      wreck.advance(0.1)
-      now = wreck.stones_now()[first]
-      furthest =
-        max(furthest, (now.center - start.center).length() + now.angle.abs() * now.size.x / 2.0)
-    }
-
-    expect furthest >= 0.3
+    expect is_seen_to_go(fall, fall.first_slab())
   }
 }
 
@@ -113,4 +117,33 @@ test "a stocky slab goes over even if it's another part's fall that is named" {
   both = laid_out(pile, tower + [at(3, 10, 0)])
   expect fall_of(both, []).first_slab().slab == 3
   expect after_the_fall(both, []).stones_now()[1].center.x < 3.0
+}
+
+type Side = Int where 2 <= it <= 3
+type Weight = Int where 1 <= it <= 20
+
+test "if the towers on both banks fall, the first slab of each is seen to go" (
+  towers: [[(Side, Weight, Shift); 3]; 2],
+) {
+  set_time_limit(120s)
+  var pile = List<Slab>(), laid = List<Placement>()
+  for bank, courses in towers {
+    var left = [3, 14][bank]
+    for level, (width, weight, shift) in courses {
+      left += shift
+      laid.push(at(pile.size, left, 2 * level))
+      pile.push(slab(width, 2, weight))
+    }
+  }
+
+  _ = Stack(laid_out(pile, laid)) catch whole {
+    var fall = whole
+    expect is_seen_to_go(whole, fall.first_slab())
+    while fall.first_slab().slab / 3 == whole.first_slab().slab / 3 {
+      fall = fall.sequel() else return
+    }
+
+    expect is_seen_to_go(whole, fall.first_slab())
+    return
+  }
 }
