@@ -3,6 +3,7 @@ import ../rules/block { Block }
 import ../rules/footsteps { surface }
 import ../rules/layout { Layout }
 import ../rules/loading { underfoot }
+import ../rules/solver { moving_slabs }
 import ../rules/stack { Fall }
 import ./bodies { Body, Touch, rebound, touches }
 import ./stone { Stone, stones_of, water_level }
@@ -53,12 +54,27 @@ pub fn Wreck.new(fall: Fall) -> Wreck {
   if lost_foot is some(foot) { all.push(traveler_body(fall, foot.column)) }
   var tippers: List<Tipper> = [Tipper(fall, fall.layout, all)]
 
-  // The donkey's other hooves may tip a slab of their own.
-  if fall.sequel() is some(next) and not next.feet.is_empty() {
-    tippers.push(Tipper(next, fall.layout, all))
+  // Another part may fall by itself, or under the donkey's other hooves. One that only follows an
+  // earlier fall is left to gravity.
+  var earlier = fall
+  while earlier.sequel() is some(next) {
+    if next.sinking_foot() is not none or is_apart(next, fall.layout) {
+      tippers.push(Tipper(next, fall.layout, all))
+    }
+
+    earlier = next
   }
 
   Wreck { stones, bodies: all, has_traveler: lost_foot is not none, tippers }
+}
+
+// Whether none of the slabs that move in a fall touched one that has already gone from the whole.
+fn is_apart(fall: Fall, whole: Layout) -> Bool {
+  gone = whole.laid.filter(it => not fall.layout.laid.has(it)).map(it => whole.site.block_of(it))
+  blocks = fall.layout.blocks()
+  moving_slabs(fall.collapse).all(slab => {
+    gone.all(other => not other.rests_on(blocks[slab]) and not blocks[slab].rests_on(other))
+  })
 }
 
 // The bodies are those of `whole`, and the fall may be of just a part of that.
