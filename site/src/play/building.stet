@@ -19,6 +19,9 @@ pub fn Building.move_slab(edit self, slab: Int, to: Placement?) -> Bool {
   claim if fails fall { identical(self, old self) and fall.layout == wanted }
   claim if succeeds { @built.layout.is_same_as(wanted) }
 
+  // The caller saves only if it's told of a change.
+  claim if succeeds { result != (old @built).layout.is_same_as(wanted) }
+
   @replace(Stack(@built.layout.moving(slab, to)))
 }
 

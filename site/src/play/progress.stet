@@ -29,6 +29,13 @@ pub fn Progress.ford_index(self) -> Int {
 pub fn Progress.stack_at(self, ford: Ford) -> Stack {
   claim result.layout.site == ford.site
 
+  // Any stack that stood at this ford comes back just as it was saved.
+  claim every kept: Stack {
+    if kept.layout.site == ford.site and @laid.get(ford.name) == kept.layout.laid {
+      result.layout == kept.layout
+    }
+  }
+
   placements = @laid.get(ford.name) else return opening_stack(ford)
   Stack.rebuild(ford.site, placements) else opening_stack(ford)
 }

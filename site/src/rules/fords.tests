@@ -33,3 +33,9 @@ test "no two fords share a site, since that's how a crossing's ford is found" {
 test "no two fords share a name, since that's what their progress is saved under" {
   expect Set.of(all.map(ford => ford.name)).size == all.size
 }
+
+test "the donkey has 4 on each pair of hooves, or 7 on Market Day" {
+  for ford in all {
+    expect ford.site.hoof_weight == if ford.name == "Market Day" { 7 } else { 4 }
+  }
+}

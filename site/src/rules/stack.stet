@@ -7,7 +7,7 @@ import ./solver { judge, moving_slabs }
 import ./statics {
   Balance, Collapse, Motion, dips, is_balance, is_collapse, is_minimal, moves, grain, rise,
 }
-import ./virtual_work { needed_slab_dips }
+import ./virtual_work { needed_slab_dips, nothing_holds_a_collapse }
 
 // Whatever the player has built is kept as one of these, so it always has pushes that hold it up.
 pub type Stack { pub readonly layout: Layout, pub readonly balance: Balance }
@@ -40,9 +40,22 @@ pub fn Stack.rebuild(take site: Site, placements: [Placement]) -> Stack? {
     built.layout.site == site and built.layout.laid == placements
   }
 
+  // No stack that has stood here is refused.
+  claim every kept: Stack {
+    if kept.layout.site == site and kept.layout.laid == placements { result is not none }
+  }
+
   var layout = Layout(site)
   for placement in placements { layout = try layout.adding(placement) }
-  Stack(layout) catch _ { return none }
+  Stack(layout) catch fall {
+    prove every kept: Stack { kept.layout != fall.layout } by {
+      if loaded(fall.layout, fall.feet) returns structure {
+        nothing_holds_a_collapse(structure, fall.collapse, kept.balance)
+      }
+    }
+
+    return none
+  }
 }
 
 // Returns the pushes that hold up both the layout and these feet, or fails with a Fall.
