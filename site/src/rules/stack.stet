@@ -30,10 +30,6 @@ pub fn Stack.new(take layout: Layout) -> Stack {
   Stack { balance: bear(layout, []), layout }
 }
 
-pub fn Stack.bare(take site: Site) -> Stack {
-  Stack(Layout(site)) catch _ { panic("there's nothing to fall") }
-}
-
 // Returns none unless all of these fit, and stand together.
 pub fn Stack.rebuild(take site: Site, placements: [Placement]) -> Stack? {
   claim if result is some(built) {
