@@ -9,6 +9,14 @@ It's written in Stet, whose pages are experimental. It has only been tried in Ch
     stet test           # runs the tests, some of them in Chromium
     stet release        # writes the site to site/dist
 
+## Questions for the owner
+
+- **Should every fall end in the stream?** The brief says that the slab tips into it. Here a slab lands where it tumbles, which may be on a bank or another slab. In a trial of botched plans, about one in five did. The alternative is to throw it in from wherever it is.
+- **Should stones push sideways?** Here they don't. That matters only at Drowned Pier, where a row that's wedged from one high bank to the other could hold up a slab that the game lets fall. Allowing it would need a new solver, proofs and arrows.
+- **Should Undo outlast leaving a ford, or a reload?** Here it doesn't, and Start over doesn't ask first. So a bridge that's cleared by mistake is gone once the player moves on.
+- **Should a save outlast a crash of the browser?** Here a crash can lose the last minute of moves, and if two tabs save within milliseconds, one move can be lost. Sturdier storage would mean moving the existing saves.
+- **Should saved stars be checked?** Here they're believed, so a player can edit their own. The alternative is to keep each winning stack, and cross it again.
+
 ## How to play
 
 Drag a slab from the pile to anywhere between the flags, or click it and then click its place. R, a right click or the Turn button turns it. While you hold it, the arrows show what laying it would do, and anything that would fall is red. When every footstep is on stone, press **Send them over**.
@@ -25,12 +33,13 @@ From [the brief](SPEC.md):
 
 Decided here, where the brief is silent:
 
-- Slabs lie on a grid, between the flags and no higher than 8. There's no friction, so every push is vertical. A slab that balances exactly on an edge stands, and one that only meets a corner doesn't.
+- Slabs lie on a grid, between the flags and no higher than 8. There's no friction, and stones that are side by side don't push on each other, so every push is vertical. A slab that balances exactly on an edge stands, and one that only meets a corner doesn't.
 - The stack has to stand after each move. A move that topples it is shown, and then taken back. Moving a laid slab is one move, so it can be slid along under its load.
 - There's a footstep in the middle of each column, on the highest stone there. Nobody steps into water, or up or down by more than 2.
 - The walker weighs 3. The donkey starts once she's over, with 4 on its front hooves and 4 two columns behind, or 7 and 7 on Market Day.
 - If several sets of pushes would do, the arrows show one that favors the middles of the contacts.
-- The first slab to lose its support is the lowest one that moves in the collapse. If two parts could each fall, one is named and both go. The tumble that follows is only an animation, in which a slab may land on a bank instead of in the stream.
+- The first slab to lose its support is the lowest one that moves in the collapse. If two parts could each fall, one is named and both go. The tumble that follows is only an animation, in which a slab may land on a bank instead of in the stream, and one that should follow another down may be pinned by it instead.
+- A fall is blamed on the footstep that sinks. If one sinks under each pair of hooves, it's the front one.
 
 ## What's proved
 
@@ -42,23 +51,25 @@ The claims are about calls that return: a panic, such as an overflow, isn't rule
 - **Each contact has one arrow, and the arrows balance every slab,** at rest and at each footstep that's borne. None pulls, or acts outside its contact (contacts.stet). That's proved of exact fractions, and each arrow is proved to be its fraction worked out in floats (play/arrows.stet, play/journey.stet). The proof stops before the painting, which leaves out an arrow whose force is zero. Between footsteps the arrows just glide, and needn't balance.
 - **A fall is fair.** Each comes with a motion that lowers the weight without any slab sinking into what it rests on. Given such a motion, no pushes could have held the stack (virtual_work.stet). That covers vertical pushes of any fractional size, at any quarter of a column along a contact, ends included.
 - **The slab that's named has lost its support.** It's the lowest that moves, and one of its ends goes down. No slab moves needlessly: if any one were held still, the others that move couldn't fall (stack.stet, solver.stet).
+- **The footstep that's blamed for a fall** has a foot on it, and its stone goes down there (play/journey.stet). Putting it in the news and the picture is only tested.
 - **What's left after a fall stands where it stood.** Every slab that moves is gone. The others are all left, unless they then have a fair fall of their own, alone or under a foot that's still on them (stack.stet).
 - **No footstep is skipped.** A crossing isn't over until every column has had stone in it, and has borne the walker's 3, the donkey's front hooves, and its hind ones two columns behind. No step on the way was more than 2 up or down. It's only stopped by water, a steeper step or a fall (crossing.stet, footsteps.stet).
 - **Stars are for a finished crossing.** They go by the number of slabs in the very stack that was crossed, to the ford that it was built at. No other ford's stars change, and a worse crossing takes none away (win.stet, play/progress.stet). Stars that are read from the browser's storage are believed, though a stack that's read is judged again.
+- **A saved stack comes back as it was,** if it ever stood at that ford, and a move reports a change just when it makes one (play/progress.stet, play/building.stet). Writing it to the browser and reading it from there are only tested.
 
 The solver, an exact simplex method, isn't proved. Its answer is **checked on every call**, by checks that are proved to match the definitions (checks.stet), and a wrong one would panic. That goes for whether a stack stands, and for whether a slab is needed in a fall.
 
-The compiler also checks that the page saves only through four named functions, and that only a move or starting over adds a step to undo (site/src/app.stet).
+The compiler also checks that the page saves only through four named functions, that only a move or starting over adds a step to undo, and that there's just one way to pick a slab up (site/src/app.stet).
 
 ## What's only tested
 
 - That the solver always finds an answer. It's compared with the schoolbook rule on generated towers, and run on generated heaps and botched crossings.
-- That the page hands the rules the right things: the slab and the place that you chose, and the stack and the ford that you see. The last two are looked at after every event of the page tests.
-- Where a held slab lands, dragging, the keys and saving, also from two tabs at once. Undo and redo are compared with a plain list on generated moves.
-- That each ford has its own name and site, and can be crossed by following its hints. The mason's plans aren't claimed to be the smallest.
+- That the page hands the rules the right things: the slab and the place that you chose, and the stack and the ford that you see. The last two are looked at after every event of the page tests, and so is whether the stack that you see is the one that's saved.
+- Where a held slab lands, dragging, the keys and saving, also from two tabs at once. Undo and redo are compared with a plain list on generated moves. On generated heaps, the keys reach every place where a slab can land.
+- That each ford has its own name and site, and can be crossed by following its hints from bare banks. A hint says to turn a slab just when it lies the wrong way up. The mason's plans aren't claimed to be the smallest.
 - That the page does give the stars when a crossing ends.
 - That the rounded arrows balance the travelers where they're drawn, at every footstep of the mason's plans.
-- The painted arrows, their colors, the marks and the words, against answers worked out by hand, and that the slab that's named is seen to move. The canvas is only sampled at a few pixels.
+- The painted arrows, their colors, the marks and the words, against answers worked out by hand, and that the slab that's named is seen to move, as is the first of another part that falls by itself. The canvas is only sampled at a few pixels.
 
 The scenery was checked by eye. Nobody has listened to the sounds.
 

@@ -1,8 +1,8 @@
 // What it means for a stack to stand, and what it means for one to fall.
 //
-// The stones are wet and smooth, so every push is straight up and down. A stack stands if there's a
-// Balance for it, and falls if there's a Collapse. Both are made of whole numbers, so a slab that
-// balances on the very edge is judged exactly.
+// The stones are wet and smooth, and their sides are taken not to touch, so every push is straight
+// up and down. A stack stands if there's a Balance for it, and falls if there's a Collapse. Both
+// are made of whole numbers, so a slab that balances on the very edge is judged exactly.
 import ./block { Block }
 
 // An `x` here counts quarters of a column, so that the middle of anything is a whole number.
