@@ -9,14 +9,6 @@ It's written in Stet, whose pages are experimental. It has only been tried in Ch
     stet test           # runs the tests, some of them in Chromium
     stet release        # writes the site to site/dist
 
-## Questions for the owner
-
-- **Should every fall end in the stream?** The brief says that the slab tips into it. Here a slab lands where it tumbles, which may be on a bank or another slab. In a trial of botched plans, about one in five did. The alternative is to throw it in from wherever it is.
-- **Should stones push sideways?** Here they don't. That matters only at Drowned Pier, where a row that's wedged from one high bank to the other could hold up a slab that the game lets fall. Allowing it would need a new solver, proofs and arrows.
-- **Should Undo outlast leaving a ford, or a reload?** Here it doesn't, and Start over doesn't ask first. So a bridge that's cleared by mistake is gone once the player moves on.
-- **Should a save outlast a crash of the browser?** Here a crash can lose the last minute of moves, and if two tabs save within milliseconds, one move can be lost. Sturdier storage would mean moving the existing saves.
-- **Should saved stars be checked?** Here they're believed, so a player can edit their own. The alternative is to keep each winning stack, and cross it again.
-
 ## How to play
 
 Drag a slab from the pile to anywhere between the flags, or click it and then click its place. R, a right click or the Turn button turns it. While you hold it, the arrows show what laying it would do, and anything that would fall is red. When every footstep is on stone, press **Send them over**.
@@ -33,13 +25,37 @@ From [the brief](SPEC.md):
 
 Decided here, where the brief is silent:
 
-- Slabs lie on a grid, between the flags and no higher than 8. There's no friction, and stones that are side by side don't push on each other, so every push is vertical. A slab that balances exactly on an edge stands, and one that only meets a corner doesn't.
+- Slabs lie on a grid, between the flags and no higher than 8. There's no friction, and stones that are side by side don't push on each other, so every push is vertical, and a row that's wedged between high banks gets no help from them. A slab that balances exactly on an edge stands, and one that only meets a corner doesn't.
 - The stack has to stand after each move. A move that topples it is shown, and then taken back. Moving a laid slab is one move, so it can be slid along under its load.
 - There's a footstep in the middle of each column, on the highest stone there. Nobody steps into water, or up or down by more than 2.
 - The walker weighs 3. The donkey starts once she's over, with 4 on its front hooves and 4 two columns behind, or 7 and 7 on Market Day.
-- If several sets of pushes would do, the arrows show one that favors the middles of the contacts.
+- If several sets of pushes would do, the arrows show one that favors the middles of the contacts. A push of zero isn't painted, and between footsteps the arrows glide.
 - The first slab to lose its support is the lowest one that moves in the collapse. If two parts could each fall, one is named and both go. The tumble that follows is only an animation, in which a slab may land on a bank instead of in the stream, and one that should follow another down may be pinned by it instead.
 - A fall is blamed on the footstep that sinks. If one sinks under each pair of hooves, it's the front one.
+- Undo ends on leaving a ford, or reloading. Start over doesn't ask first.
+- Everything is kept in the browser's local storage. A crash of the browser can lose the last minute's changes, and if two tabs save within milliseconds, one change can be lost.
+- Saved stars are believed, so a player can edit their own.
+
+## Your fords
+
+**Making.** Make a ford starts from a copy of the ford in view, with no story and no slabs laid. Canceling changes nothing. A ford can be kept only if all its numbers are whole, and it has:
+
+- a name of 1 to 30 characters, once trimmed
+- 12 to 32 footsteps
+- two banks, each at least 2 long and 0 to 3 high, with water between them
+- up to two rocks at height 0, each 1 to 3 wide, with water on both sides
+- 1 to 12 slabs, each 1 to 9 wide and 1 to 3 high, and weighing 1 to 20
+- a donkey with 1 to 9 on each pair of hooves.
+
+**Keeping.** Kept fords are listed under Your fords, alike in every tab, and play by the usual rules. Names may repeat. Deleting one asks first. Their stars don't count toward the village's 24. Nothing that's done to one ford alters another's stack or stars.
+
+**Trying.** A new ford is untried, with no stars, hints or link, until its maker gets both travelers over. That stack becomes its plan, and only a crossing on fewer slabs replaces it. Stars go by the plan.
+
+**Changing.** Renaming loses nothing. Any other change makes the ford untried again, and clears Undo. The laid slabs that it still has stay if they all fit and stand, and otherwise they all go back to the pile.
+
+**Sharing.** A link holds the ford and its plan, and needs no server. Opening it adds the ford on bare banks, with no stars, or goes to one of your fords that already matches in everything. A received ford can be shared or copied, but neither it nor its plan changes. A link that's unreadable, breaks a limit or has a plan that doesn't cross is refused, and changes nothing. **A link's plan is checked for crossing, but not for how it was built,** so there may be no moves that build it.
+
+**Hints.** If the plan's slabs can be laid straight into place in some order, standing after each, hints follow such an order. Otherwise Hint outlines the whole plan, and says that some slabs must be slid or propped.
 
 ## What's proved
 
