@@ -138,15 +138,15 @@ pub const all: List<Ford> = [
   },
 ]
 
-fn near_bank(edge: Int, top: Int = 0) -> Block {
+pub fn near_bank(edge: Int, top: Int = 0) -> Block {
   Block { left: -far_away, right: edge, bottom: -far_away, top }
 }
 
-fn far_bank(edge: Int, top: Int = 0) -> Block {
+pub fn far_bank(edge: Int, top: Int = 0) -> Block {
   Block { left: edge, right: edge + far_away, bottom: -far_away, top }
 }
 
-fn rock(left: Int, right: Int) -> Block { Block { left, right, bottom: -far_away, top: 0 } }
+pub fn rock(left: Int, right: Int) -> Block { Block { left, right, bottom: -far_away, top: 0 } }
 
 fn slab(width: Positive, height: Positive, weight: Positive) -> Slab {
   Slab { width, height, weight }

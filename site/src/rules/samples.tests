@@ -1,6 +1,7 @@
 // Sites and layouts that the tests of the rules share.
 import ./block { Block }
 import ./crossing { Crossing }
+import ./design { Bank, Cut, Design }
 import ./layout { Layout }
 import ./loading { Foot }
 import ./site { Placement, Positive, Site, Slab }
@@ -17,6 +18,17 @@ pub fn brook(take pile: List<Slab>) -> Site {
   near = Block { left: -9, right: 7, bottom: -9, top: 0 }
   far = Block { left: 13, right: 29, bottom: -9, top: 0 }
   Site { width: 20, ground: [near, far], pile }
+}
+
+// Its pile is a plank and a block.
+pub const duck_ditch = Design {
+  name: "Duck Ditch",
+  footsteps: 12,
+  near: Bank { length: 4, height: 0 },
+  far: Bank { length: 4, height: 0 },
+  rocks: [],
+  slabs: [Cut { width: 6, height: 1, weight: 2 }, Cut { width: 2, height: 1, weight: 20 }],
+  hoof_weight: 3,
 }
 
 pub fn laid_out(take pile: List<Slab>, placements: [Placement]) -> Layout {
