@@ -2,6 +2,7 @@
 // is shown when the foot lands.
 import ../rules/crossing { Crossing, Mishap }
 import ../rules/footsteps { Footstep, Traveler, footstep, steps_each }
+import ../rules/fords { Ford }
 import ../rules/stack { Fall, Stack, gives_way_at }
 import ../rules/win { Win }
 import ./arrows { Arrow, arrows_at_rest, arrows_of }
@@ -40,10 +41,12 @@ pub fn Journey.fall(self) -> Fall? {
   if @has_ended() and @mishap is some(:fell(it)) { it } else { none }
 }
 
-pub fn Journey.won(self) -> Win? {
-  claim if result is some(it) { it.crossing == @crossing and @mishap is none }
+pub fn Journey.won(self, ford: Ford) -> Win? {
+  claim if result is some(it) {
+    it.ford == ford and it.crossing == @crossing and @mishap is none
+  }
 
-  if @has_ended() { Win.of(@crossing) } else { none }
+  if @has_ended() { Win.of(ford, @crossing) } else { none }
 }
 
 // However far this goes at once, it skips no footstep.

@@ -3,7 +3,7 @@ import ../rules/samples { at, walked }
 
 fn win_at_the_brook(spares: [Placement]) -> Win {
   built = Stack.rebuild(fords.all[0].site, fords.all[0].plan + spares) else panic("it stands")
-  Win.of(walked(built)) else panic("it's crossed")
+  Win.of(fords.all[0], walked(built)) else panic("it's crossed")
 }
 
 test "a better crossing adds a star at its own ford, and a worse one takes none away" {

@@ -1,6 +1,7 @@
 // What the page says about slabs and what happens to them.
 import ../rules/crossing { Mishap }
 import ../rules/footsteps { Footstep, highest_step }
+import ../rules/fords { Ford }
 import ../rules/layout { Layout }
 import ../rules/site { Placement, Site, Slab }
 import ../rules/stack { Fall }
@@ -9,6 +10,10 @@ import ./arrows { Arrow }
 
 pub fn slab_name(slab: Slab) -> Text {
   "{max(slab.width, slab.height)} × {min(slab.width, slab.height)} slab of weight {slab.weight}"
+}
+
+pub fn planner(ford: Ford) -> Text {
+  if ford.origin == :village { "mason" } else { "maker" }
 }
 
 pub fn amount(force: F64) -> Text {
@@ -67,9 +72,11 @@ pub fn describe_mishap(step: Footstep, mishap: Mishap) -> Text {
 pub fn describe_win(won: Win) -> Text {
   (ford, used) = (won.ford, won.slabs())
   comparison = match (used - ford.plan.size).sign() {
-    1 => "The mason can do it with {ford.plan.size}."
-    0 => "The mason would have used as many."
-    else => "That beats the mason!"
+    _ if ford.is_untried() => "That's now the maker's plan, and the ford can be shared."
+    1 => "The {planner(ford)} can do it with {ford.plan.size}."
+    0 => "The {planner(ford)} would have used as many."
+    _ if won.sets_plan() => "That's fewer than before, so it's now the maker's plan."
+    else => "That beats the {planner(ford)}!"
   }
 
   "Dry feet, all six! They crossed on {used.with_noun("slab", "slabs")}. {comparison}"

@@ -6,9 +6,29 @@ import ./site { Placement, Positive, Site, Slab }
 // The ground goes this far beyond the site, which is out of the picture.
 const far_away = 60
 
+// A player's own ford has an id, since names may repeat.
+pub type Origin = village | made(id: Text) | received(id: Text)
+
 // `plan` is how the village mason would cross, in the order that she'd lay the slabs. The first
-// `head_start` of them are in place when the player arrives.
-pub data Ford { name: Text, story: Text, site: Site, plan: List<Placement>, head_start: Size = 0 }
+// `head_start` of them are in place when the player arrives. At a player's own ford, the plan is
+// the stack that its maker crossed on, in any order, and is empty until there is one.
+pub data Ford {
+  name: Text,
+  story: Text,
+  site: Site,
+  plan: List<Placement>,
+  head_start: Size = 0,
+  origin: Origin = :village,
+}
+
+pub fn Ford.id(self) -> Text {
+  match @origin {
+    :village => @name
+    :made(id) | :received(id) => id
+  }
+}
+
+pub fn Ford.is_untried(self) -> Bool { @plan.is_empty() }
 
 // Three stars are for matching the mason, two for one slab more, and one for any other crossing.
 pub fn Ford.stars(self, slabs_used: Int) -> Int {

@@ -26,7 +26,7 @@ test "stars go by how many more slabs than the mason were used" {
   expect [3, 4, 5, 6, 9].map(used => all[0].stars(used)) == [3, 3, 2, 1, 1]
 }
 
-test "no two fords share a site, since that's how a crossing's ford is found" {
+test "no two of the village's fords share a site" {
   expect all.all(ford => all.count(other => other.site == ford.site) == 1)
 }
 

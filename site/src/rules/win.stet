@@ -4,22 +4,30 @@ import ./fords { Ford }
 
 pub type Win { pub readonly ford: Ford, pub readonly crossing: Crossing }
   claim @crossing.is_over()
-  claim fords.all.has(@ford) and @crossing.layout.site == @ford.site
+  claim @crossing.layout.site == @ford.site
+  claim @ford.origin != :village or fords.all.has(@ford)
 
-// The ford is found from the crossing, so that no caller can name the wrong one.
-pub fn Win.of(crossing: Crossing) -> Win? {
+// A copy has the same site as its original, so the caller has to say which was crossed.
+pub fn Win.of(ford: Ford, crossing: Crossing) -> Win? {
+  spec is_a_ford = ford.origin != :village or fords.all.has(ford)
   claim (result is not none)
-    == (crossing.is_over() and any ford in fords.all { ford.site == crossing.layout.site })
-  claim if result is some(win) { win.crossing == crossing }
+    == (crossing.is_over() and ford.site == crossing.layout.site and is_a_ford)
+  claim if result is some(win) { win.ford == ford and win.crossing == crossing }
 
-  if not crossing.is_over() { return none }
-  Win { ford: try fords.all.first_where(ford => ford.site == crossing.layout.site), crossing }
+  if not crossing.is_over() or crossing.layout.site != ford.site { return none }
+  if ford.origin == :village and not fords.all.has(ford) { return none }
+  Win { ford, crossing }
 }
 
 pub fn Win.slabs(self) -> Int { @crossing.layout.laid.size }
 
-pub fn Win.stars(self) -> Int {
-  claim result == @ford.stars(@crossing.layout.laid.size)
+// Whether the stack that was crossed becomes the ford's plan.
+pub fn Win.sets_plan(self) -> Bool {
+  @ford.origin is :made(_) and (@ford.is_untried() or @slabs() < @ford.plan.size)
+}
 
-  @ford.stars(@slabs())
+pub fn Win.stars(self) -> Int {
+  claim result == if @ford.is_untried() { 3 } else { @ford.stars(@crossing.layout.laid.size) }
+
+  if @ford.is_untried() { 3 } else { @ford.stars(@slabs()) }
 }

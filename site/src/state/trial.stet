@@ -21,7 +21,7 @@ pub var wreckage: Wreck? = none
 
 pub live is_under_way = @journey is some(trip) and not trip.has_ended()
 pub live fall = @journey?.fall()
-pub live won = @journey?.won()
+pub live won = @journey?.won(works.ford)
 pub live is_won = @won is not none
 
 // The travelers are only ever on the stack that's built.
@@ -70,7 +70,7 @@ fn conclude(trip: Journey) {
     return news.tell(words.describe_mishap(trip.last_tried(), mishap), tone: :bad)
   }
 
-  earned = trip.won() else panic("a journey ends in a mishap or a win")
+  earned = trip.won(works.ford) else panic("a journey ends in a mishap or a win")
   works.record_win(earned)
   sound.fanfare()
   news.tell(words.describe_win(earned), tone: :good)
