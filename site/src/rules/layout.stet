@@ -86,6 +86,18 @@ pub fn Layout.new(take site: Site) -> Layout {
   Layout { site, laid: [] }
 }
 
+// Returns none unless all of these fit.
+pub fn Layout.of(take site: Site, placements: [Placement]) -> Layout? {
+  claim if result is some(made) { made.site == site and made.laid == placements }
+  claim every other: Layout {
+    if other.site == site and other.laid == placements { result is not none }
+  }
+
+  var layout = Layout(site)
+  for placement in placements { layout = try layout.adding(placement) }
+  layout
+}
+
 pub fn Layout.placement_of(self, slab: Int) -> Placement? {
   @laid.first_where(placement => placement.slab == slab)
 }

@@ -31,6 +31,10 @@ pub const duck_ditch = Design {
   hoof_weight: 3,
 }
 
+// Two ways over Duck Ditch. In the first, neither slab would stand alone in its place.
+pub const propped: List<Placement> = [at(1, 2, 1), at(0, 2, 0)]
+pub const plank_alone: List<Placement> = [at(0, 3, 0)]
+
 pub fn laid_out(take pile: List<Slab>, placements: [Placement]) -> Layout {
   var built = Layout(brook(pile))
   for placement in placements { built = built.adding(placement) else panic("it doesn't fit") }

@@ -41,9 +41,7 @@ pub fn Stack.rebuild(take site: Site, placements: [Placement]) -> Stack? {
     if kept.layout.site == site and kept.layout.laid == placements { result is not none }
   }
 
-  var layout = Layout(site)
-  for placement in placements { layout = try layout.adding(placement) }
-  Stack(layout) catch fall {
+  Stack(try Layout.of(site, placements)) catch fall {
     prove every kept: Stack { kept.layout != fall.layout } by {
       if loaded(fall.layout, fall.feet) returns structure {
         nothing_holds_a_collapse(structure, fall.collapse, kept.balance)

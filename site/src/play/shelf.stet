@@ -1,0 +1,140 @@
+// The fords that the player has made or received. Like Progress, it's plain data that goes back
+// through the rules when it's read.
+import json { Json }
+import ../rules/design { Design, is_within_limits }
+import ../rules/fords { Ford }
+import ../rules/layout { Layout }
+import ../rules/site { Placement, Site }
+import ../rules/stack { Stack }
+import ../rules/win { Win }
+import ./progress { opening_stack }
+
+// `fewest` is the fewest slabs that this player has crossed on.
+data Kept {
+  design: Design,
+  plan: List<Placement> = [],
+  is_received: Bool = false,
+  laid: List<Placement> = [],
+  fewest: Int? = none,
+}
+
+Kept is Json
+
+// Fords are known by their ids, and listed in the order that they came.
+pub type Shelf { kept: Map<Text, Kept> = Map() }
+  // Neither a received ford nor its plan ever changes.
+  claim every method {
+    every id, was in old @kept {
+      if was.is_received and @kept.get(id) is some(now) {
+        now.is_received and now.design == was.design and now.plan == was.plan
+      }
+    }
+  }
+
+pub Shelf is Json
+
+// Every other ford has the design, the plan, the stack and the stars that it had.
+spec fn touches_only(id: Text, was: Shelf, now: Shelf) -> Bool {
+  every other: Text { other == id or now.kept.get(other) == was.kept.get(other) }
+}
+
+pub fn Shelf.new() -> Shelf { Shelf {} }
+
+// A ford that breaks a limit, or whose plan doesn't fit it, was edited by hand and is set aside.
+pub fn Shelf.ford(self, id: Str) -> Ford? {
+  claim if result is some(ford) {
+    @kept.get(id) is some(it)
+      and is_within_limits(it.design)
+      and (ford.name, ford.site, ford.plan) == (it.design.name, it.design.site(), it.plan)
+      and ford.id() == id
+      and ford.origin != :village
+  }
+
+  Kept { design, plan, is_received, .. } = try @kept.get(id)
+  if design.flaw() is not none { return none }
+  site = (try Layout.of(design.site(), plan)).site
+  Ford {
+    name: design.name,
+    story: "",
+    site,
+    plan,
+    origin: if is_received { :received(id) } else { :made(id) },
+  }
+}
+
+pub fn Shelf.fords(self) -> List<Ford> { @kept.keys().filter_map(id => @ford(id)) }
+
+// If what was saved doesn't fit or doesn't stand, the player starts that ford afresh.
+pub fn Shelf.stack_at(self, ford: Ford) -> Stack {
+  claim result.layout.site == ford.site
+
+  // Any stack that stood at this ford comes back just as it was saved.
+  claim every stood: Stack {
+    if stood.layout.site == ford.site and @kept.get(ford.id())?.laid == stood.layout.laid {
+      result.layout == stood.layout
+    }
+  }
+
+  it = @kept.get(ford.id()) else return opening_stack(ford)
+  Stack.rebuild(ford.site, it.laid) else opening_stack(ford)
+}
+
+pub fn Shelf.stars_at(self, ford: Ford) -> Int {
+  claim result == if @kept.get(ford.id())?.fewest is some(slabs) { ford.stars(slabs) } else { 0 }
+
+  ford.stars(@kept.get(ford.id())?.fewest else return 0)
+}
+
+pub fn Shelf.make(edit self, id: Str, design: Design) {
+  require not @kept.has(id)
+  claim touches_only(id, old self, self)
+
+  // It's untried, with nothing laid and no stars.
+  claim @kept.get(id) == Kept { design, plan: [], is_received: false, laid: [], fewest: none }
+
+  @kept[id] = Kept { design }
+}
+
+pub fn Shelf.delete(edit self, id: Str) {
+  claim touches_only(id, old self, self) and not @kept.has(id)
+
+  @kept.retain((other, _) => other != id)
+}
+
+pub fn Shelf.keep_stack(edit self, id: Str, built: Layout) {
+  claim touches_only(id, old self, self)
+  claim if (old self).still_has(id, built.site) and (old @kept).get(id) is some(was) {
+    @kept.get(id) == Kept { ..was, laid: built.laid }
+  } else {
+    identical(self, old self)
+  }
+
+  if @still_has(id, built.site) and edit @kept.get(id) is some(it) { it.laid = built.laid }
+}
+
+pub fn Shelf.record_win(edit self, won: Win) {
+  spec crossed = won.crossing.layout
+  claim touches_only(won.ford.id(), old self, self)
+  claim if (old self).still_has(won.ford.id(), crossed.site)
+      and (old @kept).get(won.ford.id()) is some(was) {
+    is_new_plan = not was.is_received and (was.plan.is_empty() or crossed.laid.size < was.plan.size)
+    @kept.get(won.ford.id()) == Kept {
+      ..was,
+      plan: if is_new_plan { crossed.laid } else { was.plan },
+      fewest: min(crossed.laid.size, was.fewest else crossed.laid.size),
+    }
+  } else {
+    identical(self, old self)
+  }
+
+  // Another tab may have changed the ford, or its plan, since the travelers set out.
+  id = won.ford.id()
+  current = Win.of(@ford(id) else return, won.crossing) else return
+  if edit @kept.get(id) is some(it) {
+    if current.sets_plan() { it.plan = won.crossing.layout.laid }
+    it.fewest = min(won.slabs(), it.fewest else won.slabs())
+  }
+}
+
+// Another tab may have changed or deleted a ford before this one has heard.
+fn Shelf.still_has(self, id: Str, site: Site) -> Bool { @ford(id)?.site == site }

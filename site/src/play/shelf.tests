@@ -1,0 +1,66 @@
+import json
+import ../rules/samples { at, duck_ditch, plank_alone, propped, walked }
+
+fn ford_on(shelf: Shelf, id: Str) -> Ford { shelf.ford(id) else panic("it's kept") }
+
+fn win_on(shelf: Shelf, id: Str, laid: [Placement]) -> Win {
+  ford = ford_on(shelf, id)
+  built = Stack.rebuild(ford.site, laid) else panic("it stands")
+  Win.of(ford, walked(built)) else panic("it's crossed")
+}
+
+fn cross(edit shelf: Shelf, id: Str, laid: [Placement]) {
+  won = win_on(shelf, id, laid)
+  shelf.keep_stack(id, won.crossing.layout)
+  shelf.record_win(won)
+}
+
+fn summary(shelf: Shelf, id: Str) -> Text {
+  ford = ford_on(shelf, id)
+  laid = shelf.stack_at(ford).layout.laid
+  "{laid.size} laid, plan of {ford.plan.size}, {shelf.stars_at(ford)} stars"
+}
+
+// Duck Ditch is "a", and has been crossed on the plank and the block.
+fn tried() -> Shelf {
+  var shelf = Shelf()
+  shelf.make("a", duck_ditch)
+  cross(edit shelf, "a", propped)
+  shelf
+}
+
+test "the first crossing is the plan, and only one on fewer slabs replaces it" {
+  var shelf = tried()
+  cross(edit shelf, "a", plank_alone + [at(1, 0, 0)])
+  expect ford_on(shelf, "a").plan == propped
+  cross(edit shelf, "a", plank_alone)
+  cross(edit shelf, "a", propped)
+  expect ford_on(shelf, "a").plan == plank_alone
+  expect summary(shelf, "a") == "2 laid, plan of 1, 3 stars"
+}
+
+test "fords that are just alike each have their own stack and stars, and keep their order" {
+  var shelf = tried()
+  for id in ["b", "c"] { shelf.make(id, duck_ditch) }
+  cross(edit shelf, "c", plank_alone)
+  expect summary(shelf, "a") == "2 laid, plan of 2, 3 stars"
+  shelf.delete("a")
+  expect shelf.fords().map(it => summary(shelf, it.id()))
+    == ["0 laid, plan of 0, 0 stars", "1 laid, plan of 1, 3 stars"]
+}
+
+test "a late move or win doesn't bring a deleted ford back" {
+  var shelf = tried()
+  won = win_on(shelf, "a", plank_alone)
+  shelf.delete("a")
+  shelf.keep_stack("a", won.crossing.layout)
+  shelf.record_win(won)
+  expect shelf == Shelf()
+}
+
+test "a saved ford that breaks a limit, or has a plan that doesn't fit, is set aside alone" {
+  (from, to) = each((`"weight":20`, `"weight":0`), (`"slab":1`, `"slab":2`))
+  var shelf = json.decode<Shelf>(json.encode(tried()).replace(from, to))
+  shelf.make("b", duck_ditch)
+  expect shelf.fords().map(it => it.id()) == ["b"]
+}
