@@ -12,7 +12,7 @@ main {
   background: var(--paper);
   color: var(--ink);
   display: grid;
-  grid-template: auto 1fr / minmax(0, 1fr);
+  grid-template: auto auto 1fr / minmax(0, 1fr);
   min-height: 100dvh;
 }
 
@@ -50,6 +50,24 @@ main [role="tab"][aria-selected="true"] { background: var(--primary); color: whi
 
 .ford { display: grid; grid-template: minmax(18rem, 1fr) auto / minmax(0, 1fr); margin: 0; padding: 0 }
 
+/* Your fords */
+
+.yours {
+  display: flex;
+  flex-wrap: wrap;
+  align-items: center;
+  gap: 0.3rem 0.75rem;
+  padding: 0.3rem 1.5rem;
+  background: #efe5cd;
+}
+
+.yours > b { font-family: var(--font-heading); font-size: 1.05rem }
+.yours > p { flex: 1; margin: 0 }
+main .yours [role="tablist"] { flex: 1 1 10rem; order: 0; justify-content: start; min-width: 0; overflow-x: auto }
+main .yours [role="tab"] { display: flex; flex: none; gap: 0.4rem; max-width: min(18rem, 100%); padding: 0.5rem 0.6rem }
+.yours [role="tab"] b { overflow: hidden; text-overflow: ellipsis; white-space: nowrap; line-height: 1.2 }
+.yours [role="tab"] i { font-size: 0.75rem; font-weight: 400 }
+
 /* The picture */
 
 .stage { position: relative }
@@ -75,7 +93,7 @@ main [role="tab"][aria-selected="true"] { background: var(--primary); color: whi
   pointer-events: none;
 }
 
-.stage h2 { font-size: 1.9rem; color: #1d3b47 }
+.stage h2 { font-size: 1.9rem; color: #1d3b47; overflow-wrap: anywhere }
 .stage hgroup p { order: 1; width: 100%; margin: 0; font-size: 1rem; color: #274754 }
 .stage hgroup .tally { order: 0; width: auto; font-size: 0.85rem; font-weight: 600 }
 .stage canvas.holding { cursor: grabbing }
@@ -187,6 +205,7 @@ main [role="tab"][aria-selected="true"] { background: var(--primary); color: whi
   h1 { font-size: 1.35rem }
   main [role="tablist"] { order: 1; width: 100%; justify-content: space-between; gap: 0 }
   main [role="tab"] { padding-inline: 0.3rem }
+  .yours { padding-inline: 0.75rem }
 
   .ford { grid-template-rows: auto 1fr }
   .stage { background: #a5cfdc }
@@ -209,7 +228,7 @@ main [role="tab"][aria-selected="true"] { background: var(--primary); color: whi
 
 /* A phone on its side has little height to spare. */
 @media (max-height: 520px) and (min-width: 701px) {
-  main > header { padding-block: 0.15rem }
+  main > header, .yours { padding-block: 0.15rem }
   .ford { grid-template-rows: minmax(12rem, 1fr) auto }
   .toolbar { min-height: 2.8rem; padding-block: 0.1rem }
   .news { font-size: 0.9rem }

@@ -14,6 +14,7 @@ import ./state/sound
 import ./state/trial
 import ./state/works
 import ./toolbar { IconButton, Toolbar }
+import ./yours { YourFords }
 
 // No handler goes around the proved move, which leaves what's built alone if it topples.
 claim never uses Building.replace except [Building.move_slab, works.start_over]
@@ -27,6 +28,11 @@ claim never uses holding.pick_up except [pointing.pick_up]
 view Page() {
   var shows_help = false
   live used = works.built.layout.laid.size.with_noun("slab", "slabs")
+  live goal = if works.ford.is_untried() {
+    "untried"
+  } else {
+    "three stars for {works.ford.plan.size}"
+  }
 
   <main class="light" on.keydown={keys.press(event)}>
     <header>
@@ -41,12 +47,13 @@ view Page() {
         </IconButton>
       </div>
     </header>
-    <tabs.Panel id="fords" class="ford">
+    <YourFords/>
+    <tabs.Panel id={if works.ford.origin == :village { "fords" } else { "yours" }} class="ford">
       <section class="stage">
         <hgroup>
           <h2>{works.ford.name}</h2>
-          <p>{works.ford.story}</p>
-          <p class="tally">"{@used} laid · three stars for {works.ford.plan.size}"</p>
+          if works.ford.origin == :village { <p>{works.ford.story}</p> }
+          <p class="tally">"{@used} laid · {@goal}"</p>
         </hgroup>
         <Stage/>
         if trial.won is some(won) { <Triumph won={won}/> }

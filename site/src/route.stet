@@ -10,8 +10,8 @@ pub view FordTabs() {
     id="fords"
     aria-label="Fords"
     items={List.filled_by(fords.all.size, index => Int(index))}
-    selected={works.ford_index}
-    on.select={moves.visit(value)}
+    selected={fords.all.find(works.ford) else -1}
+    on.select={moves.visit(fords.all[value])}
   >
     view label(index) {
       <b>"{index + 1}"</b>
@@ -21,26 +21,28 @@ pub view FordTabs() {
   </tabs.Tabs>
 }
 
-view Stars(count: Int) {
+pub view Stars(count: Int) {
   <span class="stars" role="img" aria-label={count.with_noun("star", "stars")}>
     for star in 1..=3 { <span class.earned={star <= count}>"★"</span> }
   </span>
 }
 
 pub view Triumph(won: Win) {
-  // After the last ford, the way leads back to any that was skipped.
-  live next: Int? = if works.ford_index + 1 < fords.all.size {
-    works.ford_index + 1
-  } else {
-    works.stars.find(0)
-  }
-
   <div class="triumph">
     <Stars count={won.stars()}/>
-    if @next is some(index) {
-      <button class="primary" on.click={moves.visit(index)}>"On to {fords.all[index].name}"</button>
-    } else {
-      <p>"Every ford is crossed, with {works.stars.sum()} of {3 * fords.all.size} stars."</p>
-    }
+    if fords.all.find(won.ford) is some(index) { <WayOn from={index}/> }
   </div>
+}
+
+view WayOn(from: Int) {
+  // After the last ford, the way leads back to any that was skipped.
+  live next: Int? = if from + 1 < fords.all.size { from + 1 } else { works.stars.find(0) }
+
+  if @next is some(index) {
+    <button class="primary" on.click={moves.visit(fords.all[index])}>
+      "On to {fords.all[index].name}"
+    </button>
+  } else {
+    <p>"Every ford is crossed, with {works.stars.sum()} of {3 * fords.all.size} stars."</p>
+  }
 }

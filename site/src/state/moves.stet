@@ -1,14 +1,15 @@
 // The moves that change the whole scene. Each first ends whatever was going on.
 import ../play/words
+import ../rules/fords { Ford }
 import ./holding
 import ./news
 import ./trial
 import ./works
 
-pub fn visit(index: Int) {
-  if index == works.ford_index { return }
+pub fn visit(ford: Ford) {
+  if ford == works.ford { return }
   interrupt()
-  works.visit(index)
+  works.visit(ford)
 }
 
 pub fn send_over() {
@@ -37,12 +38,17 @@ pub fn ask_for_hint() {
   news.tell(words.describe_hint(works.built.layout, works.hint))
 }
 
-// Another tab has saved something, which may or may not be a move at this ford.
+// Another tab has saved something, which may or may not be to do with this ford.
 pub fn catch_up() {
   if works.is_up_to_date { return }
   interrupt()
-  works.read_saved_stack()
-  news.tell("The slabs at this ford were moved in another tab.")
+  news.tell(match works.as_saved {
+    none => "The ford that you were at was deleted in another tab."
+    some(ford) if ford.site != works.ford.site => "This ford was changed in another tab."
+    some(_) => "The slabs at this ford were moved in another tab."
+  })
+
+  works.open(works.as_saved else fords.all[0])
 }
 
 fn interrupt() {

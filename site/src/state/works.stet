@@ -2,24 +2,41 @@
 import storage
 import ../play/building { Building }
 import ../play/progress { Progress, opening_stack }
-import ../rules/fords
+import ../play/shelf { Shelf }
+import ../rules/fords { Ford }
 import ../rules/site { Placement }
+import ../rules/stack { Stack }
 import ../rules/win { Win }
 import ./moves
 
 live saved = storage.slot("dry-feet", Progress(), on.outside_change: moves.catch_up())
 
-pub var ford_index = @saved.value.ford_index()
-var work = Building(@saved.value.stack_at(fords.all[@ford_index]))
+// These have a slot of their own, since a tab that still runs an older page would drop them from
+// the other.
+live yours = storage.slot("dry-feet-yours", Shelf(), on.outside_change: moves.catch_up())
+
+// The ford as it was when the player came to it.
+var opened = @yours.value.ford(@saved.value.last_visited) else fords.all[@saved.value.ford_index()]
+var work = Building(saved_stack(@opened))
 var wants_hint = false
 
 pub live built = @work.built
 pub live can_undo = @work.history.can_undo()
 pub live can_redo = @work.history.can_redo()
-pub live ford = fords.all[@ford_index]
 pub live stars = fords.all.map(it => @saved.value.stars_at(it))
+pub live your_fords = @yours.value.fords()
 pub live hint = if @wants_hint { @ford.hint(@built.layout) } else { none }
-pub live is_up_to_date = @built.layout.is_same_as(@saved.value.stack_at(@ford).layout)
+
+// This is none if the ford has been deleted.
+pub live as_saved: Ford? = if @opened.origin == :village {
+  @opened
+} else {
+  @yours.value.ford(@opened.id())
+}
+
+// A new name or plan shows at once. After any other change, the ford has to be opened again.
+pub live ford = if @as_saved is some(it) and it.site == @opened.site { it } else { @opened }
+pub live is_up_to_date = @as_saved == @ford and @built.layout.is_same_as(saved_stack(@ford).layout)
 
 tested claim @built.layout.site == @ford.site
 
@@ -31,19 +48,22 @@ task read_on_waking {
   loop {
     await Window.wait_for(["visibilitychange"])
     @saved.read_again()
+    @yours.read_again()
   }
 }
 
-pub fn visit(index: Int) {
-  @ford_index = index
-  read_saved_stack()
-  name = @ford.name
-  @saved.change(it => it.last_visited = name)
+pub fn your_stars_at(place: Ford) -> Int { @yours.value.stars_at(place) }
+
+pub fn visit(place: Ford) {
+  open(place)
+  id = place.id()
+  @saved.change(it => it.last_visited = id)
 }
 
 // The steps to undo are forgotten, since they led to some other stack.
-pub fn read_saved_stack() {
-  @work = Building(@saved.value.stack_at(@ford))
+pub fn open(place: Ford) {
+  @work = Building(saved_stack(place))
+  @opened = place
   @wants_hint = false
 }
 
@@ -66,7 +86,13 @@ pub fn step_forward() {
 
 pub fn ask_for_hint() { @wants_hint = true }
 
-pub fn record_win(won: Win) { @saved.change(it => it.record_win(won)) }
+pub fn record_win(won: Win) {
+  if won.ford.origin == :village {
+    @saved.change(it => it.record_win(won))
+  } else {
+    @yours.change(it => it.record_win(won))
+  }
+}
 
 fn keep_move() {
   @wants_hint = false
@@ -74,6 +100,14 @@ fn keep_move() {
 }
 
 fn save() {
-  (name, laid) = (@ford.name, @built.layout.laid)
-  @saved.change(it => it.laid[name] = laid)
+  (id, layout) = (@ford.id(), @built.layout)
+  if @ford.origin == :village {
+    @saved.change(it => it.laid[id] = layout.laid)
+  } else {
+    @yours.change(it => it.keep_stack(id, layout))
+  }
+}
+
+fn saved_stack(place: Ford) -> Stack {
+  if place.origin == :village { @saved.value.stack_at(place) } else { @yours.value.stack_at(place) }
 }

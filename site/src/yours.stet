@@ -1,0 +1,28 @@
+// The list of the player's own fords.
+import widgets/tabs
+import ./route { Stars }
+import ./rules/fords { Ford }
+import ./state/moves
+import ./state/works
+
+pub view YourFords() {
+  <section class="yours" aria-label="Your fords">
+    <b>"Your fords"</b>
+    if works.your_fords.is_empty() { <p class="muted">"None yet."</p> } else { <YourTabs/> }
+  </section>
+}
+
+view YourTabs() {
+  <tabs.Tabs
+    id="yours"
+    aria-label="Your fords"
+    items={works.your_fords}
+    selected={works.ford}
+    on.select={moves.visit(value)}
+  >
+    view label(ford) {
+      <b>"{ford.name} "</b>
+      if ford.is_untried() { <i>"untried"</i> } else { <Stars count={works.your_stars_at(ford)}/> }
+    }
+  </tabs.Tabs>
+}
