@@ -31,7 +31,7 @@ view PileSlab(index: Int, slab: Slab) {
   <button
     class="plain slab"
     class.laid={@is_laid}
-    class.hinted={works.hint?.slab == index}
+    class.hinted={works.hinted.any(place => place.slab == index)}
     aria-label="{slab_name(slab)}{if @is_laid { ", laid" } else { "" }}"
     aria-pressed={@is_held}
     style.--across={slab.width}

@@ -7,6 +7,7 @@ import ../rules/site { Placement, Site, Slab }
 import ../rules/stack { Fall }
 import ../rules/win { Win }
 import ./arrows { Arrow }
+import ./hints { Hint }
 
 pub fn slab_name(slab: Slab) -> Text {
   "{max(slab.width, slab.height)} × {min(slab.width, slab.height)} slab of weight {slab.weight}"
@@ -41,15 +42,25 @@ pub fn footsteps_under(site: Site, placement: Placement) -> Text {
   }
 }
 
-pub fn describe_hint(built: Layout, hint: Placement?) -> Text {
-  place = hint else return "Every slab that the mason would use is in its place."
+pub fn describe_hint(ford: Ford, built: Layout, hint: Hint) -> Text {
+  match hint {
+    :no_plan =>
+      "This ford is untried, so it has no hints. Get both travelers over to give it a plan."
+    :lay(place) => "The {planner(ford)} would {describe_laying(built, place)}"
+    :all_in_place => "Every slab that the {planner(ford)} would use is in its place."
+    :whole_plan =>
+      "The maker's whole plan is outlined. Some slabs must be slid or propped into place."
+  }
+}
+
+fn describe_laying(built: Layout, place: Placement) -> Text {
   as_it_lies = Placement {
     ..place,
     is_turned: built.placement_of(place.slab)?.is_turned else false,
   }
 
   verb = if built.site.block_of(as_it_lies) == built.site.block_of(place) { "take" } else { "turn" }
-  advice = "The mason would {verb} the {slab_name(built.site.pile[place.slab])}, and lay it at "
+  advice = "{verb} the {slab_name(built.site.pile[place.slab])}, and lay it at "
     + "{footsteps_under(built.site, place)}."
   if built.without(place.slab).has_room_for(place) {
     advice

@@ -37,12 +37,9 @@ pub fn Ford.stars(self, slabs_used: Int) -> Int {
   if slabs_used <= @plan.size { 3 } else if slabs_used == @plan.size + 1 { 2 } else { 1 }
 }
 
-// The first slab of the mason's plan that doesn't lie where she'd have it. It's the blocks that are
-// compared, since turning a square slab changes nothing.
+// The first slab of the plan that doesn't lie in its place.
 pub fn Ford.hint(self, built: Layout) -> Placement? {
-  @plan.first_where(wanted => {
-    built.placement_of(wanted.slab).map(it => @site.block_of(it)) != @site.block_of(wanted)
-  })
+  @plan.first_where(wanted => not built.lies_at(wanted))
 }
 
 pub const all: List<Ford> = [

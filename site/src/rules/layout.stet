@@ -102,6 +102,11 @@ pub fn Layout.placement_of(self, slab: Int) -> Placement? {
   @laid.first_where(placement => placement.slab == slab)
 }
 
+// It's the blocks that are compared, since turning a square slab changes nothing.
+pub fn Layout.lies_at(self, wanted: Placement) -> Bool {
+  @placement_of(wanted.slab).map(it => @site.block_of(it)) == @site.block_of(wanted)
+}
+
 pub fn Layout.has_room_for(self, placement: Placement) -> Bool {
   @site.admits(placement) and @laid.all(other => @site.are_apart(other, placement))
 }

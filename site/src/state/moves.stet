@@ -35,7 +35,9 @@ pub fn start_over() {
 pub fn ask_for_hint() {
   interrupt()
   works.ask_for_hint()
-  news.tell(words.describe_hint(works.built.layout, works.hint))
+  if works.hint is some(hint) {
+    news.tell(words.describe_hint(works.ford, works.built.layout, hint))
+  }
 }
 
 // Another tab has saved something, which may or may not be to do with this ford.

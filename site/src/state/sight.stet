@@ -13,11 +13,7 @@ import ./works
 
 live laid = stones_of(holding.proposal).map(it => with_clear_label(it, @resting_arrows))
 
-live hinted: List<Stone> = if works.hint is some(place) {
-  [Stone(works.ford.site, place)]
-} else {
-  []
-}
+live hinted = works.hinted.map(place => Stone(works.ford.site, place))
 
 pub live doomed = @laid.filter(it => holding.standing.layout.placement_of(it.slab) is none)
 pub live resting_arrows = arrows_at_rest(holding.standing)

@@ -1,6 +1,7 @@
 // The ford that the player is at, and what they've built there.
 import storage
 import ../play/building { Building }
+import ../play/hints { Hint, hint_for }
 import ../play/progress { Progress, opening_stack }
 import ../play/shelf { Shelf }
 import ../rules/fords { Ford }
@@ -25,7 +26,8 @@ pub live can_undo = @work.history.can_undo()
 pub live can_redo = @work.history.can_redo()
 pub live stars = fords.all.map(it => @saved.value.stars_at(it))
 pub live your_fords = @yours.value.fords()
-pub live hint = if @wants_hint { @ford.hint(@built.layout) } else { none }
+pub live hint: Hint? = if @wants_hint { hint_for(@ford, @built.layout) } else { none }
+pub live hinted = @hint?.outlined(@ford) else []
 
 // This is none if the ford has been deleted.
 pub live as_saved: Ford? = if @opened.origin == :village {

@@ -1,0 +1,62 @@
+// Hints. The mason's plan is in the order that she'd lay it, but a maker's is just a stack, so an
+// order has to be found for it, and there may be none.
+import ../rules/fords { Ford }
+import ../rules/layout { Layout }
+import ../rules/site { Placement, Site }
+import ../rules/stack { Stack }
+
+pub type Hint = no_plan | lay(Placement) | all_in_place | whole_plan
+
+pub fn hint_for(ford: Ford, built: Layout) -> Hint {
+  claim (result == :no_plan) == ford.plan.is_empty()
+
+  if ford.is_untried() { return :no_plan }
+  order = if ford.origin == :village {
+    ford.plan
+  } else {
+    makers_order(ford, built) else return :whole_plan
+  }
+
+  :lay(Ford { ..ford, plan: order }.hint(built) else return :all_in_place)
+}
+
+pub fn Hint.outlined(self, ford: Ford) -> List<Placement> {
+  match self {
+    :lay(place) => [place]
+    :whole_plan => ford.plan
+    :no_plan | :all_in_place => []
+  }
+}
+
+// The player may have begun the plan in another order. If that can be finished, it's followed.
+fn makers_order(ford: Ford, built: Layout) -> List<Placement>? {
+  order = try laying_order(ford.site, ford.plan)
+  in_place = order.filter(wanted => built.lies_at(wanted))
+  laying_order(ford.site, ford.plan, laid: in_place) else order
+}
+
+// An order in which the plan's other slabs can be laid straight into place, standing after each.
+pub fn laying_order(site: Site, plan: [Placement], laid: [Placement] = []) -> List<Placement>? {
+  var tried = Set<List<Placement>>()
+
+  // Lower slabs are tried first, so that most can be dropped from above.
+  rest = plan.filter(it => not laid.has(it)).sorted_by(it => it.bottom)
+  finish(site, laid, rest, edit tried)
+}
+
+// Whether some slabs stand doesn't depend on their order, so each set of them is tried just once.
+fn finish(
+  site: Site,
+  laid: [Placement],
+  rest: [Placement],
+  edit tried: Set<List<Placement>>,
+) -> List<Placement>? {
+  if rest.is_empty() { return laid }
+  for next in rest {
+    (more, fewer) = (laid + [next], rest.filter(it => it != next))
+    if not tried.add(fewer) or Stack.rebuild(copy site, more) is none { continue }
+    if finish(site, more, fewer, edit tried) is some(order) { return order }
+  }
+
+  none
+}
