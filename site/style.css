@@ -190,6 +190,38 @@ main .yours [role="tab"] { display: flex; flex: none; gap: 0.4rem; max-width: mi
 .slab.hinted { outline: 3px dashed #7a3fc4; outline-offset: 2px }
 .slab[aria-pressed="true"] { outline: 3px solid var(--primary); outline-offset: 2px }
 
+/* The workshop. Only its settings scroll, so the picture and the buttons stay in view. */
+
+main.making { grid-template-rows: auto minmax(0, 1fr); height: 100dvh; min-height: 18rem }
+
+.workshop { display: grid; grid-template: minmax(0, 1fr) / minmax(0, 1fr) 25rem }
+.workshop form { display: grid; grid-template: minmax(0, 1fr) auto / minmax(0, 1fr); gap: 0; max-width: none }
+.workshop footer { justify-content: end; margin: 0; padding: 0.5rem 1rem; border-top: 1px solid #d8c9a6 }
+.workshop .news { flex: 1 0 100%; min-height: 0; font-size: 0.95rem }
+
+.settings { display: grid; grid-auto-rows: max-content; gap: 0.75rem; padding: 0.75rem 1rem; overflow-y: auto; outline: 0 }
+.pair, .trio { display: grid; grid-column: 1 / -1; gap: 0.5rem 0.6rem }
+.pair { grid-template-columns: repeat(2, minmax(0, 1fr)) }
+.trio { grid-template-columns: repeat(3, minmax(0, 1fr)) }
+
+.part {
+  --column: 1.15rem;
+  display: grid;
+  grid-template-columns: auto 1fr auto;
+  align-items: center;
+  gap: 0.3rem 0.75rem;
+  padding-top: 0.6rem;
+  border-top: 1px solid #d8c9a6;
+}
+
+.part > button { grid-area: 1 / 3 }
+.part .slab { cursor: auto; touch-action: auto }
+
+.stepper { display: grid; grid-template: 1fr auto / auto minmax(0, 1fr) auto; align-items: end; gap: 2px }
+.stepper span { grid-column: 1 / -1; font-size: 0.8rem }
+.stepper input { width: 100%; min-width: 0; padding-inline: 0; text-align: center }
+.stepper button { touch-action: manipulation }
+
 /* The help */
 
 .help { width: min(36rem, 100vw - 2rem); background: var(--paper) }
@@ -214,6 +246,11 @@ main .yours [role="tab"] { display: flex; flex: none; gap: 0.4rem; max-width: mi
   .stage h2 { font-size: 1.35rem }
   .stage hgroup p { font-size: 0.9rem }
 
+  main.making { min-height: 34rem }
+  .workshop { grid-template: auto minmax(0, 1fr) / minmax(0, 1fr) }
+  .workshop .stage hgroup { position: absolute }
+  .workshop .stage canvas { max-height: 35dvh }
+
   .triumph { top: 0.4rem; right: 0.4rem; left: 0.4rem; padding-block: 0.3rem 0.8rem }
   .triumph .stars { font-size: 2rem }
 
@@ -223,7 +260,10 @@ main .yours [role="tab"] { display: flex; flex: none; gap: 0.4rem; max-width: mi
   .toolbar .buttons { flex-wrap: wrap; gap: 0.25rem }
   .toolbar .buttons > :last-child { flex: 1 }
   .toolbar button:not(.icon) { padding-inline: 0.5rem; white-space: nowrap }
-  .pile { --column: clamp(1.15rem, 260vw / var(--columns), 1.9rem) }
+
+  /* The largest piles shrink further, since a finger can't scroll the page by a slab. */
+  .pile { --column: clamp(min(1.15rem, 350vw / var(--columns)), 260vw / var(--columns), 1.9rem) }
+  .pile .slab { font-size: min(1em, var(--column)) }
 }
 
 /* A phone on its side has little height to spare. */

@@ -9,35 +9,41 @@ import ./route { FordTabs, Triumph }
 import ./stage { Stage }
 import ./state/holding
 import ./state/keys
+import ./state/making
 import ./state/pointing
 import ./state/sound
 import ./state/trial
 import ./state/works
 import ./toolbar { IconButton, Toolbar }
+import ./workshop { Workshop }
 import ./yours { YourFords }
 
 // No handler goes around the proved move, which leaves what's built alone if it topples.
 claim never uses Building.replace except [Building.move_slab, works.start_over]
 
 // Nothing is saved in any other way, so no other handler can give stars or wipe them.
-claim never uses Storage.set except [works.record_win, works.save, works.visit, sound.toggle]
+claim never uses Storage.set except [
+  works.record_win,
+  works.save,
+  works.visit,
+  works.make,
+  sound.toggle,
+]
 
 // No slab is picked up while the pointer keeps its hold on another.
 claim never uses holding.pick_up except [pointing.pick_up]
 
 view Page() {
   var shows_help = false
-  live used = works.built.layout.laid.size.with_noun("slab", "slabs")
-  live goal = if works.ford.is_untried() {
-    "untried"
-  } else {
-    "three stars for {works.ford.plan.size}"
-  }
 
-  <main class="light" on.keydown={keys.press(event)}>
+  <main
+    class="light"
+    class.making={making.is_open}
+    on.keydown={if not making.is_open { keys.press(event) }}
+  >
     <header>
       <h1>"Dry Feet " <i>"at the"</i> " Ford"</h1>
-      <FordTabs/>
+      if not making.is_open { <FordTabs/> }
       <div class="buttons">
         <IconButton label={if sound.is_on { "Mute" } else { "Unmute" }} on.click={sound.toggle()}>
           <Icon name={if sound.is_on { icons.volume_2 } else { icons.volume_x }}/>
@@ -47,23 +53,34 @@ view Page() {
         </IconButton>
       </div>
     </header>
-    <YourFords/>
-    <tabs.Panel id={if works.ford.origin == :village { "fords" } else { "yours" }} class="ford">
-      <section class="stage">
-        <hgroup>
-          <h2>{works.ford.name}</h2>
-          if works.ford.origin == :village { <p>{works.ford.story}</p> }
-          <p class="tally">"{@used} laid · {@goal}"</p>
-        </hgroup>
-        <Stage/>
-        if trial.won is some(won) { <Triumph won={won}/> }
-      </section>
-      <section class="yard">
-        <Toolbar/>
-        <Pile/>
-      </section>
-    </tabs.Panel>
+    if making.original is some(original) { <Workshop original={original}/> } else { <Game/> }
     if @shows_help { <Help on.close={@shows_help = false}/> }
     <tooltips.Tooltips/>
   </main>
+}
+
+view Game() {
+  live used = works.built.layout.laid.size.with_noun("slab", "slabs")
+  live goal = if works.ford.is_untried() {
+    "untried"
+  } else {
+    "three stars for {works.ford.plan.size}"
+  }
+
+  <YourFords/>
+  <tabs.Panel id={if works.ford.origin == :village { "fords" } else { "yours" }} class="ford">
+    <section class="stage">
+      <hgroup>
+        <h2>{works.ford.name}</h2>
+        if works.ford.origin == :village { <p>{works.ford.story}</p> }
+        <p class="tally">"{@used} laid · {@goal}"</p>
+      </hgroup>
+      <Stage/>
+      if trial.won is some(won) { <Triumph won={won}/> }
+    </section>
+    <section class="yard">
+      <Toolbar/>
+      <Pile/>
+    </section>
+  </tabs.Panel>
 }

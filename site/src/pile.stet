@@ -49,3 +49,21 @@ view PileSlab(index: Int, slab: Slab) {
     "{slab.weight}"
   </button>
 }
+
+// A slab that's only to be looked at.
+pub view SlabSample(slab: Slab) {
+  live rock = rock_of(slab)
+
+  <span
+    class="slab"
+    role="img"
+    aria-label={slab_name(slab)}
+    style.--across={slab.width}
+    style.--up={slab.height}
+    style.--face={@rock.face}
+    style.--edge={@rock.edge}
+    style.--number={@rock.ink}
+  >
+    "{slab.weight}"
+  </span>
+}

@@ -35,6 +35,7 @@ const known_colors: List<(Text, Int, Int, Int)> = [
   ("amber", 199, 111, 0),
   ("warning", 207, 149, 137),
   ("donkey", 141, 129, 120),
+  ("turf", 92, 140, 70),
   ("red", 209, 45, 45),
 ]
 
@@ -72,4 +73,4 @@ pub fn send_over(tab: BrowserTab) {
   expect becomes_true(10s, () => tab.count(css(".plain-news")) == 0)
 }
 
-pub fn visit(tab: BrowserTab, ford: Str) { tab.click(css("[role=tab]", showing: ford)) }
+pub fn visit(tab: BrowserTab, ford: Str) { tab.click(css("header [role=tab]", showing: ford)) }

@@ -1,9 +1,10 @@
 // The canvas, and the loop that paints it.
 import browser
-import ./picture/camera { Camera }
+import ./picture/brush { Pen }
 import ./picture/scene { paint }
 import ./play/vector { Vector }
 import ./play/words { describe_arrow }
+import ./rules/site { Site }
 import ./state/holding
 import ./state/pointing
 import ./state/sight
@@ -13,7 +14,8 @@ import ./state/works
 // A hidden tab gets no frames, so a long gap counts as this one.
 const longest_frame_ms = 250.0
 
-fn animate(canvas: HTMLCanvasElement) {
+// `draw` is given the canvas's size, and how long the scenery has been moving.
+fn animate(canvas: HTMLCanvasElement, draw: fn(Pen, Vector, F64)) {
   pen = canvas.get_context("2d") else return
   var last_frame = await Window.next_frame()
   var scenery_seconds = 0.0
@@ -23,8 +25,7 @@ fn animate(canvas: HTMLCanvasElement) {
     resize(canvas, size * ratio)
     pen.reset_transform()
     pen.scale(ratio, ratio)
-    site = works.ford.site
-    paint(pen, Camera(size, site.width), site, sight.current, scenery_seconds)
+    draw(pen, size, scenery_seconds)
 
     now = await Window.next_frame()
     seconds = min(now - last_frame, longest_frame_ms) / 1000.0
@@ -48,7 +49,12 @@ pub view Stage() {
     role="img"
     aria-label="The ford, from the side"
     class.holding={holding.held is not none}
-    on.mount={await animate(element)}
+    on.mount={
+      await animate(
+        element,
+        (pen, size, seconds) => paint(pen, size, works.ford.site, sight.current, seconds),
+      )
+    }
     on.pointerdown={pointing.press_picture(event)}
     on.pointermove={pointing.hover(event)}
     on.pointerup={pointing.release(event)}
@@ -60,4 +66,17 @@ pub view Stage() {
       <li>{describe_arrow(works.ford.site, arrow)}</li>
     }
   </ul>
+}
+
+// A ford that's being made, which can't be built on.
+pub view Preview(site: Site) {
+  live bare = sight.bare(site)
+
+  <canvas
+    role="img"
+    aria-label="The ford, from the side"
+    on.mount={
+      await animate(element, (pen, size, seconds) => paint(pen, size, site, @bare, seconds))
+    }
+  ></canvas>
 }

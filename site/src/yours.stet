@@ -1,7 +1,9 @@
 // The list of the player's own fords.
+import icons { Icon }
 import widgets/tabs
 import ./route { Stars }
 import ./rules/fords { Ford }
+import ./state/making
 import ./state/moves
 import ./state/works
 
@@ -9,6 +11,7 @@ pub view YourFords() {
   <section class="yours" aria-label="Your fords">
     <b>"Your fords"</b>
     if works.your_fords.is_empty() { <p class="muted">"None yet."</p> } else { <YourTabs/> }
+    <button id="make" on.click={making.begin()}><Icon name={icons.plus}/>"Make a ford"</button>
   </section>
 }
 

@@ -4,6 +4,7 @@ import ../play/arrows { Arrow }
 import ../play/party { Party }
 import ../play/path { Mark }
 import ../play/stone { Stone }
+import ../play/vector { Vector }
 import ../play/wreck { Splash }
 import ../rules/site { Site }
 import ./brush { Pen }
@@ -24,7 +25,8 @@ pub data Scene {
   party: Party,
 }
 
-pub fn paint(pen: Pen, camera: Camera, site: Site, scene: Scene, seconds: F64) {
+pub fn paint(pen: Pen, size: Vector, site: Site, scene: Scene, seconds: F64) {
+  camera = Camera(size, site.width)
   pen.translate(camera.origin.x, camera.origin.y)
   pen.scale(camera.scale, -camera.scale)
   pen.line_cap = :round

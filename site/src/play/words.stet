@@ -1,5 +1,6 @@
 // What the page says about slabs and what happens to them.
 import ../rules/crossing { Mishap }
+import ../rules/design { Flaw, longest_name, most_rocks, most_slabs }
 import ../rules/footsteps { Footstep, highest_step }
 import ../rules/fords { Ford }
 import ../rules/layout { Layout }
@@ -91,6 +92,17 @@ pub fn describe_win(won: Win) -> Text {
   }
 
   "Dry feet, all six! They crossed on {used.with_noun("slab", "slabs")}. {comparison}"
+}
+
+pub fn describe_flaw(flaw: Flaw) -> Text {
+  match flaw {
+    :bad_name => "The name must have 1 to {longest_name} characters, once it's trimmed."
+    :bad_number(it) => "{it.subject} must be a whole number from {it.least} to {it.most}."
+    :rock_count => "There can't be more than {most_rocks} rocks."
+    :slab_count => "There must be 1 to {most_slabs} slabs."
+    :no_water => "There must be water between the banks."
+    :dry_rock => "Each rock must have water on both sides."
+  }
 }
 
 fn first_to_fall(fall: Fall) -> Text { slab_name(fall.layout.site.pile[fall.first_slab().slab]) }

@@ -53,7 +53,7 @@ pub fn catch_up() {
   works.open(works.as_saved else fords.all[0])
 }
 
-fn interrupt() {
+pub fn interrupt() {
   holding.cancel()
   trial.call_back()
   news.clear()

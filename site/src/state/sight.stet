@@ -7,6 +7,8 @@ import ../play/party { Party }
 import ../play/path { marks }
 import ../play/stone { Stone, stones_of }
 import ../play/wreck { Wreck }
+import ../rules/layout { Layout }
+import ../rules/site { Site }
 import ./holding
 import ./trial
 import ./works
@@ -25,6 +27,12 @@ live outlines = outlined(@laid.filter(it => it.slab == holding.slab), :landing)
   + outlined(@doomed, :doomed)
 
 pub live current = trial.wreckage.map(falling) else upright()
+
+// The travelers stand on the banks, where even a phone has room to show the donkey's weight.
+pub fn bare(site: Site) -> Scene {
+  party = Party(site.ground, F64(site.width - 1), 1.0)
+  Scene { stones: [], marks: marks(Layout(site), none), party }
+}
 
 // After a fall, the travelers are back on the near bank.
 fn upright() -> Scene {

@@ -1,9 +1,11 @@
 // The ford that the player is at, and what they've built there.
+import page
 import storage
 import ../play/building { Building }
 import ../play/hints { Hint, hint_for }
 import ../play/progress { Progress, opening_stack }
 import ../play/shelf { Shelf }
+import ../rules/design { Design }
 import ../rules/fords { Ford }
 import ../rules/site { Placement }
 import ../rules/stack { Stack }
@@ -67,6 +69,12 @@ pub fn open(place: Ford) {
   @work = Building(saved_stack(place))
   @opened = place
   @wants_hint = false
+}
+
+pub fn make(design: Design) {
+  id = page.uuid()
+  @yours.change(it => it.make(id, design))
+  visit(@yours.value.ford(id) else panic("only a design with no flaw is kept"))
 }
 
 // Fails with a Fall if the move topples anything.
