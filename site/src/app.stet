@@ -1,5 +1,6 @@
 // Dry Feet at the Ford: a game of stacking loose slabs across a stream.
 import icons { Icon }
+import widgets/dialog
 import widgets/tabs
 import widgets/tooltips
 import ./help { Help }
@@ -27,8 +28,13 @@ claim never uses Storage.set except [
   works.save,
   works.visit,
   works.make,
+  works.change,
+  works.delete,
   sound.toggle,
 ]
+
+// No ford is deleted without asking.
+claim before works.delete(_) { dialog.confirm returned true }
 
 // No slab is picked up while the pointer keeps its hold on another.
 claim never uses holding.pick_up except [pointing.pick_up]
@@ -53,8 +59,9 @@ view Page() {
         </IconButton>
       </div>
     </header>
-    if making.original is some(original) { <Workshop original={original}/> } else { <Game/> }
+    if making.job is some(job) { <Workshop job={job}/> } else { <Game/> }
     if @shows_help { <Help on.close={@shows_help = false}/> }
+    <dialog.ConfirmDialog/>
     <tooltips.Tooltips/>
   </main>
 }

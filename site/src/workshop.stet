@@ -5,20 +5,27 @@ import ./play/draft { Draft, Entry }
 import ./play/words { describe_flaw }
 import ./rules/design { Design, most_rocks, most_slabs }
 import ./stage { Preview }
-import ./state/making
+import ./state/making { Job }
 import ./toolbar { IconButton }
 
-pub view Workshop(original: Design) {
-  var draft = Draft(original)
+pub view Workshop(job: Job) {
+  var draft = Draft(Design(job.ford))
   live sketch = @draft.sketch()
   live flaw = @draft.flaw()
 
   <div class="workshop">
     <section class="stage">
-      <hgroup><h2>{@sketch.name}</h2></hgroup>
+      <hgroup>
+        <h2>{@sketch.name}</h2>
+        if job.is_change {
+          <p>"Changing anything but its name makes this ford untried."</p>
+        } else {
+          <p>"A new ford of your own."</p>
+        }
+      </hgroup>
       <Preview site={@sketch.site()}/>
     </section>
-    <form aria-label="The ford's settings" on.submit={if @flaw is none { making.keep(@sketch) }}>
+    <form aria-label="The ford's settings" on.submit={making.keep(@draft)}>
       <div class="settings" tabindex="-1">
         <label>
           "Name"

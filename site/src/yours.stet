@@ -1,4 +1,4 @@
-// The list of the player's own fords.
+// The list of the player's own fords, and what can be done with them.
 import icons { Icon }
 import widgets/tabs
 import ./route { Stars }
@@ -11,7 +11,15 @@ pub view YourFords() {
   <section class="yours" aria-label="Your fords">
     <b>"Your fords"</b>
     if works.your_fords.is_empty() { <p class="muted">"None yet."</p> } else { <YourTabs/> }
-    <button id="make" on.click={making.begin()}><Icon name={icons.plus}/>"Make a ford"</button>
+    <div class="buttons">
+      if works.ford.origin is :made(_) {
+        <button id="change" on.click={making.begin(is_change: true)}>"Change"</button>
+      }
+      if works.ford.origin != :village {
+        <button on.click={making.ask_to_delete()}>"Delete"</button>
+      }
+      <button id="make" on.click={making.begin()}><Icon name={icons.plus}/>"Make a ford"</button>
+    </div>
   </section>
 }
 

@@ -8,7 +8,8 @@ pub type Entry { pub readonly setting: Setting, pub readonly text: Text, pub rea
 
 pub data RockEntries { footstep: Entry, width: Entry }
 
-pub data SlabEntries { width: Entry, height: Entry, weight: Entry }
+// `source` is where the slab was in the pile that the draft began with, unless it's new.
+pub data SlabEntries { width: Entry, height: Entry, weight: Entry, source: Int? }
 
 pub data Draft {
   name: Text,
@@ -47,11 +48,12 @@ fn RockEntries.new(rock: Islet) -> RockEntries {
   }
 }
 
-fn SlabEntries.new(cut: Cut) -> SlabEntries {
+fn SlabEntries.new(cut: Cut, source: Int? = none) -> SlabEntries {
   SlabEntries {
     width: Entry(:slab_width, cut.width),
     height: Entry(:slab_height, cut.height),
     weight: Entry(:slab_weight, cut.weight),
+    source,
   }
 }
 
@@ -65,7 +67,7 @@ pub fn Draft.new(from: Design) -> Draft {
     far_length: Entry(:bank_length, from.far.length),
     far_height: Entry(:bank_height, from.far.height),
     rocks: from.rocks.map(it => RockEntries(it)),
-    slabs: from.slabs.map(it => SlabEntries(it)),
+    slabs: List.filled_by(from.slabs.size, index => SlabEntries(from.slabs[index], source: index)),
   }
 }
 

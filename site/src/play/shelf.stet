@@ -33,6 +33,10 @@ pub type Shelf { kept: Map<Text, Kept> = Map() }
 
 pub Shelf is Json
 
+// What came of changing a ford. It's refused if the ford was received, or isn't as the maker saw
+// it.
+pub type Change = renamed | slabs_stay | slabs_returned | refused
+
 // Every other ford has the design, the plan, the stack and the stars that it had.
 spec fn touches_only(id: Text, was: Shelf, now: Shelf) -> Bool {
   every other: Text { other == id or now.kept.get(other) == was.kept.get(other) }
@@ -93,6 +97,58 @@ pub fn Shelf.make(edit self, id: Str, design: Design) {
   claim @kept.get(id) == Kept { design, plan: [], is_received: false, laid: [], fewest: none }
 
   @kept[id] = Kept { design }
+}
+
+// `from` is the ford as the maker saw it, and `sources` says where each slab of the new pile was in
+// its pile, or has none for one that's new.
+pub fn Shelf.change(edit self, from: Ford, to: Design, sources: [Int?]) -> Change {
+  claim touches_only(from.id(), old self, self)
+  claim if result == :refused { identical(self, old self) }
+  claim if (old @kept).get(from.id()) is some(was) {
+    (result == :refused) == (was.is_received or not (old self).still_has(from.id(), from.site))
+  }
+
+  // Renaming loses nothing. After any other change the ford is untried, and has no stars.
+  claim if result != :refused { (result == :renamed) == (to.site() == from.site) }
+  claim if result != :refused and (old @kept).get(from.id()) is some(was) {
+    design = Design { ..to, name: if to.name == from.name { was.design.name } else { to.name } }
+    left = renumbered(was.laid, sources)
+    stands = Stack.rebuild(to.site(), left) is not none
+    if result == :renamed {
+      @kept.get(from.id()) == Kept { ..was, design }
+    } else {
+      (result == :slabs_stay) == stands
+        and @kept.get(from.id())
+          == Kept { design, plan: [], laid: if stands { left } else { [] }, fewest: none }
+    }
+  }
+
+  if not @still_has(from.id(), from.site) { return :refused }
+  edit it = @kept.get(from.id()) else return :refused
+  if it.is_received { return :refused }
+
+  // A name that wasn't touched here doesn't undo another tab's renaming.
+  it.design = Design { ..to, name: if to.name == from.name { it.design.name } else { to.name } }
+  if to.site() == from.site { return :renamed }
+  it.plan = []
+  it.fewest = none
+  it.laid = renumbered(it.laid, sources)
+  if Stack.rebuild(to.site(), it.laid) is not none { return :slabs_stay }
+  it.laid = []
+  :slabs_returned
+}
+
+// The laid slabs that are still in the pile, by their new positions in it.
+fn renumbered(laid: [Placement], sources: [Int?]) -> List<Placement> {
+  claim every now in result {
+    sources.get(now.slab) is some(some(slab)) and laid.has(Placement { ..now, slab })
+  }
+
+  claim every was in laid {
+    if sources.find(was.slab) is some(slab) { result.has(Placement { ..was, slab }) }
+  }
+
+  laid.filter_map(was => sources.find(was.slab).map(slab => Placement { ..was, slab }))
 }
 
 pub fn Shelf.delete(edit self, id: Str) {

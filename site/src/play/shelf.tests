@@ -64,3 +64,41 @@ test "a saved ford that breaks a limit, or has a plan that doesn't fit, is set a
   shelf.make("b", duck_ditch)
   expect shelf.fords().map(it => it.id()) == ["b"]
 }
+
+fn with_block_of(weight: Int) -> Design {
+  var design = duck_ditch
+  design.slabs[1].weight = weight
+  design
+}
+
+test "renaming loses nothing, and any other change loses the plan and the stars" {
+  var shelf = tried()
+  for (design, outcome, left) in [
+    (Design { ..duck_ditch, name: "The Brook" }, Change.renamed, "2 laid, plan of 2, 3 stars"),
+    (Design { ..duck_ditch, hoof_weight: 4 }, Change.slabs_stay, "2 laid, plan of 0, 0 stars"),
+    (with_block_of(2), Change.slabs_stay, "2 laid, plan of 0, 0 stars"),
+    (with_block_of(1), Change.slabs_returned, "0 laid, plan of 0, 0 stars"),
+    (duck_ditch, Change.slabs_stay, "0 laid, plan of 0, 0 stars"),
+  ] {
+    expect shelf.change(ford_on(shelf, "a"), design, [0, 1]) == outcome
+    expect summary(shelf, "a") == left and ford_on(shelf, "a").name == design.name
+  }
+}
+
+test "a late move, win or change does nothing to a ford that has been changed" {
+  var shelf = tried()
+  won = win_on(shelf, "a", plank_alone)
+  _ = shelf.change(won.ford, with_block_of(2), [0, 1])
+  changed = copy shelf
+  shelf.keep_stack("a", won.crossing.layout)
+  shelf.record_win(won)
+  expect shelf.change(won.ford, with_block_of(3), [0, 1]) == :refused and shelf == changed
+}
+
+test "a change that leaves the name alone keeps another tab's renaming" {
+  var shelf = tried()
+  seen = ford_on(shelf, "a")
+  _ = shelf.change(seen, Design { ..duck_ditch, name: "Goose Gap" }, [0, 1])
+  expect shelf.change(seen, with_block_of(2), [0, 1]) == :slabs_stay
+  expect ford_on(shelf, "a").name == "Goose Gap"
+}

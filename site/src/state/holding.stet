@@ -52,7 +52,7 @@ pub fn put_back() {
 pub fn let_go() {
   Hand { slab: index, center, .. } = @held else return
   if center is not none and @landing is none { return }
-  place = @landing
+  (place, weight) = (@landing, works.ford.site.pile[index].weight)
   @held = none
   works.move_slab(index, place) catch fall {
     trial.topple(fall)
@@ -60,5 +60,5 @@ pub fn let_go() {
     return
   }
 
-  sound.thud(works.ford.site.pile[index].weight)
+  sound.thud(weight)
 }

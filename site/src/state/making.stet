@@ -1,25 +1,57 @@
-// Whether the workshop is open in place of the game, and what it was opened for.
-import ../rules/design { Design }
+// Making, changing and deleting the player's own fords.
+import widgets/dialog
+import ../play/draft { Draft }
+import ../rules/fords { Ford }
 import ./moves
+import ./news
 import ./works
 
-// The ford that the maker started from.
-pub var original: Design? = none
+// What the workshop is open for: to change this ford, or else to make a copy of it.
+pub data Job { ford: Ford, is_change: Bool }
 
-pub live is_open = @original is not none
+pub var job: Job? = none
 
-pub fn begin() {
+pub live is_open = @job is not none
+
+pub fn begin(is_change: Bool = false) {
   moves.interrupt()
-  @original = Design(works.ford)
+  @job = Job { ford: works.ford, is_change }
 }
 
-pub fn keep(made: Design) {
-  moves.interrupt()
-  works.make(made)
+pub fn keep(draft: Draft) {
+  Job { ford, is_change } = @job else return
+  if draft.flaw() is not none { return }
+  news.clear()
+  if is_change { change(ford, draft) } else { works.make(draft.sketch()) }
   close()
 }
 
+fn change(ford: Ford, draft: Draft) {
+  match works.change(ford, draft.sketch(), draft.slabs.map(it => it.source)) {
+    :renamed | :slabs_stay => {}
+    :slabs_returned =>
+      news.tell("The laid slabs no longer fit and stand, so they've all gone back to the pile.")
+    :refused => {
+      works.make(draft.sketch())
+      news.tell("Another tab had changed or deleted that ford, so this is kept as a new one.")
+    }
+  }
+}
+
 pub fn close() {
-  @original = none
-  Window.focus("make")
+  ended = @job.take() else return
+  Window.focus(if ended.is_change { "change" } else { "make" })
+}
+
+pub action ask_to_delete() {
+  skip if running
+
+  // Another ford may be in view by the time there's an answer.
+  (id, question) = (works.ford.id(), "Delete {works.ford.name}?")
+  detail = "Its stack and its stars go with it."
+  if await dialog.confirm(question, detail: detail, accept: "Delete it", is_destructive: true) {
+    moves.interrupt()
+    works.delete(id)
+    Window.focus("make")
+  }
 }

@@ -44,13 +44,18 @@ pub fn ask_for_hint() {
 pub fn catch_up() {
   if works.is_up_to_date { return }
   interrupt()
-  news.tell(match works.as_saved {
-    none => "The ford that you were at was deleted in another tab."
-    some(ford) if ford.site != works.ford.site => "This ford was changed in another tab."
-    some(_) => "The slabs at this ford were moved in another tab."
-  })
-
+  (was, is_deleted) = (works.built.layout, works.as_saved is none)
   works.open(works.as_saved else fords.all[0])
+  now = works.built.layout
+  if is_deleted {
+    news.tell("The ford that you were at was deleted in another tab.")
+  } else if now.site == was.site {
+    news.tell("The slabs at this ford were moved in another tab.")
+  } else if now.laid.is_empty() and not was.laid.is_empty() {
+    news.tell("This ford was changed in another tab, and its slabs are all back in the pile.")
+  } else {
+    news.tell("This ford was changed in another tab.")
+  }
 }
 
 pub fn interrupt() {

@@ -71,7 +71,9 @@ fn conclude(trip: Journey) {
   }
 
   earned = trip.won(works.ford) else panic("a journey ends in a mishap or a win")
-  works.record_win(earned)
   sound.fanfare()
   news.tell(words.describe_win(earned), tone: :good)
+
+  // This goes last, since saving may bring the news that another tab has changed the ford.
+  works.record_win(earned)
 }

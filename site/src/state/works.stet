@@ -4,7 +4,7 @@ import storage
 import ../play/building { Building }
 import ../play/hints { Hint, hint_for }
 import ../play/progress { Progress, opening_stack }
-import ../play/shelf { Shelf }
+import ../play/shelf { Change, Shelf }
 import ../rules/design { Design }
 import ../rules/fords { Ford }
 import ../rules/site { Placement }
@@ -74,6 +74,21 @@ pub fn open(place: Ford) {
 pub fn make(design: Design) {
   id = page.uuid()
   @yours.change(it => it.make(id, design))
+  visit_yours(id)
+}
+
+pub fn change(from: Ford, to: Design, sources: [Int?]) -> Change {
+  outcome = @yours.change(it => it.change(from, to, sources))
+  if outcome is :slabs_stay | :slabs_returned { visit_yours(from.id()) }
+  outcome
+}
+
+pub fn delete(id: Str) {
+  @yours.change(it => it.delete(id))
+  if @as_saved is none { visit(fords.all[0]) }
+}
+
+fn visit_yours(id: Str) {
   visit(@yours.value.ford(id) else panic("only a design with no flaw is kept"))
 }
 

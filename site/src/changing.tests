@@ -1,0 +1,112 @@
+import test_tabs { BrowserTab, css, wait }
+import ./maker { block, heading, listed, open_duck_ditch, plank, shift, visit_yours }
+import ./player { laid_count, open_game, send_over, status, visit }
+import ./rules/samples { at, plank_alone, propped }
+
+with test_tabs
+
+const donkey = "Donkey's weight on each pair of hooves"
+
+fn change(tab: BrowserTab, field: Str, text: Str) {
+  tab.click("Change")
+  tab.type(field, text)
+  tab.click("Keep")
+}
+
+test "renaming a ford after one of the village's loses nothing at either" {
+  tab = open_duck_ditch(plan: propped)
+  for button in ["Start over", "Undo"] { tab.click(button) }
+  change(tab, "Name", "The Brook")
+  expect heading(tab) == "The Brook: 2 slabs laid · three stars for 2" and tab.is_enabled("Redo")
+  tab.click("Redo")
+  tab.reload()
+  expect heading(tab) == "The Brook: 0 slabs laid · three stars for 2"
+  visit(tab, "The Brook")
+  expect heading(tab) == "The Brook: 2 slabs laid · three stars for 4"
+  expect listed(tab) == ["The Brook 3 stars"] and tab.count(css("header .earned")) == 0
+}
+
+test "any other change makes a ford untried, and its stack stays for as long as it stands" {
+  set_time_limit(120s)
+  tab = open_duck_ditch(plan: propped)
+  for button in ["Start over", "Undo"] { tab.click(button) }
+  change(tab, donkey, "4")
+  expect heading(tab) == "Duck Ditch: 2 slabs laid · untried" and tab.is_disabled("Redo")
+  expect listed(tab) == ["Duck Ditch untried"]
+  send_over(tab)
+  expect status(tab) == "At footstep 8, the donkey tipped the 6 × 1 slab of weight 2."
+  change(tab, "Slab 2: Weight", "2")
+  expect tab.texts(css(".pushes li")).has("The ground pushes the {plank} by 4, at the edge.")
+  change(tab, "Slab 2: Weight", "1")
+  expect laid_count(tab) == 0 and status(tab).ends_with("they've all gone back to the pile.")
+}
+
+test "a laid slab stays when one before it in the pile is removed" {
+  tab = open_duck_ditch(plan: plank_alone + [at(1, 0, 0)])
+  for button in [
+    "Change",
+    "Add a slab (up to 12)",
+    "Slab 3: Weight, less",
+    "Remove Slab 1",
+    "Keep",
+  ] {
+    tab.click(button)
+  }
+
+  expect tab.texts(css(".pushes li"))
+    == ["The ground pushes the {block} by 20, with room to spare."]
+  tab.click("{block}, laid")
+  expect status(tab) == "At footsteps 1 to 2: everything would stand."
+}
+
+test "a crossing is called off if another tab changes the ford, but not if it renames it" {
+  set_time_limit(120s)
+  first = open_duck_ditch(plan: plank_alone + [at(1, 3, 1)])
+  second = open_game()
+  first.click("Send them over")
+  change(second, "Name", "Goose Gap")
+  expect first.is_visible("Hurry") and listed(first) == ["Goose Gap 3 stars"]
+  change(second, donkey, "4")
+  expect status(first) == "This ford was changed in another tab." and not first.is_visible("Hurry")
+  for tab in [first, second] { expect heading(tab) == "Goose Gap: 2 slabs laid · untried" }
+}
+
+test "a crossing gives no plan to a ford whose change this tab hadn't heard of" {
+  tab = open_duck_ditch()
+  shift(tab, plank, 0)
+  for button in ["Send them over", "Hurry"] { tab.click(button) }
+  saved = tab.stored(:local, "dry-feet-yours") else panic("it's kept")
+  heavier = saved.replace(`"hoof_weight":3`, `"hoof_weight":9`)
+  tab.store(:local, "dry-feet-yours", heavier, is_heard: false)
+  wait(3s)
+  expect heading(tab) == "Duck Ditch: 1 slab laid · untried" and tab.count(css(".triumph")) == 0
+  expect status(tab) == "This ford was changed in another tab."
+}
+
+test "if two tabs change a ford at once, both versions are kept" {
+  set_time_limit(120s)
+  first = open_duck_ditch(plan: propped)
+  second = open_game()
+  first.click("Change")
+  first.type("Name", "Goose Gap")
+  change(second, donkey, "4")
+  first.click("Keep")
+  expect status(first).ends_with("so this is kept as a new one.")
+  expect listed(second) == ["Duck Ditch untried", "Goose Gap untried"] and laid_count(second) == 2
+}
+
+test "deleting asks first, and takes just that ford from every tab" {
+  set_time_limit(120s)
+  first = open_duck_ditch(plan: propped)
+  for button in ["Make a ford", "Keep", "Delete", "Cancel"] { first.click(button) }
+  second = open_game()
+  expect listed(second) == ["Duck Ditch 3 stars", "Duck Ditch untried"]
+  for button in ["Delete", "Delete it"] { first.click(button) }
+  expect status(second) == "The ford that you were at was deleted in another tab."
+  for tab in [first, second] {
+    expect listed(tab) == ["Duck Ditch 3 stars"] and heading(tab).starts_with("The Brook")
+  }
+
+  visit_yours(first, 1)
+  expect laid_count(first) == 2
+}
