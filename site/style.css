@@ -222,13 +222,15 @@ main.making { grid-template-rows: auto minmax(0, 1fr); height: 100dvh; min-heigh
 .stepper input { width: 100%; min-width: 0; padding-inline: 0; text-align: center }
 .stepper button { touch-action: manipulation }
 
-/* The help */
+/* The help, and the link to share */
 
 .help { width: min(36rem, 100vw - 2rem); background: var(--paper) }
 .help h2 { font-size: 1.6rem; outline: 0 }
 .help p { margin-block: 0.7rem; color: var(--ink) }
 .help kbd { color: var(--ink) }
 .help details { margin-bottom: 1rem }
+.share h2 { overflow-wrap: anywhere }
+.share input { width: 100% }
 
 /* On a phone, the words move out of the picture and the bars fold into two rows. */
 

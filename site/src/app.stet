@@ -7,6 +7,7 @@ import ./help { Help }
 import ./pile { Pile }
 import ./play/building { Building }
 import ./route { FordTabs, Triumph }
+import ./rules/link
 import ./stage { Stage }
 import ./state/holding
 import ./state/keys
@@ -28,10 +29,15 @@ claim never uses Storage.set except [
   works.save,
   works.visit,
   works.make,
+  works.receive,
   works.change,
   works.delete,
   sound.toggle,
 ]
+
+// No ford is received but from a link that has passed its checks, and no link is copied unchecked.
+claim before works.receive(parcel) { link.unpack returned parcel }
+claim before Clipboard.write(_) { link.pack returned _ }
 
 // No ford is deleted without asking.
 claim before works.delete(_) { dialog.confirm returned true }

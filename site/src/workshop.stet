@@ -6,6 +6,7 @@ import ./play/words { describe_flaw }
 import ./rules/design { Design, most_rocks, most_slabs }
 import ./stage { Preview }
 import ./state/making { Job }
+import ./state/sharing
 import ./toolbar { IconButton }
 
 pub view Workshop(job: Job) {
@@ -22,6 +23,7 @@ pub view Workshop(job: Job) {
         } else {
           <p>"A new ford of your own."</p>
         }
+        if sharing.is_link_waiting { <p>"The link will open once you keep or cancel this."</p> }
       </hgroup>
       <Preview site={@sketch.site()}/>
     </section>

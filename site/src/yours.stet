@@ -1,10 +1,13 @@
 // The list of the player's own fords, and what can be done with them.
+import browser
 import icons { Icon }
+import widgets/dialog
 import widgets/tabs
 import ./route { Stars }
 import ./rules/fords { Ford }
 import ./state/making
 import ./state/moves
+import ./state/sharing { Offer }
 import ./state/works
 
 pub view YourFords() {
@@ -12,6 +15,9 @@ pub view YourFords() {
     <b>"Your fords"</b>
     if works.your_fords.is_empty() { <p class="muted">"None yet."</p> } else { <YourTabs/> }
     <div class="buttons">
+      if works.ford.origin != :village and not works.ford.is_untried() {
+        <button on.click={sharing.share()}>"Share"</button>
+      }
       if works.ford.origin is :made(_) {
         <button id="change" on.click={making.begin(is_change: true)}>"Change"</button>
       }
@@ -21,6 +27,7 @@ pub view YourFords() {
       <button id="make" on.click={making.begin()}><Icon name={icons.plus}/>"Make a ford"</button>
     </div>
   </section>
+  if sharing.shown is some(offer) { <Link offer={offer}/> }
 }
 
 view YourTabs() {
@@ -36,4 +43,16 @@ view YourTabs() {
       if ford.is_untried() { <i>"untried"</i> } else { <Stars count={works.your_stars_at(ford)}/> }
     }
   </tabs.Tabs>
+}
+
+view Link(offer: Offer) {
+  <dialog.Dialog class="help share" aria-label="Share this ford" on.close={sharing.close()}>
+    <h2>{offer.ford.name}</h2>
+    <p>"Send this link to a friend. It holds the ford and its plan."</p>
+    <input readonly aria-label="Link" value={offer.address} on.mount={element.select()}/>
+    <p role="status">
+      if offer.is_copied { "It's been copied." } else { "Copy it from here." }
+    </p>
+    <button class="primary" on.click={sharing.close()}>"Back to the ford"</button>
+  </dialog.Dialog>
 }

@@ -4,6 +4,7 @@ import json { Json }
 import ../rules/design { Design, is_within_limits }
 import ../rules/fords { Ford }
 import ../rules/layout { Layout }
+import ../rules/link { Parcel }
 import ../rules/site { Placement, Site }
 import ../rules/stack { Stack }
 import ../rules/win { Win }
@@ -97,6 +98,36 @@ pub fn Shelf.make(edit self, id: Str, design: Design) {
   claim @kept.get(id) == Kept { design, plan: [], is_received: false, laid: [], fewest: none }
 
   @kept[id] = Kept { design }
+}
+
+// Returns the id of a ford that already matches, or else adds this one under `new_id`.
+pub fn Shelf.receive(edit self, new_id: Str, parcel: Parcel) -> Text {
+  require not @kept.has(new_id)
+  claim touches_only(new_id, old self, self)
+  claim if any id, _ in old @kept { (old self).matches(id, parcel) } {
+    identical(self, old self) and @matches(result, parcel)
+  } else {
+    Parcel { design, plan } = parcel
+    result == new_id
+      and @kept.get(new_id) == Kept { design, plan, is_received: true, laid: [], fewest: none }
+  }
+
+  for id, _ in @kept {
+    if @matches(id, parcel) { return id }
+  }
+
+  @kept[new_id] = Kept { design: parcel.design, plan: parcel.plan, is_received: true }
+  new_id
+}
+
+// A plan is a stack, so the order that it was laid in doesn't count.
+fn Shelf.matches(self, id: Str, parcel: Parcel) -> Bool {
+  Ford { name, site, plan, .. } = @ford(id) else return false
+  name == parcel.design.name
+    and site == parcel.design.site()
+    and plan.size == parcel.plan.size
+    and Layout.of(site, parcel.plan) is some(sent)
+    and plan.all(place => sent.lies_at(place))
 }
 
 // `from` is the ford as the maker saw it, and `sources` says where each slab of the new pile was in

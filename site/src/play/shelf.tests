@@ -102,3 +102,25 @@ test "a change that leaves the name alone keeps another tab's renaming" {
   expect shelf.change(seen, with_block_of(2), [0, 1]) == :slabs_stay
   expect ford_on(shelf, "a").name == "Goose Gap"
 }
+
+const parcel = Parcel { design: duck_ditch, plan: propped }
+
+test "a received ford keeps its design and its plan, and its stars go by that plan" {
+  var shelf = Shelf()
+  expect shelf.receive("r", parcel) == "r" and summary(shelf, "r") == "0 laid, plan of 2, 0 stars"
+  cross(edit shelf, "r", plank_alone)
+  expect shelf.change(ford_on(shelf, "r"), with_block_of(2), [0, 1]) == :refused
+  expect summary(shelf, "r") == "1 laid, plan of 2, 3 stars"
+}
+
+test "a link goes to a ford that matches in everything, in whatever order its plan was laid" {
+  var shelf = tried()
+  expect shelf.receive("r", Parcel { ..parcel, plan: propped.reversed() }) == "a"
+  expect shelf == tried()
+  different = each(
+    Parcel { ..parcel, design: Design { ..duck_ditch, name: "Duck ditch" } },
+    Parcel { ..parcel, design: Design { ..duck_ditch, hoof_weight: 2 } },
+    Parcel { ..parcel, plan: [at(0, 3, 0), at(1, 3, 1)] },
+  )
+  expect shelf.receive("r", different) == "r"
+}

@@ -4,6 +4,7 @@ import ../rules/design { Flaw, longest_name, most_rocks, most_slabs }
 import ../rules/footsteps { Footstep, highest_step }
 import ../rules/fords { Ford }
 import ../rules/layout { Layout }
+import ../rules/link { Refusal }
 import ../rules/site { Placement, Site, Slab }
 import ../rules/stack { Fall }
 import ../rules/win { Win }
@@ -102,6 +103,20 @@ pub fn describe_flaw(flaw: Flaw) -> Text {
     :slab_count => "There must be 1 to {most_slabs} slabs."
     :no_water => "There must be water between the banks."
     :dry_rock => "Each rock must have water on both sides."
+  }
+}
+
+pub fn describe_refusal(refusal: Refusal) -> Text {
+  match refusal {
+    :unreadable => "It can't be read, and may have been cut off."
+    :flawed(flaw) => describe_flaw(flaw)
+    :no_plan => "It has no plan."
+    :unknown_slab => "Its plan lays a slab that the pile lacks."
+    :slab_laid_twice => "Its plan lays a slab twice."
+    :no_stack => "Its plan's slabs don't all fit and stand."
+    :no_crossing(:blocked(:open_water)) => "Its plan doesn't cross: a footstep is in the water."
+    :no_crossing(:blocked(:too_steep)) => "Its plan doesn't cross: a step is too steep."
+    :no_crossing(:fell(fall)) => "Its plan doesn't cross: the {first_to_fall(fall)} tips."
   }
 }
 

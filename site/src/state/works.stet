@@ -7,6 +7,7 @@ import ../play/progress { Progress, opening_stack }
 import ../play/shelf { Change, Shelf }
 import ../rules/design { Design }
 import ../rules/fords { Ford }
+import ../rules/link { Parcel }
 import ../rules/site { Placement }
 import ../rules/stack { Stack }
 import ../rules/win { Win }
@@ -75,6 +76,14 @@ pub fn make(design: Design) {
   id = page.uuid()
   @yours.change(it => it.make(id, design))
   visit_yours(id)
+}
+
+// Returns false if it was there already.
+pub fn receive(parcel: Parcel) -> Bool {
+  new_id = page.uuid()
+  id = @yours.change(it => it.receive(new_id, parcel))
+  if id != @ford.id() { visit_yours(id) }
+  id == new_id
 }
 
 pub fn change(from: Ford, to: Design, sources: [Int?]) -> Change {

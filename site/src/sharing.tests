@@ -1,0 +1,128 @@
+import codec
+import json
+import test_tabs { BrowserTab, css, open_tab }
+import ./maker { block, heading, listed, open_duck_ditch, plank, shift, visit_yours }
+import ./player { laid_count, open_game, send_over, status, visit }
+import ./rules/link { Parcel }
+import ./rules/samples { duck_ditch, plank_alone, propped }
+import ./rules/site { Placement }
+
+with test_tabs
+
+fn link_with(plan: [Placement]) -> Text {
+  "/#ford={link.pack(Parcel { design: duck_ditch, plan })}"
+}
+
+// Returns the link that's shown and copied, from its path on.
+fn share(tab: BrowserTab) -> Text {
+  tab.click("Share")
+  shown = tab.value("Link")
+  expect tab.copied() == shown and tab.is_visible("It's been copied.")
+  tab.click("Back to the ford")
+  "/" + shown.split('/').list()[3..].join("/")
+}
+
+fn open_as_friend(address: Str) -> BrowserTab {
+  tab = open_tab(address, browser: "friend")
+  tab.set_frame_rate(4)
+  tab
+}
+
+test "a friend gets the ford on bare banks, and can pass it on but not change it" {
+  set_time_limit(120s)
+  address = share(open_duck_ditch(plan: propped))
+  friend = open_as_friend(address)
+  expect heading(friend) == "Duck Ditch: 0 slabs laid · three stars for 2"
+  expect listed(friend) == ["Duck Ditch 0 stars"] and not friend.is_visible("Change")
+  friend.click("Hint")
+  expect status(friend).ends_with("Some slabs must be slid or propped into place.")
+  expect friend.count(css(".hinted")) == 2
+  shift(friend, plank, 0)
+  send_over(friend)
+  expect status(friend).ends_with("They crossed on 1 slab. That beats the maker!")
+  expect share(friend) == address
+  visit(friend, "Mill Race")
+  friend.visit(address)
+  expect heading(friend) == "Duck Ditch: 1 slab laid · three stars for 2"
+  expect listed(friend) == ["Duck Ditch 3 stars"]
+  expect status(friend) == "Duck Ditch is already one of your fords."
+}
+
+test "a ford has a link just while it's tried" {
+  set_time_limit(120s)
+  tab = open_duck_ditch()
+  shift(tab, plank, 0)
+  expect not tab.is_visible("Share")
+  send_over(tab)
+  tab.reload()
+  expect share(tab) == link_with(plank_alone)
+  tab.click("Share")
+  other = open_game()
+  for button in ["Change", "Footsteps, more", "Keep"] { other.click(button) }
+  expect tab.count(css("dialog")) == 0 and not tab.is_visible("Share")
+}
+
+test "a link with a better plan adds a second ford, and leaves the first as it was" {
+  tab = open_as_friend(link_with(propped))
+  shift(tab, plank, 0)
+  send_over(tab)
+  tab.visit(link_with(plank_alone))
+  shift(tab, plank, 0)
+  shift(tab, block, -5)
+  send_over(tab)
+  expect listed(tab) == ["Duck Ditch 3 stars", "Duck Ditch 2 stars"]
+  visit_yours(tab, 1)
+  expect heading(tab) == "Duck Ditch: 1 slab laid · three stars for 2"
+}
+
+test "a bad link is refused with its reason, and changes nothing" {
+  set_time_limit(120s)
+  tab = open_duck_ditch()
+  saved = (tab.stored(:local, "dry-feet"), tab.stored(:local, "dry-feet-yours"))
+  good = json.encode(Parcel { design: duck_ditch, plan: propped })
+  for (bad, reason) in [
+    (good[..good.size / 4] + "", "It can't be read, and may have been cut off."),
+    (
+      good.replace(`"hoof_weight":3`, `"hoof_weight":4`),
+      "Its plan doesn't cross: the {plank} tips.",
+    ),
+    (good.replace(`"slab":1`, `"slab":0`), "Its plan lays a slab twice."),
+    (
+      good.replace(`"plan":[`, `"plan":[{"slab":2,"left":9,"bottom":0},`),
+      "Its plan lays a slab that the pile lacks.",
+    ),
+    (good.cut_text(`,"plan"`).0 + "}", "It has no plan."),
+    (good.replace(":20", ":1000000000000"), "A slab's weight must be a whole number from 1 to 20."),
+  ] {
+    tab.visit("/#ford={codec.base64_url(bad)}")
+    expect status(tab) == "That link was refused. {reason}"
+    expect (tab.stored(:local, "dry-feet"), tab.stored(:local, "dry-feet-yours")) == saved
+  }
+
+  shift(tab, plank, 0)
+  expect laid_count(tab) == 1
+}
+
+test "a saved plan that doesn't cross gives no link" {
+  tab = open_duck_ditch(plan: propped)
+  saved = tab.stored(:local, "dry-feet-yours") else panic("it's kept")
+  tab.store(:local, "dry-feet-yours", saved.replace(`"hoof_weight":3`, `"hoof_weight":4`))
+  tab.click("Share")
+  expect status(tab).starts_with("This ford can't be shared.") and tab.copied() is none
+}
+
+test "a reload doesn't bring back a received ford that was deleted" {
+  tab = open_as_friend(link_with(propped))
+  for button in ["Delete", "Delete it"] { tab.click(button) }
+  tab.reload()
+  expect listed(tab).is_empty() and tab.address() == "/"
+}
+
+test "a link that's pasted in while a ford is being made waits its turn" {
+  tab = open_game()
+  tab.click("Make a ford")
+  tab.visit(link_with(propped))
+  expect tab.is_visible("The link will open once you keep or cancel this.")
+  tab.click("Keep")
+  expect listed(tab) == ["The Brook untried", "Duck Ditch 0 stars"]
+}
