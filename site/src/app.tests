@@ -1,4 +1,6 @@
 import test_tabs { css, wait }
+import ./picture/camera { Camera }
+import ./play/vector { Vector }
 import ./player {
   drop, finish_the_brook, heavy, laid_count, light, open_game, plank, seen_at, status, visit,
 }
@@ -98,6 +100,18 @@ test "the widest ford fits a phone" {
   tab.click("Turn")
   expect status(tab) == "There's no room for it here, this way up." and tab.is_disabled("Lay it")
   expect not tab.overflows_horizontally(css("html"))
+}
+
+test "the widest ford's footstep numbers are large enough to read on a phone" {
+  tab = open_game()
+  tab.resize(390, 800)
+  visit(tab, "The Great Flood")
+  wait(300ms)
+
+  // Counts the rows of pixels that are lit by the stem of the 4.
+  stem = Camera(Vector(390.0, 234.0), 32).origin.x + 41.0
+  rows = List.filled_by(16, up => tab.color_at(css("canvas"), stem, 233.0 - F64(up)))
+  expect rows.count(color => color.b > 140) >= 7
 }
 
 test "the sound stays off after a reload" {

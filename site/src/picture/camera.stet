@@ -5,6 +5,8 @@ import ../play/vector { Vector }
 const lowest = -4.0
 const highest = 10.0
 
+const smallest_text_pixels = 11.0
+
 // `scale` is in pixels to a column, and `origin` is the pixel where the site begins, at height 0.
 pub data Camera { size: Vector, scale: F64, origin: Vector }
 
@@ -23,3 +25,8 @@ pub fn Camera.point_at(self, pixel: Vector) -> Vector {
 pub fn Camera.top_left(self) -> Vector { @point_at(Vector {}) }
 
 pub fn Camera.bottom_right(self) -> Vector { @point_at(@size) }
+
+// How much text of this height has to be enlarged before it can be read.
+pub fn Camera.zoom_for(self, text_height: F64) -> F64 {
+  max(1.0, smallest_text_pixels / (text_height * @scale))
+}

@@ -3,6 +3,9 @@ import ../play/path { Footing, Mark }
 import ../play/vector { Vector }
 import ../rules/site { Site }
 import ./brush { Pen, label, line, oval, placed, shape }
+import ./camera { Camera }
+
+const number_height = 0.34
 
 table color_of(footing: Footing) -> Str {
   :untried            => "#fffaf0"
@@ -26,15 +29,14 @@ pub fn draw_mark(pen: Pen, mark: Mark) {
 }
 
 // The page speaks of footsteps by their numbers, so those run along the bottom of the picture.
-pub fn draw_numbers(pen: Pen, columns: Int, bottom: F64) {
-  for column in 0..columns {
-    label(
-      pen,
-      "rgb(255 250 240 / 0.55)",
-      0.34,
-      Vector(F64(column) + 0.5, bottom + 0.45),
-      "{column + 1}",
-    )
+// If they're too close together to be read, some are left out.
+pub fn draw_numbers(pen: Pen, camera: Camera, columns: Int) {
+  height = number_height * camera.zoom_for(number_height)
+  spacing = (1.7 * height).ceil().to_int_clamped()
+  y = camera.bottom_right().y + 0.28 + height / 2.0
+  for number in 1..=columns {
+    if number % spacing != 0 { continue }
+    label(pen, "rgb(255 250 240 / 0.8)", height, Vector(F64(number) - 0.5, y), "{number}")
   }
 }
 

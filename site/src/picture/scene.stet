@@ -41,9 +41,9 @@ pub fn paint(pen: Pen, size: Vector, site: Site, scene: Scene, seconds: F64) {
   travelers.draw_walker(pen, walker, has_arms_up, seconds)
   river.draw_near_water(pen, camera, site.width, seconds)
   for ground in site.ground { river.draw_ground(pen, camera, ground) }
-  markers.draw_numbers(pen, site.width, camera.bottom_right().y)
+  markers.draw_numbers(pen, camera, site.width)
   for splash in scene.splashes { river.draw_splash(pen, splash) }
   for outline in scene.outlines { masonry.draw_outline(pen, outline) }
   for mark in scene.marks { markers.draw_mark(pen, mark) }
-  forces.draw(pen, scene.arrows)
+  forces.draw(pen, camera, scene.arrows)
 }
