@@ -48,6 +48,9 @@ main [role="tab"][aria-selected="true"] { background: var(--primary); color: whi
 .stars { display: flex; font-size: 0.7rem; color: rgb(150 140 120 / 0.45) }
 .stars .earned { color: #e8a415 }
 
+/* These are hollow, since a pale star on a dark tab would look earned. */
+[aria-selected="true"] .stars > :not(.earned) { color: transparent; -webkit-text-stroke: 0.8px white }
+
 .ford { display: grid; grid-template: minmax(18rem, 1fr) auto / minmax(0, 1fr); margin: 0; padding: 0 }
 
 /* Your fords */
