@@ -91,6 +91,15 @@ test "the help opens and closes, and keeps the keys from the game" {
   expect tab.count(css("dialog")) == 0 and tab.is_visible("Send them over")
 }
 
+test "the help says what each color of mark means" {
+  tab = open_game()
+  tab.click("How to play")
+  marks = css("dialog p", showing: "Read the marks.")
+  for color in ["white", "pale blue", "yellow", "green", "red !", "red ×"] {
+    expect tab.has_text(marks, color)
+  }
+}
+
 test "the widest ford fits a phone" {
   tab = open_game()
   tab.resize(360, 740)

@@ -1,6 +1,7 @@
 // How to play.
 import widgets/dialog
 import widgets/shortcuts
+import ./play/words { planner }
 import ./rules/footsteps { highest_step, walker_weight }
 import ./state/keys
 import ./state/works
@@ -27,8 +28,19 @@ pub view Help(on.close) {
       "{works.ford.site.hoof_weight} on its front hooves and as much again two steps behind."
     </p>
     <p>
-      <b>"Match the mason. "</b>
-      "Use no more slabs than she would for three stars, or one more for two."
+      <b>"Read the marks. "</b>
+      "A footstep's mark is white on stone, and pale blue in the water. It turns yellow once it has "
+      "borne the walker, and green once the donkey has trodden there too. A red ! is a step that's "
+      "too steep, and a red × is where the stone gave way."
+    </p>
+    <p>
+      <b>"Match the {planner(works.ford)}. "</b>
+      "Use no more slabs than the {planner(works.ford)} for three stars, or one more for two."
+    </p>
+    <p>
+      <b>"Make a ford. "</b>
+      "It starts as a copy of the one in view. Get both travelers over it yourself, and then you "
+      "can share it with a friend."
     </p>
     <details>
       <summary>"Keys"</summary>

@@ -57,6 +57,8 @@ test "hints lay the maker's plan straight into place, though the maker slid it t
 
   tab.click("Hint")
   expect status(tab) == "Every slab that the maker would use is in its place."
+  tab.click("How to play")
+  expect tab.is_visible("Match the maker.") and not tab.has_text(css("main"), "mason")
 }
 
 test "the Tab key reaches each list of fords while the other has the one in view" {
