@@ -35,8 +35,21 @@ fn makers_order(ford: Ford, built: Layout) -> List<Placement>? {
   laying_order(ford.site, ford.plan, laid: in_place) else order
 }
 
+spec fn stands_after_each(site: Site, order: [Placement], from: Size) -> Bool {
+  every count in from + 1..=order.size {
+    any built: Stack {
+      built.layout.site == site and built.layout.laid == order[..count]
+    }
+  }
+}
+
 // An order in which the plan's other slabs can be laid straight into place, standing after each.
 pub fn laying_order(site: Site, plan: [Placement], laid: [Placement] = []) -> List<Placement>? {
+  claim if result is some(order) {
+    stands_after_each(site, order, laid.size)
+      and every it: Placement { order.has(it) == (plan.has(it) or laid.has(it)) }
+  }
+
   var tried = Set<List<Placement>>()
 
   // Lower slabs are tried first, so that most can be dropped from above.
@@ -51,6 +64,13 @@ fn finish(
   rest: [Placement],
   edit tried: Set<List<Placement>>,
 ) -> List<Placement>? {
+  claim if result is some(order) {
+    order.size >= laid.size
+      and order[..laid.size] == laid
+      and stands_after_each(site, order, laid.size)
+      and every it: Placement { order.has(it) == (rest.has(it) or laid.has(it)) }
+  }
+
   if rest.is_empty() { return laid }
   for next in rest {
     (more, fewer) = (laid + [next], rest.filter(it => it != next))

@@ -67,6 +67,17 @@ pub fn Shelf.ford(self, id: Str) -> Ford? {
   }
 }
 
+pub fn Shelf.parcel(self, id: Str) -> Parcel? {
+  // What's shared is the very ford that's played.
+  claim if @ford(id) is some(ford) {
+    result is some(it)
+      and (ford.name, ford.site, ford.plan) == (it.design.name, it.design.site(), it.plan)
+  }
+
+  Kept { design, plan, .. } = try @kept.get(id)
+  Parcel { design, plan }
+}
+
 pub fn Shelf.fords(self) -> List<Ford> { @kept.keys().filter_map(id => @ford(id)) }
 
 // If what was saved doesn't fit or doesn't stand, the player starts that ford afresh.

@@ -1,16 +1,22 @@
 // The test of a stack: the walker and then the donkey go over it, a footstep at a time.
+import ./block { Block }
 import ./footsteps { Footstep, Obstacle, footstep, is_gentle, obstacle, steps_each }
 import ./layout { Layout }
 import ./loading { Foot, loaded }
 import ./solver { judge }
 import ./stack { Fall, Stack, bear }
 import ./statics { Balance, is_balance }
+import ./virtual_work { nothing_holds_a_collapse }
 
 pub type Mishap = blocked(Obstacle) | fell(Fall)
 
 // `held` has the pushes that bore each footstep so far.
 pub type Crossing { pub readonly layout: Layout, pub readonly held: List<Balance> }
   claim every number, balance in @held { is_safe(@layout, footstep(@layout.site, number), balance) }
+  // Nothing was in the way of any footstep.
+  claim every number in 0..@held.size {
+    is_passable(@layout.blocks(), footstep(@layout.site, number).column)
+  }
   // The walker has made no steep step, even onto the first footstep or off the last.
   claim every column in 0..min(@held.size, @layout.site.width + 1) {
     is_gentle(@layout.blocks(), column)
@@ -19,6 +25,10 @@ pub type Crossing { pub readonly layout: Layout, pub readonly held: List<Balance
 spec fn is_safe(layout: Layout, step: Footstep, balance: Balance) -> Bool {
   obstacle(layout.blocks(), step.column) is none
     and is_balance(loaded(layout, step.feet(layout.site)), balance)
+}
+
+spec fn is_passable(blocks: [Block], column: Int) -> Bool {
+  is_gentle(blocks, column) and any block in blocks { block.left <= column < block.right }
 }
 
 pub fn Crossing.new(stack: Stack) -> Crossing {
@@ -46,10 +56,41 @@ pub fn Crossing.step(edit self) -> Mishap? {
     fall.layout == @layout and fall.feet == tried.feet(@layout.site)
   }
 
+  // A footstep that has been taken on this stack before is never refused.
+  claim every other: Crossing {
+    if other.layout == @layout and other.held.size > old @held.size { result is none }
+  }
+
   step = @next_step()
   if obstacle(@layout.blocks(), step.column) is some(found) { return :blocked(found) }
-  balance = bear(@layout, step.feet(@layout.site)) catch fall { return :fell(fall) }
+  balance = bear(@layout, step.feet(@layout.site)) catch fall {
+    prove every other: Crossing { other.layout != @layout or other.held.size <= @held.size } by {
+      if other.held.get(@held.size) is some(pushes)
+          and loaded(fall.layout, fall.feet) returns structure {
+        nothing_holds_a_collapse(structure, fall.collapse, pushes)
+      }
+    }
+
+    return :fell(fall)
+  }
+
   @held.push(balance)
+  none
+}
+
+// Takes all the footsteps that are left, unless something goes wrong.
+pub fn Crossing.finish(edit self) -> Mishap? {
+  claim @layout == old @layout and (result is none) == @is_over()
+
+  // A stack that has been crossed once is always crossed again.
+  claim every other: Crossing {
+    if other.layout == @layout and other.is_over() { result is none }
+  }
+
+  while not @is_over() {
+    if @step() is some(mishap) { return mishap }
+  }
+
   none
 }
 

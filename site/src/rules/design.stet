@@ -139,6 +139,23 @@ pub spec fn is_within_limits(design: Design) -> Bool {
 
 // Each number has to be in its range, but the banks and rocks may still run into each other.
 pub fn Design.site(self) -> Site {
+  claim result.width == @footsteps and result.hoof_weight == @hoof_weight
+  claim result.pile.size == @slabs.size and every index, it in result.pile {
+    @slabs[index] == Cut { width: it.width, height: it.height, weight: it.weight }
+  }
+
+  // The ground is just the two banks, and the rocks between them.
+  spec last = @rocks.size + 1
+  claim result.ground.size == last + 1
+  claim result.ground[0].right == @near.length and result.ground[0].top == @near.height
+  claim result.ground[last].left == @footsteps - @far.length
+    and result.ground[last].top == @far.height
+  claim every it in @rocks {
+    any block in result.ground {
+      block.left + 1 == it.footstep and block.right - block.left == it.width and block.top == 0
+    }
+  }
+
   rocks = @rocks.map(it => rock(it.footstep - 1, it.footstep - 1 + it.width))
   near = near_bank(@near.length, top: @near.height)
   far = far_bank(@footsteps - @far.length, top: @far.height)

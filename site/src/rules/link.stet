@@ -36,22 +36,38 @@ pub spec fn is_sound(parcel: Parcel) -> Bool {
 // Fails with a Refusal.
 pub fn pack(parcel: Parcel) -> Text {
   claim succeeds == is_sound(parcel)
-
-  // A link opens as exactly the ford and plan that were shared.
-  claim if succeeds { unpack(result) returns opened and opened == parcel }
+  claim if succeeds { decode(result) == parcel }
 
   check(parcel)
-  codec.base64_url(json.encode(parcel))
+  encode(parcel)
 }
 
 // Fails with a Refusal.
 pub fn unpack(text: Str) -> Parcel {
-  claim if succeeds { is_sound(result) }
+  claim succeeds == (decode(text) is some(it) and is_sound(it))
+  claim if succeeds { is_sound(result) and decode(text) == result }
 
-  bytes = codec.from_base64(text) else fail Refusal.unreadable
-  parcel = json.decode<Parcel>(bytes) catch _ { fail Refusal.unreadable }
+  parcel = decode(text) else fail Refusal.unreadable
   check(parcel)
   parcel
+}
+
+// A link that was given out is never refused, and opens as exactly the ford and plan that were
+// shared.
+pub proof fn links_open_as_shared(parcel: Parcel) {
+  claim if pack(parcel) returns text {
+    (if unpack(text) returns opened { opened == parcel }) and not (unpack(text) fails _)
+  }
+}
+
+fn encode(parcel: Parcel) -> Text {
+  claim decode(result) == parcel
+
+  codec.base64_url(json.encode(parcel))
+}
+
+fn decode(text: Str) -> Parcel? {
+  json.decode<Parcel>(try codec.from_base64(text)) catch _ { return none }
 }
 
 fn check(parcel: Parcel) {
@@ -70,10 +86,8 @@ fn check(parcel: Parcel) {
   site = design.site()
   built = Stack.rebuild(site, plan) else fail why_no_stack(site, plan)
   var trip = Crossing(built)
-  while not trip.is_over() {
-    mishap = trip.step() else continue
-    fail if plan.is_empty() { Refusal.no_plan } else { Refusal.no_crossing(mishap) }
-  }
+  mishap = trip.finish() else return
+  fail if plan.is_empty() { Refusal.no_plan } else { Refusal.no_crossing(mishap) }
 }
 
 fn why_no_stack(site: Site, plan: [Placement]) -> Refusal {

@@ -2,7 +2,6 @@
 import browser
 import router
 import ../play/words { describe_refusal }
-import ../rules/design { Design }
 import ../rules/fords { Ford }
 import ../rules/link { Parcel }
 import ./making
@@ -23,7 +22,7 @@ pub action share() {
   restart if running
 
   ford = works.ford
-  packed = link.pack(Parcel { design: Design(ford), plan: ford.plan }) catch refusal {
+  packed = link.pack(works.parcel_of(ford) else return) catch refusal {
     return news.tell("This ford can't be shared. {describe_refusal(refusal)}", tone: :bad)
   }
 

@@ -59,6 +59,8 @@ task read_on_waking {
 
 pub fn your_stars_at(place: Ford) -> Int { @yours.value.stars_at(place) }
 
+pub fn parcel_of(place: Ford) -> Parcel? { @yours.value.parcel(place.id()) }
+
 pub fn visit(place: Ford) {
   open(place)
   id = place.id()
