@@ -30,9 +30,26 @@ pub fn Hint.outlined(self, ford: Ford) -> List<Placement> {
 
 // The player may have begun the plan in another order. If that can be finished, it's followed.
 fn makers_order(ford: Ford, built: Layout) -> List<Placement>? {
-  order = try laying_order(ford.site, ford.plan)
-  in_place = order.filter(wanted => built.lies_at(wanted))
-  laying_order(ford.site, ford.plan, laid: in_place) else order
+  plan = with_twins_swapped(ford.plan, built)
+  order = try laying_order(ford.site, plan)
+  laying_order(ford.site, plan, laid: order.filter(wanted => built.lies_at(wanted))) else order
+}
+
+// A maker's pile may have slabs that are just alike. Whichever of them lies in a place will do.
+fn with_twins_swapped(take plan: List<Placement>, built: Layout) -> List<Placement> {
+  site = built.site
+  for laid in built.laid {
+    wanted = plan.first_where(it => site.block_of(it) == site.block_of(laid))?.slab else continue
+    if site.pile[wanted].weight != site.pile[laid.slab].weight { continue }
+    is_crosswise = site.pile[wanted].width != site.pile[laid.slab].width
+    for edit it in plan {
+      if it.slab != wanted and it.slab != laid.slab { continue }
+      it.slab = if it.slab == wanted { laid.slab } else { wanted }
+      it.is_turned = it.is_turned != is_crosswise
+    }
+  }
+
+  plan
 }
 
 spec fn stands_after_each(site: Site, order: [Placement], from: Size) -> Bool {

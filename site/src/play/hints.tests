@@ -44,6 +44,14 @@ test "hints go on from the slabs that the player has put in place" {
   expect followed(seesaw, start: seesaw.plan[..2] + [weights[2]]) == [0, 1, 4, 3, 2, 5]
 }
 
+test "a slab that's just like the maker's will do in its place" {
+  site = brook([slab(2, 1, 5), slab(1, 2, 5), slab(2, 1, 6)])
+  ford = made(site, [at(0, 0, 0), at(1, 4, 0)])
+  twin = Layout(site).moving(1, Placement { ..at(1, 0, 0), is_turned: true })
+  expect hint_for(ford, twin) == :lay(Placement { ..at(0, 4, 0), is_turned: true })
+  expect hint_for(ford, Layout(site).moving(2, at(2, 0, 0))) == :lay(at(0, 0, 0))
+}
+
 test "a copy of one of the village's fords gets hints, in whatever order it was built" {
   original = fords.all[each(0..fords.all.size)]
   expect followed(made(original.site, original.plan.reversed())).size == original.plan.size
