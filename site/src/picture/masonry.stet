@@ -9,6 +9,7 @@ pub table OutlineKind | color: Literal | wash: Literal {
   doomed              | "#d12d2d"      | "rgb(225 50 40 / 0.4)"
   culprit             | "#d12d2d"      | "rgb(225 50 40 / 0.14)"
   hint                | "#7a3fc4"      | "rgb(190 150 255 / 0.4)"
+  planned             | "#7a3fc4"      | "rgb(190 150 255 / 0.4)"
 }
 
 pub data Outline { stone: Stone, kind: OutlineKind }
@@ -66,5 +67,11 @@ pub fn draw_outline(pen: Pen, outline: Outline) {
     pen.set_line_dash([0.22, 0.18])
     shape(pen, outline.kind.wash, rim)
     line(pen, outline.kind.color, 0.08, rim)
+
+    // In a whole plan, only their weights tell slabs of one size apart.
+    if outline.kind == :planned {
+      corner = Vector(1.0 - outline.stone.size.x, outline.stone.size.y - 1.0) / 2.0
+      label(pen, "#4b2088", 0.58, corner, "{outline.stone.weight}")
+    }
   })
 }

@@ -23,7 +23,7 @@ pub live marked = marks(holding.standing.layout, trial.journey)
 
 live outlines = outlined(@laid.filter(it => it.slab == holding.slab), :landing)
   + outlined(@laid.filter(it => it.slab == trial.fall?.first_slab().slab), :culprit)
-  + outlined(@hinted, :hint)
+  + outlined(@hinted, if works.hint == :whole_plan { :planned } else { :hint })
   + outlined(@doomed, :doomed)
 
 pub live current = trial.wreckage.map(falling) else upright()
