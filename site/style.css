@@ -67,7 +67,8 @@ main [role="tab"][aria-selected="true"] { background: var(--primary); color: whi
 .yours > b { font-family: var(--font-heading); font-size: 1.05rem }
 .yours > p { flex: 1; margin: 0 }
 main .yours [role="tablist"] { flex: 1 1 10rem; order: 0; justify-content: start; min-width: 0; overflow-x: auto }
-main .yours [role="tab"] { display: flex; flex: none; gap: 0.4rem; max-width: min(18rem, 100%); padding: 0.5rem 0.6rem }
+main .yours [role="tab"] { display: flex; flex: none; max-width: min(18rem, 100%); padding: 0 }
+.yours [role="tab"] > span { display: flex; align-items: center; gap: 0.4rem; min-width: 0; padding: 0.5rem 0.6rem }
 .yours [role="tab"] b { overflow: hidden; text-overflow: ellipsis; white-space: nowrap; line-height: 1.2 }
 .yours [role="tab"] i { font-size: 0.75rem; font-weight: 400 }
 

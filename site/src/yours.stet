@@ -31,6 +31,13 @@ pub view YourFords() {
 }
 
 view YourTabs() {
+  // The list scrolls, and a new ford is at its far end.
+  task show_selected {
+    restart on works.ford.id()
+
+    Window.scroll_into_view("your-{works.ford.id()}")
+  }
+
   <tabs.Tabs
     id="yours"
     aria-label="Your fords"
@@ -39,8 +46,14 @@ view YourTabs() {
     on.select={moves.visit(value)}
   >
     view label(ford) {
-      <b>"{ford.name} "</b>
-      if ford.is_untried() { <i>"untried"</i> } else { <Stars count={works.your_stars_at(ford)}/> }
+      <span id="your-{ford.id()}">
+        <b>"{ford.name} "</b>
+        if ford.is_untried() {
+          <i>"untried"</i>
+        } else {
+          <Stars count={works.your_stars_at(ford)}/>
+        }
+      </span>
     }
   </tabs.Tabs>
 }
