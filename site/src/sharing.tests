@@ -62,6 +62,14 @@ test "a ford has a link just while it's tried" {
   expect tab.count(css("dialog")) == 0 and not tab.is_visible("Share")
 }
 
+test "a link that was put away by opening another doesn't come back" {
+  tab = open_as_friend(link_with(propped))
+  tab.click("Share")
+  tab.visit(link_with(plank_alone))
+  visit_yours(tab, 1)
+  expect tab.count(css("dialog")) == 0
+}
+
 test "a link with a better plan adds a second ford, and leaves the first as it was" {
   tab = open_as_friend(link_with(propped))
   shift(tab, plank, 0)

@@ -27,7 +27,7 @@ pub view YourFords() {
       <button id="make" on.click={making.begin()}><Icon name={icons.plus}/>"Make a ford"</button>
     </div>
   </section>
-  if sharing.shown is some(offer) { <Link offer={offer}/> }
+  if sharing.offer is some(offer) { <Link offer={offer}/> }
 }
 
 view YourTabs() {

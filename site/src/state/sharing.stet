@@ -13,10 +13,14 @@ const prefix = "ford="
 
 pub data Offer { ford: Ford, address: Text, is_copied: Bool = false }
 
-var offer: Offer? = none
+pub var offer: Offer? = none
 
-// The link goes if another tab changes the ford.
-pub live shown = if @offer?.ford == works.ford { @offer } else { none }
+// The link goes if another tab changes the ford, or another ford comes into view.
+task withdraw_offer {
+  restart on works.ford
+
+  close()
+}
 
 pub action share() {
   restart if running
