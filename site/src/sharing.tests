@@ -3,6 +3,7 @@ import json
 import test_tabs { BrowserTab, css, open_tab }
 import ./maker { block, heading, listed, open_duck_ditch, plank, shift, visit_yours }
 import ./player { laid_count, open_game, send_over, status, visit }
+import ./rules/design { Bank, Cut, Design, Islet }
 import ./rules/link { Parcel }
 import ./rules/samples { duck_ditch, plank_alone, propped }
 import ./rules/site { Placement }
@@ -133,4 +134,34 @@ test "a link that's pasted in while a ford is being made waits its turn" {
   expect tab.is_visible("The link will open once you keep or cancel this.")
   tab.click("Keep")
   expect listed(tab) == ["The Brook untried", "Duck Ditch 0 stars"]
+}
+
+test "the largest ford's link opens, and is hinted and shared" {
+  set_time_limit(120s)
+  bank = Bank { length: 12, height: 0 }
+  design = Design {
+    name: "🦆".repeat(30),
+    footsteps: 32,
+    near: bank,
+    far: bank,
+    rocks: [Islet { footstep: 14, width: 2 }, Islet { footstep: 17, width: 3 }],
+    slabs: List.filled_by(12, index => Cut { width: 9, height: 1, weight: 20 - index }),
+    hoof_weight: 9,
+  }
+
+  // Four courses of three, laid like bricks.
+  lefts = [0, 11, 23, 1, 12, 22, 2, 11, 21, 3, 12, 21]
+  plan = List.filled_by(12, slab => Placement { slab, left: lefts[slab], bottom: slab / 3 })
+  address = "/#ford={link.pack(Parcel { design, plan })}"
+  tab = open_as_friend(address)
+  tab.click("Hint")
+  expect status(tab).ends_with("weight 20, and lay it at footsteps 1 to 9.")
+  expect share(tab) == address and address.size < 2000
+}
+
+test "clicking and typing at random breaks nothing at a ford of one's own" {
+  set_time_limit(120s)
+  tab = open_duck_ditch(plan: propped)
+  tab.click("Change")
+  tab.run_random_steps(60)
 }
