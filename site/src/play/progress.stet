@@ -5,8 +5,8 @@ import ../rules/site { Placement }
 import ../rules/stack { Stack }
 import ../rules/win { Win }
 
-// Fords are known by their names. `fewest` has the fewest slabs that each has been crossed on.
-// It's private, so that other modules can change it only with a Win.
+// The village's fords are known by their names. `fewest` has the fewest slabs that each has been
+// crossed on. It's private, so that other modules can change it only with a Win.
 pub type Progress {
   pub last_visited: Text = "",
   pub laid: Map<Text, List<Placement>> = Map(),
@@ -51,6 +51,9 @@ pub fn Progress.stars_at(self, ford: Ford) -> Int {
 }
 
 pub fn Progress.record_win(edit self, won: Win) {
+  // A player's own ford may have the name of one of these.
+  proved require won.ford.origin == :village
+
   spec name = won.ford.name
   spec slabs = won.crossing.layout.laid.size
   claim @fewest.get(name) == min(slabs, (old @fewest).get(name) else slabs)

@@ -55,6 +55,13 @@ pub fn Shelf.ford(self, id: Str) -> Ford? {
       and ford.origin != :village
   }
 
+  // No other ford is set aside.
+  claim every fitting: Layout {
+    if @kept.get(id) is some(it) and is_within_limits(it.design) {
+      if fitting.site == it.design.site() and fitting.laid == it.plan { result is not none }
+    }
+  }
+
   Kept { design, plan, is_received, .. } = try @kept.get(id)
   if design.flaw() is not none { return none }
   site = (try Layout.of(design.site(), plan)).site
