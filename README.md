@@ -13,7 +13,7 @@ It's written in Stet, whose pages are experimental. It has only been tried in Ch
 
 Drag a slab from the pile to anywhere between the flags, or click it and then click its place. R, a right click or the Turn button turns it. While you hold it, the arrows show what laying it would do, and anything that would fall is red. When every footstep is on stone, press **Send them over**.
 
-There are eight fords. Use no more slabs than the village mason for three stars, or one more for two. She gives hints, and at some fords she can be beaten. Your stacks and stars are kept in the browser, and every tab shows the same ones. If another tab builds at the ford in view, this one calls off its crossing, puts down the slab in hand, and forgets what it could undo. The page also works by touch or by keyboard, and its help lists the keys.
+The village has eight fords, and you can [make your own](#your-fords). Use no more slabs than the village mason for three stars, or one more for two. She gives hints, and at some fords she can be beaten. Your stacks and stars are kept in the browser, and every tab shows the same ones. If another tab builds at the ford in view, this one calls off its crossing, puts down the slab in hand, and forgets what it could undo. The page also works by touch or by keyboard, and its help lists the keys.
 
 ## The rules
 
@@ -38,9 +38,9 @@ Decided here, where the brief is silent:
 
 ## Your fords
 
-**Making.** Make a ford starts from a copy of the ford in view, with no story and no slabs laid. Canceling changes nothing. A ford can be kept only if all its numbers are whole, and it has:
+**Making.** Make a ford starts from a copy of the ford in view, with no story and no slabs laid. Opening the form calls off a crossing, and canceling it changes nothing. A ford can be kept only if all its numbers are whole, and it has:
 
-- a name of 1 to 30 characters, once trimmed
+- a name of 1 to 30 characters, once trimmed, counted in Unicode code points
 - 12 to 32 footsteps
 - two banks, each at least 2 long and 0 to 3 high, with water between them
 - up to two rocks at height 0, each 1 to 3 wide, with water on both sides
@@ -51,11 +51,11 @@ Decided here, where the brief is silent:
 
 **Trying.** A new ford is untried, with no stars, hints or link, until its maker gets both travelers over. That stack becomes its plan, and only a crossing on fewer slabs replaces it. Stars go by the plan.
 
-**Changing.** Renaming loses nothing. Any other change makes the ford untried again, and clears Undo. The laid slabs that it still has stay if they all fit and stand, and otherwise they all go back to the pile.
+**Changing.** Renaming loses nothing. Any other change makes the ford untried again, and clears Undo. The laid slabs that it still has stay if they all fit and stand, and otherwise they all go back to the pile. A laid slab that's resized keeps its lower left corner. Another tab's change calls off a crossing, but its renaming doesn't. If another tab has changed or deleted the ford by the time you press Keep, yours is kept as a new ford.
 
-**Sharing.** A link holds the ford and its plan, and needs no server. Opening it adds the ford on bare banks, with no stars, or goes to one of your fords that already matches in everything. A received ford can be shared or copied, but neither it nor its plan changes. A link that's unreadable, breaks a limit or has a plan that doesn't cross is refused, and changes nothing. **A link's plan is checked for crossing, but not for how it was built,** so there may be no moves that build it.
+**Sharing.** A link holds the ford and its plan, and needs no server. Opening it adds the ford on bare banks, with no stars, or goes to one of your fords that already matches in everything but the order that the plan was laid in. A link waits while a ford is being made, and leaves the address once it has been opened. A received ford can be shared or copied, but neither it nor its plan changes. A link that's unreadable, breaks a limit or has a plan that doesn't cross is refused, and changes nothing. **A link's plan is checked for crossing, but not for how it was built,** so there may be no moves that build it.
 
-**Hints.** If the plan's slabs can be laid straight into place in some order, standing after each, hints follow such an order. Otherwise Hint outlines the whole plan, and says that some slabs must be slid or propped.
+**Hints.** If the plan's slabs can be laid straight into place in some order, standing after each, hints follow such an order. That includes laying a slab under an overhang, and a slab that's just like the plan's will do. Otherwise Hint outlines the whole plan, and says that some slabs must be slid or propped.
 
 ## What's proved
 
@@ -70,33 +70,42 @@ The claims are about calls that return: a panic, such as an overflow, isn't rule
 - **The footstep that's blamed for a fall** has a foot on it, and its stone goes down there (play/journey.stet). Putting it in the news and the picture is only tested.
 - **What's left after a fall stands where it stood.** Every slab that moves is gone. The others are all left, unless they then have a fair fall of their own, alone or under a foot that's still on them (stack.stet).
 - **No footstep is skipped.** A crossing isn't over until every column has had stone in it, and has borne the walker's 3, the donkey's front hooves, and its hind ones two columns behind. No step on the way was more than 2 up or down. It's only stopped by water, a steeper step or a fall (crossing.stet, footsteps.stet).
-- **Stars are for a finished crossing.** They go by the number of slabs in the very stack that was crossed, to the ford that it was built at. No other ford's stars change, and a worse crossing takes none away (win.stet, play/progress.stet). Stars that are read from the browser's storage are believed, though a stack that's read is judged again.
-- **A saved stack comes back as it was,** if it ever stood at that ford, and a move reports a change just when it makes one (play/progress.stet, play/building.stet). Writing it to the browser and reading it from there are only tested.
+- **Stars are for a finished crossing.** They go by the number of slabs in the very stack that was crossed, to a ford that has the site that it was built at. No other ford's stars change, and a worse crossing takes none away (win.stet, play/progress.stet, play/shelf.stet). A copy has its original's site, so that it's the ford in view is only tested. Stars that are read from the browser's storage are believed, though a stack that's read is judged again.
+- **A saved stack comes back as it was,** if it ever stood at that ford, and a move reports a change just when it makes one (play/progress.stet, play/shelf.stet, play/building.stet). Writing it to the browser and reading it from there are only tested.
+- **A design passes just if it's within the limits above** (design.stet). Reading its numbers from the form is only tested.
+- **A link is given out or accepted just if its plan crosses.** The ford is within the limits, and the plan uses each of its slabs at most once, stands, and has a finished crossing at that very ford (link.stet). The page receives no ford but from a link that passed (site/src/app.stet).
+- **A link opens as exactly the ford and plan that were shared,** and is never refused (link.stet, play/shelf.stet). Putting it in the address, and taking it out, are only tested.
+- **Making, changing, receiving, crossing, building at or deleting one of your fords leaves your others as they were,** whatever their names (play/shelf.stet). Its wins are never recorded among the village's (play/progress.stet). That the village's stacks are left alone is only tested.
+- **A plan is the first stack that its maker crossed on, or a later one with fewer slabs.** A new ford has none, and a received ford and its plan never change (play/shelf.stet).
+- **Renaming keeps the stack, the plan and the stars.** Any other change clears the last two, and keeps the remaining slabs in their places just if they all fit and stand (play/shelf.stet). Which slabs the form says remain, and clearing Undo, are only tested.
+- **An order that's found for hints has the plan's slabs, and stands after each** (play/hints.stet). That one is found whenever there is one, and that the hints follow it, are only tested.
 
 The solver, an exact simplex method, isn't proved. Its answer is **checked on every call**, by checks that are proved to match the definitions (checks.stet), and a wrong one would panic. That goes for whether a stack stands, and for whether a slab is needed in a fall.
 
-The compiler also checks that the page saves only through four named functions, that only a move or starting over adds a step to undo, and that there's just one way to pick a slab up (site/src/app.stet).
+The compiler also checks that the page saves only through eight named functions, that it deletes a ford only after a yes, that only a move or starting over adds a step to undo, and that there's just one way to pick a slab up (site/src/app.stet).
 
 ## What's only tested
 
 - That the solver always finds an answer. It's compared with the schoolbook rule on generated towers, and run on generated heaps and botched crossings.
 - That the page hands the rules the right things: the slab and the place that you chose, and the stack and the ford that you see. The last two are looked at after every event of the page tests, and so is whether the stack that you see is the one that's saved.
 - Where a held slab lands, dragging, the keys and saving, also from two tabs at once. Undo and redo are compared with a plain list on generated moves. On generated heaps, the keys reach every place where a slab can land.
-- That each ford has its own name and site, and can be crossed by following its hints from bare banks. A hint says to turn a slab just when it lies the wrong way up. The mason's plans aren't claimed to be the smallest.
+- That each of the village's fords has its own name and site, and can be crossed by following its hints from bare banks. A hint says to turn a slab just when it lies the wrong way up. The mason's plans aren't claimed to be the smallest.
+- That hints build a maker's plan just when some order does, against a search of every order on generated heaps. The slowest hint that was tried, for twelve slabs with no order, held the page for about a second.
+- The form, whether a link matches a ford that's already there, and what another tab sees of a change or a deletion.
 - That the page does give the stars when a crossing ends.
 - That the rounded arrows balance the travelers where they're drawn, at every footstep of the mason's plans.
 - The painted arrows, their colors, the marks and the words, against answers worked out by hand, and that the slab that's named is seen to move, as is the first of another part that falls by itself. The canvas is only sampled at a few pixels.
 
-The scenery was checked by eye. Nobody has listened to the sounds.
+The scenery and the stars' colors were checked by eye. Nobody has listened to the sounds.
 
 ## The code
 
 | In site/src | |
 |-|-|
-| rules/ | Slabs, statics, the solver, the crossing, the fords and a win, all in whole numbers |
-| play/ | Plain functions that turn those into arrows, strides, tumbling and words, and keep moves and stars |
+| rules/ | Slabs, statics, the solver, the crossing, the fords, a win, designs and links, all in whole numbers |
+| play/ | Plain functions that turn those into arrows, strides, tumbling, hints and words, and keep moves, stars, drafts and your fords |
 | picture/ | Painting on the canvas |
 | state/ | The page's vars, and the moves that change them |
 | the top | The views, and the page tests |
 
-The page uses Stet's look, icons, tabs, dialog, tooltips, shortcuts and extra/undo. It leaves out extra/sortable, since slabs are dragged to places on a canvas and not into an order; extra/zoomable and extra/gestures, since a whole ford is always in view and a drag moves a slab; and toasts, since the news of a fall should stay until the player has acted on it.
+The page uses Stet's look, icons, tabs, dialog, tooltips, shortcuts and extra/undo. It leaves out extra/sortable, since slabs are dragged to places on a canvas and not into an order; extra/zoomable and extra/gestures, since a whole ford is always in view and a drag moves a slab; extra/data_table, since the form's slabs are groups of fields, with nothing to sort or filter; and toasts, since the news of a fall should stay until the player has acted on it.
