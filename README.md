@@ -36,6 +36,16 @@ Decided here, where the brief is silent:
 - Everything is kept in the browser's local storage. A crash of the browser can lose the last minute's changes, and if two tabs save within milliseconds, one change can be lost.
 - Saved stars are believed, so a player can edit their own.
 
+## Carrying on
+
+Once a traveler has tipped a slab, even during the tumble, **Carry on** appears beside Send them over. Its key is C.
+
+**Where they start.** The traveler who fell starts three footsteps before the one that the news named, on the stack as it now is. For the donkey that's where its front hooves are, even if the news named the footstep under its hind ones, and the walker is already over. If that would be before footstep 1, that traveler starts from their usual place. From there it's like any crossing. Carrying on never changes what's built, or what can be undone or redone.
+
+**The footsteps that are left out are still tested,** as the brief requires, though they aren't shown. A mend may have spoiled one of them. Then the walk picks up three footsteps before that trouble instead, with the traveler who meets it. So Carry on always ends as Send them over would.
+
+**How long it stays.** It stays through building, hints, Undo, Redo, renaming and calling them back, and a later fall replaces the one that it goes by. A move that topples, or a walker who stops short, neither brings it nor takes it away. It goes after a win, Start over, leaving the ford, a reload, any other change to the ford's settings, or another tab's building there. It's only offered at the ford, and in the tab, where the fall happened. Like Send them over, it's hidden while a slab is in hand or the travelers are walking, and C does nothing while it isn't shown.
+
 ## Your fords
 
 **Making.** Make a ford starts from a copy of the ford in view, with no story and no slabs laid. Opening the form calls off a crossing, and canceling it changes nothing. A ford can be kept only if all its numbers are whole, and it has:
