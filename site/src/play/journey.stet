@@ -7,6 +7,9 @@ import ../rules/stack { Fall, Stack, gives_way_at }
 import ../rules/win { Win }
 import ./arrows { Arrow, arrows_at_rest, arrows_of }
 
+// A walk is picked up this many footsteps before the one that went wrong.
+pub const lead = 3
+
 pub type Journey {
   pub readonly crossing: Crossing,
   // What the stride that's under way will end in.
@@ -14,6 +17,8 @@ pub type Journey {
   // How many strides have been begun, and how much of the last has been made.
   strides: Int = 0,
   progress: F64 = 1.0,
+  // How many strides the donkey has to catch up, if the walker was over before it set out.
+  donkey_lag: F64 = 0.0,
   arrows_before: List<Arrow>,
   arrows_after: List<Arrow>,
 }
@@ -31,6 +36,27 @@ pub fn Journey.new(stack: Stack) -> Journey {
 
   at_rest = arrows_at_rest(stack)
   Journey { crossing: Crossing(stack), arrows_before: at_rest, arrows_after: at_rest }
+}
+
+// Picks the walk up just before a footstep that went wrong. The footsteps that are left out are
+// still judged, since the stack may have changed, and if one fails the walk leads up to that one.
+pub fn Journey.leading_to(stack: Stack, trouble: Footstep) -> Journey {
+  site = stack.layout.site
+  start = trouble.column - lead
+  earlier = if trouble.traveler == :donkey { steps_each(site) } else { 0 }
+  left_out = if start < 0 { earlier } else { earlier + start + 1 }
+  var trip = Journey(stack)
+  while trip.crossing.held.size < left_out and not trip.crossing.is_over() {
+    trip.begin_stride()
+    if trip.mishap is not none { return Journey.leading_to(stack, trip.last_tried()) }
+    trip.progress = 1.0
+  }
+
+  if trouble.traveler == :donkey and start < 0 {
+    trip.donkey_lag = trip.position(:donkey) - waiting_place(:donkey)
+  }
+
+  trip
 }
 
 pub fn Journey.has_ended(self) -> Bool {
@@ -53,7 +79,9 @@ pub fn Journey.won(self, ford: Ford) -> Win? {
 pub fn Journey.advance(edit self, strides: F64) {
   claim @crossing.layout == old @crossing.layout
 
-  @progress += strides
+  caught_up = min(strides, @donkey_lag)
+  @donkey_lag -= caught_up
+  @progress += strides - caught_up
   while @progress >= 1.0 and not @has_ended() { @begin_stride() }
   @progress = min(@progress, 1.0)
 }
@@ -96,8 +124,12 @@ pub fn Journey.position(self, traveler: Traveler) -> F64 {
   walked = F64(@strides) + @progress - 2.0
   match traveler {
     :walker => min(walked, F64(site.width + 4))
-    :donkey => max(walked - F64(steps_each(site)), waiting_place(:donkey))
+    :donkey => max(walked - F64(steps_each(site)) - @donkey_lag, waiting_place(:donkey))
   }
+}
+
+pub fn Journey.is_walker_over(self) -> Bool {
+  @position(:walker) >= F64(steps_each(@crossing.layout.site) - 1)
 }
 
 pub table waiting_place(traveler: Traveler) -> F64 {

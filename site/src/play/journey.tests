@@ -66,3 +66,56 @@ test "at each footstep of each ford, the arrows balance the travelers where they
 
   expect trip.position(:donkey) == F64(ford.site.width + 1)
 }
+
+fn bridge() -> Stack { Stack(laid_out([slab(8, 1, 4)], [at(0, 6, 0)])) }
+
+fn places(trip: Journey) -> (F64, F64) { (trip.position(:walker), trip.position(:donkey)) }
+
+test "a walk is picked up three footsteps early, or else from the traveler's usual place" {
+  starts: List<(Traveler, Int, (F64, F64))> = [
+    (:walker, 10, (7.0, -4.0)),
+    (:walker, 3, (0.0, -4.0)),
+    (:walker, 2, (-1.0, -4.0)),
+    (:walker, 0, (-1.0, -4.0)),
+    (:donkey, 10, (24.0, 7.0)),
+    (:donkey, 3, (22.0, 0.0)),
+    (:donkey, 2, (21.0, -4.0)),
+    (:donkey, 0, (21.0, -4.0)),
+  ]
+  for (traveler, column, expected) in starts {
+    trip = Journey.leading_to(bridge(), Footstep { traveler, column })
+    expect places(trip) == expected and trip.is_walker_over() == (traveler == :donkey)
+  }
+}
+
+test "a donkey that starts from its usual place walks up at the usual pace" {
+  var trip = Journey.leading_to(bridge(), Footstep { traveler: :donkey, column: 2 })
+  for half in 1..=12 {
+    trip.advance(0.5)
+    expect trip.position(:donkey) == F64(half) / 2.0 - 4.0 and trip.is_walker_over()
+  }
+}
+
+test "a walk that's picked up has the places and the arrows of one that got there by itself" {
+  traveler = each(Traveler.walker, Traveler.donkey)
+  var resumed = Journey.leading_to(bridge(), Footstep { traveler, column: 10 })
+  var whole = Journey(bridge())
+  while whole.position(traveler) < 7.0 { whole.advance(1.0) }
+  while not whole.has_ended() {
+    whole.advance(0.25)
+    resumed.advance(0.25)
+    expect places(resumed) == places(whole) and resumed.arrows() == whole.arrows()
+  }
+
+  expect resumed.has_ended()
+}
+
+test "if a footstep that's left out now fails, the walk leads up to that one instead" {
+  // The light counterweight lets the walker fall in column 8. Column 10 is in the water.
+  (counterweight, column) = each((1, 8), (9, 10))
+  lever = Stack(onto_a_lever(counterweight).crossing.layout)
+  var trip = Journey.leading_to(lever, Footstep { traveler: :donkey, column: each(1, 15) })
+  expect places(trip) == (F64(column - 3), -4.0) and not trip.has_ended()
+  trip.advance(1000.0)
+  expect trip.last_tried() == Footstep { traveler: :walker, column }
+}

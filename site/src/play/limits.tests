@@ -1,5 +1,6 @@
 // Makers can ask more of the game than the village's fords do.
 import ../rules/design { Bank, Cut, Design, Islet }
+import ../rules/footsteps { Footstep, Traveler }
 import ../rules/layout { Layout }
 import ../rules/link { Parcel, Refusal, pack, unpack }
 import ../rules/site { Placement }
@@ -35,6 +36,12 @@ fn design_from(numbers: [u8; 7], drops: [Drop]) -> Design {
   }
 }
 
+// Returns none if the slab topples anything.
+fn dropped_on(built: Stack, slab: Int, drop: Drop) -> Stack? {
+  above = Placement { slab, left: Int(drop.column) % built.layout.site.width, bottom: 9 }
+  Stack(built.layout.moving(slab, built.layout.landing(above))) catch _ { return none }
+}
+
 test "a heap at any ford has a link just if the travelers get over it" (
   numbers: [u8; 7],
   drops: [Drop; 12],
@@ -43,9 +50,7 @@ test "a heap at any ford has a link just if the travelers get over it" (
   expect design.flaw() is none
   var built = Stack(Layout(design.site()))
   for slab, drop in drops {
-    place =
-      built.layout.landing(Placement { slab, left: Int(drop.column) % design.footsteps, bottom: 9 })
-    built = Stack(built.layout.moving(slab, place)) catch _ { continue }
+    built = dropped_on(built, slab, drop) else continue
     parcel = Parcel { design: copy design, plan: built.layout.laid }
     var trip = Journey(built)
     trip.advance(1000.0)
@@ -56,5 +61,24 @@ test "a heap at any ford has a link just if the travelers get over it" (
       if trip.fall() is some(fall) { expect Wreck(fall).stones_now().size == parcel.plan.size }
       expect 0 <= trip.last_tried().column <= design.footsteps
     }
+  }
+}
+
+test "wherever a walk is picked up on a heap, it ends as the whole walk does" (
+  numbers: [u8; 7],
+  drops: [Drop; 12],
+  column: u8,
+) {
+  design = design_from(numbers, drops)
+  var built = Stack(Layout(design.site()))
+  for slab, drop in drops { built = dropped_on(built, slab, drop) else continue }
+  var whole = Journey(built)
+  whole.advance(1000.0)
+  for traveler in Traveler.all {
+    trouble = Footstep { traveler, column: Int(column) % design.footsteps }
+    var resumed = Journey.leading_to(built, trouble)
+    expect not resumed.has_ended()
+    resumed.advance(1000.0)
+    expect resumed.crossing == whole.crossing and resumed.mishap == whole.mishap
   }
 }

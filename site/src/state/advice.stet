@@ -13,7 +13,7 @@ pub live shown = news.latest else holding.held.map(forecast) else News { text: n
 
 fn next_move() -> Text {
   if trial.is_under_way and trial.journey is some(trip) {
-    if trip.position(:donkey) < -1.0 { return "The walker goes first…" }
+    if not trip.is_walker_over() { return "The walker goes first…" }
     return "She's over. Now for the donkey…"
   }
 
