@@ -1,17 +1,11 @@
-import test_tabs { BrowserTab, css, wait }
-import ./maker { block, heading, listed, open_duck_ditch, plank, shift, visit_yours }
+import test_tabs { css, wait }
+import ./maker {
+  block, change, donkey, heading, listed, open_duck_ditch, plank, shift, visit_yours,
+}
 import ./player { laid_count, open_game, send_over, status, visit }
 import ./rules/samples { at, plank_alone, propped }
 
 with test_tabs
-
-const donkey = "Donkey's weight on each pair of hooves"
-
-fn change(tab: BrowserTab, field: Str, text: Str) {
-  tab.click("Change")
-  tab.type(field, text)
-  tab.click("Keep")
-}
 
 test "renaming a ford after one of the village's loses nothing at either" {
   tab = open_duck_ditch(plan: propped)

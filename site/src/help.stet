@@ -28,6 +28,11 @@ pub view Help(on.close) {
       "{works.ford.site.hoof_weight} on its front hooves and as much again two steps behind."
     </p>
     <p>
+      <b>"Carry on. "</b>
+      "After a traveler falls, mend the stack and press Carry on, or C. They start three footsteps "
+      "before the fall, or sooner if the stack would now stop them sooner."
+    </p>
+    <p>
       <b>"Read the marks. "</b>
       "A footstep's mark is white on stone, and pale blue in the water. It turns yellow once it has "
       "borne the walker, and green once the donkey has trodden there too. A red ! is a step that's "

@@ -11,6 +11,8 @@ import ./rules/win { Win }
 pub const plank = "6 × 1 slab of weight 2"
 pub const block = "2 × 1 slab of weight 20"
 
+pub const donkey = "Donkey's weight on each pair of hooves"
+
 // Opens the page at Duck Ditch, which its maker has crossed if there's a plan.
 pub fn open_duck_ditch(plan: [Placement] = []) -> BrowserTab {
   var kept = Shelf()
@@ -42,6 +44,12 @@ pub fn shift(tab: BrowserTab, slab: Str, columns: Int) {
   }
 
   tab.press("down")
+}
+
+pub fn change(tab: BrowserTab, field: Str, text: Str) {
+  tab.click("Change")
+  tab.type(field, text)
+  tab.click("Keep")
 }
 
 fn your_tab(number: Int) -> Text { css(".yours [role=tab]:nth-child({number})") }

@@ -32,9 +32,14 @@ view BuildingButtons() {
     <Icon name={icons.eraser}/>
   </IconButton>
   <button on.click={moves.ask_for_hint()}><Icon name={icons.lightbulb}/>"Hint"</button>
-  <button class.primary={not trial.is_won} on.click={moves.send_over()}>
-    <Icon name={icons.footprints}/>"Send them over"
-  </button>
+  <div class="buttons sending">
+    if moves.can_carry_on {
+      <button on.click={moves.carry_on()}><Icon name={icons.step_forward}/>"Carry on"</button>
+    }
+    <button class.primary={not trial.is_won} on.click={moves.send_over()}>
+      <Icon name={icons.footprints}/>"Send them over"
+    </button>
+  </div>
 }
 
 view CrossingButtons() {

@@ -5,7 +5,7 @@ import ./holding
 import ./moves
 import ./trial
 
-pub type Action = nudge(Way) | turn | lay | put_back | cancel | send | hint | undo | redo
+pub type Action = nudge(Way) | turn | lay | put_back | cancel | send | carry_on | hint | undo | redo
 
 const while_holding: List<Command<Action>> = [
   Command { id: :nudge(:left), label: "Move the slab left", keys: "left" },
@@ -20,6 +20,7 @@ const while_holding: List<Command<Action>> = [
 
 const at_any_time: List<Command<Action>> = [
   Command { id: :send, label: "Send them over, or hurry", keys: "g" },
+  Command { id: :carry_on, label: "Carry on after a fall", keys: "c" },
   Command { id: :hint, label: "Ask for a hint", keys: "h" },
   Command { id: :undo, label: "Undo", keys: "mod+z" },
   Command { id: :redo, label: "Redo", keys: "mod+shift+z" },
@@ -38,6 +39,7 @@ pub fn press(event: KeyEvent) {
     :put_back => holding.put_back()
     :cancel => holding.cancel()
     :send => if trial.is_under_way { trial.hurry() } else { moves.send_over() }
+    :carry_on => moves.carry_on()
     :hint => moves.ask_for_hint()
     :undo => moves.undo()
     :redo => moves.redo()

@@ -1,10 +1,13 @@
 // The moves that change the whole scene. Each first ends whatever was going on.
+import ../play/journey { Journey }
 import ../play/words
 import ../rules/fords { Ford }
 import ./holding
 import ./news
 import ./trial
 import ./works
+
+pub live can_carry_on = works.setback is not none and holding.held is none and not trial.is_under_way
 
 pub fn visit(ford: Ford) {
   if ford == works.ford { return }
@@ -14,7 +17,14 @@ pub fn visit(ford: Ford) {
 
 pub fn send_over() {
   interrupt()
-  trial.start()
+  trial.start(Journey(works.built))
+}
+
+pub fn carry_on() {
+  if @can_carry_on and works.setback is some(setback) {
+    interrupt()
+    trial.start(Journey.leading_to(works.built, setback.step))
+  }
 }
 
 pub fn undo() {

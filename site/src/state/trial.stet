@@ -27,8 +27,8 @@ pub live is_won = @won is not none
 // The travelers are only ever on the stack that's built.
 tested claim if @journey is some(trip) { trip.crossing.layout == works.built.layout }
 
-pub fn start() {
-  @journey = Journey(works.built)
+pub fn start(take trip: Journey) {
+  @journey = trip
   @is_hurried = false
 }
 
@@ -66,7 +66,11 @@ fn walk(seconds: F64) {
 
 fn conclude(trip: Journey) {
   if trip.mishap is some(mishap) {
-    if mishap is :fell(what) { topple(what) }
+    if mishap is :fell(what) {
+      topple(what)
+      works.record_fall(trip.last_tried())
+    }
+
     return news.tell(words.describe_mishap(trip.last_tried(), mishap), tone: :bad)
   }
 

@@ -6,12 +6,16 @@ import ../play/hints { Hint, hint_for }
 import ../play/progress { Progress, opening_stack }
 import ../play/shelf { Change, Shelf }
 import ../rules/design { Design }
+import ../rules/footsteps { Footstep }
 import ../rules/fords { Ford }
 import ../rules/link { Parcel }
 import ../rules/site { Placement }
 import ../rules/stack { Stack }
 import ../rules/win { Win }
 import ./moves
+
+// Where a traveler fell. The footstep is the one that the news named.
+pub data Setback { ford: Ford, step: Footstep }
 
 live saved = storage.slot("dry-feet", Progress(), on.outside_change: moves.catch_up())
 
@@ -23,6 +27,9 @@ live yours = storage.slot("dry-feet-yours", Shelf(), on.outside_change: moves.ca
 var opened = @yours.value.ford(@saved.value.last_visited) else fords.all[@saved.value.ford_index()]
 var work = Building(saved_stack(@opened))
 var wants_hint = false
+
+// The latest fall since the player came here. It isn't saved, so no other tab hears of it.
+pub var setback: Setback? = none
 
 pub live built = @work.built
 pub live can_undo = @work.history.can_undo()
@@ -48,6 +55,9 @@ tested claim @built.layout.site == @ford.site
 // The stack in view is the one that's saved, so a move can't erase work that the player can't see.
 tested claim @is_up_to_date
 
+// A fall is only remembered at the ford where it happened, and while that has the same settings.
+tested claim if @setback is some(it) { it.ford.id() == @ford.id() and it.ford.site == @ford.site }
+
 // A tab that the browser has put to sleep isn't told what the others save.
 task read_on_waking {
   loop {
@@ -67,11 +77,12 @@ pub fn visit(place: Ford) {
   @saved.change(it => it.last_visited = id)
 }
 
-// The steps to undo are forgotten, since they led to some other stack.
+// The steps to undo and the latest fall are forgotten, since they belong to some other stack.
 pub fn open(place: Ford) {
   @work = Building(saved_stack(place))
   @opened = place
   @wants_hint = false
+  @setback = none
 }
 
 pub fn make(design: Design) {
@@ -109,6 +120,7 @@ pub fn move_slab(slab: Int, to: Placement?) {
 }
 
 pub fn start_over() {
+  @setback = none
   if @work.replace(opening_stack(@ford)) { keep_move() }
 }
 
@@ -122,7 +134,10 @@ pub fn step_forward() {
 
 pub fn ask_for_hint() { @wants_hint = true }
 
+pub fn record_fall(step: Footstep) { @setback = Setback { ford: @ford, step } }
+
 pub fn record_win(won: Win) {
+  @setback = none
   if won.ford.origin == :village {
     @saved.change(it => it.record_win(won))
   } else {
