@@ -1,7 +1,11 @@
 import test_tabs { BrowserTab, becomes_true, css, wait }
+import ./maker { block, change, donkey, heading, listed, open_duck_ditch, shift, visit_yours }
 import ./picture/camera { Camera }
 import ./play/vector { Vector }
-import ./player { drop, heavy, laid_count, light, open_game, plank, seen_at, send_over, status }
+import ./player {
+  drop, heavy, laid_count, light, open_game, plank, seen_at, send_over, status, visit,
+}
+import ./rules/samples { plank_alone, propped }
 
 with test_tabs
 
@@ -132,6 +136,103 @@ test "C does nothing while a slab is in hand, or the travelers are walking" {
   expect tab.is_visible("Lay it") and not tab.is_visible("Carry on")
   for key in ["escape", "g", "c"] { tab.press(key) }
   expect status(tab) == "The walker goes first…" and not tab.is_visible("Carry on")
+}
+
+test "a move that topples, or a walker who stops short, leaves the fall that it goes by" {
+  tab = after_the_weak_stacks_fall()
+  for _ in 0..2 { tab.click("Undo") }
+  drop(tab, plank, 12.0)
+  expect status(tab).contains("lost its support")
+  for _ in 0..2 { tab.click("Redo") }
+  drop(tab, heavy, 5.5)
+  tab.click("Carry on")
+  expect hurried_news(tab) == "The walker stops short: she won't step up or down by more than 2."
+  for button in ["Undo", "Carry on"] { tab.click(button) }
+  expect after_one_stride(tab, [(9, 1), (10, 1)]) == ["both", "walker"]
+}
+
+test "Carry on goes after starting over, leaving the ford or a reload" {
+  set_time_limit(120s)
+  tab = after_the_weak_stacks_fall()
+  match each("start over", "leave", "reload") {
+    "start over" => for button in ["Start over", "Undo"] { tab.click(button) }
+    "leave" => for ford in ["Mill Race", "The Brook"] { visit(tab, ford) }
+    else => tab.reload()
+  }
+
+  tab.press("c")
+  expect laid_count(tab) == 4
+    and tab.is_visible("Send them over")
+    and not tab.is_visible("Carry on")
+}
+
+test "another tab never offers it, and takes it away by building at this ford alone" {
+  set_time_limit(120s)
+  second = open_game()
+  first = after_the_weak_stacks_fall()
+  expect laid_count(second) == 4 and not second.is_visible("Carry on")
+  visit(second, "Mill Race")
+  shift(second, light, -6)
+  expect laid_count(second) == 1 and first.is_visible("Carry on")
+  visit(second, "The Brook")
+  drop(second, heavy, 18.5)
+  for tab in [first, second] {
+    expect laid_count(tab) == 5 and not tab.is_visible("Carry on")
+  }
+}
+
+test "carrying on outlasts a renaming, and gives an untried ford its plan" {
+  tab = open_duck_ditch(plan: propped)
+  change(tab, donkey, "4")
+  send_over(tab)
+  expect status(tab).starts_with("At footstep 8, the donkey")
+  change(tab, "Name", "Goose Gap")
+  shift(tab, "{maker.plank}, laid", 1)
+  put_on_the_pile(tab, block)
+  expect heading(tab) == "Goose Gap: 1 slab laid · untried"
+  tab.click("Carry on")
+  expect after_one_stride(tab, [(6, 1), (7, 1)], columns: 12) == ["both", "walker"]
+  expect hurried_news(tab).ends_with("That's now the maker's plan, and the ford can be shared.")
+  expect heading(tab) == "Goose Gap: 1 slab laid · three stars for 1"
+  expect listed(tab) == ["Goose Gap 3 stars"] and tab.is_visible("Share")
+  expect not tab.is_visible("Carry on")
+}
+
+test "a walker who fell at footstep 3 starts from her usual place, until a setting changes" {
+  tab = open_duck_ditch(plan: plank_alone + [samples.at(1, 2, 1)])
+  change(tab, donkey, "4")
+  send_over(tab)
+  she_fell = "At footstep 3, the walker tipped the 2 × 1 slab of weight 20."
+  expect status(tab) == she_fell
+  tab.click("Carry on")
+  expect after_one_stride(tab, [(1, 0), (2, 0)], columns: 12) == ["walker", "nobody"]
+  expect hurried_news(tab) == she_fell
+  change(tab, donkey, "3")
+  expect laid_count(tab) == 2 and not tab.is_visible("Carry on")
+}
+
+test "if its hind hooves tipped the slab, the donkey still goes by the footstep in the news" {
+  tab = open_duck_ditch(plan: plank_alone + [samples.at(1, 7, 1)])
+  tab.click("Change")
+  for (field, text) in [(donkey, "4"), ("Slab 2: Width", "3"), ("Slab 2: Weight", "3")] {
+    tab.type(field, text)
+  }
+
+  tab.click("Keep")
+  send_over(tab)
+
+  // Its front hooves were on 12.
+  expect status(tab) == "At footstep 10, the donkey tipped the 3 × 1 slab of weight 3."
+  tab.click("Carry on")
+  expect after_one_stride(tab, [(8, 2), (9, 2)], columns: 12) == ["both", "walker"]
+}
+
+test "canceling the workshop keeps Carry on, and a copy of the ford doesn't get it" {
+  tab = after_the_weak_stacks_fall()
+  for button in ["Make a ford", "Cancel"] { tab.click(button) }
+  expect tab.is_visible("Carry on")
+  for button in ["Make a ford", "Keep"] { tab.click(button) }
+  expect heading(tab) == "The Brook: 0 slabs laid · untried" and not tab.is_visible("Carry on")
 }
 
 test "the help mentions Carry on, and its key" {
