@@ -267,6 +267,12 @@ main.making { grid-template-rows: auto minmax(0, 1fr); height: 100dvh; min-heigh
   .toolbar .buttons > :last-child { flex: 1 }
   .toolbar button:not(.icon) { padding-inline: 0.5rem; white-space: nowrap }
 
+  /* Carry on needs a second row. That's kept while a slab is in hand, so the pile doesn't jump. */
+  .after-fall > .buttons { align-content: end; min-height: 4.25rem }
+  @media (pointer: coarse) { .after-fall > .buttons { min-height: 5.75rem } }
+  .toolbar.after-fall .sending { flex-basis: 100% }
+  .after-fall .sending > button { flex: 1 }
+
   /* The largest piles shrink further, since a finger can't scroll the page by a slab. */
   .pile { --column: clamp(min(1.15rem, 350vw / var(--columns)), 260vw / var(--columns), 1.9rem) }
   .pile .slab { font-size: min(1em, var(--column)) }

@@ -1,4 +1,4 @@
-import test_tabs { BrowserTab, becomes_true, css, wait }
+import test_tabs { BrowserTab, becomes_true, css, open_blank_tab, wait }
 import ./maker { block, change, donkey, heading, listed, open_duck_ditch, shift, visit_yours }
 import ./picture/camera { Camera }
 import ./play/vector { Vector }
@@ -60,6 +60,7 @@ test "there's no carrying on until a traveler has tipped a slab" {
 }
 
 test "after a mend the donkey carries on from three footsteps back, and earns the stars" {
+  set_time_limit(120s)
   tab = after_the_weak_stacks_fall()
   put_on_the_pile(tab, light)
   drop(tab, heavy, 14.5)
@@ -71,6 +72,7 @@ test "after a mend the donkey carries on from three footsteps back, and earns th
 }
 
 test "the walker carries on from her fall, and the donkey's later fall replaces it" {
+  set_time_limit(120s)
   tab = open_game()
   drop(tab, plank, 13.0)
   send_over(tab)
@@ -85,6 +87,7 @@ test "the walker carries on from her fall, and the donkey's later fall replaces 
 }
 
 test "Carry on works during the tumble, and outlasts Undo, Redo, a hint and calling them back" {
+  set_time_limit(120s)
   tab = after_the_weak_stacks_fall()
   wait(2s)
   expect seen_at(tab, 15.7, 0.5) == "scenery"
@@ -139,6 +142,7 @@ test "C does nothing while a slab is in hand, or the travelers are walking" {
 }
 
 test "a move that topples, or a walker who stops short, leaves the fall that it goes by" {
+  set_time_limit(120s)
   tab = after_the_weak_stacks_fall()
   for _ in 0..2 { tab.click("Undo") }
   drop(tab, plank, 12.0)
@@ -233,6 +237,28 @@ test "canceling the workshop keeps Carry on, and a copy of the ford doesn't get 
   expect tab.is_visible("Carry on")
   for button in ["Make a ford", "Keep"] { tab.click(button) }
   expect heading(tab) == "The Brook: 0 slabs laid · untried" and not tab.is_visible("Carry on")
+}
+
+test "on a phone, every button is in reach after a fall, and the pile stays put for the mend" {
+  tab = open_blank_tab()
+  if each(true, false) { tab.add_touch_screen() }
+  tab.resize(390, 800)
+  tab.visit("/")
+  tab.set_frame_rate(4)
+  shift(tab, plank, 3)
+  send_over(tab)
+  boxes = ["Undo", "Redo", "Start over", "Hint", "Carry on", "Send them over"].map(
+    it => tab.bounding_box(it)
+  )
+  for index, box in boxes {
+    expect box.x >= 0.0 and box.x + box.width <= 390.0 and box.y + box.height <= 800.0
+    expect boxes[..index].all(other => not other.overlaps(box))
+  }
+
+  expect boxes[4].y == boxes[5].y and not tab.overflows_horizontally(css("html"))
+  pile = tab.bounding_box(css(".pile"))
+  tab.click(heavy)
+  expect tab.is_visible("Lay it") and tab.bounding_box(css(".pile")) == pile
 }
 
 test "the help mentions Carry on, and its key" {

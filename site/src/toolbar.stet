@@ -7,7 +7,7 @@ import ./state/trial
 import ./state/works
 
 pub view Toolbar() {
-  <div class="toolbar">
+  <div class="toolbar" class.after-fall={works.setback is not none}>
     <p role="status" class="news {advice.shown.tone.name}-news">{advice.shown.text}</p>
     <div class="buttons">
       if holding.held is not none {
