@@ -100,6 +100,7 @@ main .yours [role="tab"] { display: flex; flex: none; max-width: min(18rem, 100%
 .stage h2 { font-size: 1.9rem; color: #1d3b47; overflow-wrap: anywhere }
 .stage hgroup p { order: 1; width: 100%; margin: 0; font-size: 1rem; color: #274754 }
 .stage hgroup .tally { order: 0; width: auto; font-size: 0.85rem; font-weight: 600 }
+.stage hgroup .donkey { display: none }
 .stage canvas.holding { cursor: grabbing }
 
 .triumph {
@@ -251,6 +252,9 @@ main.making { grid-template-rows: auto minmax(0, 1fr); height: 100dvh; min-heigh
   .stage hgroup { position: static; padding: 0.6rem 0.75rem 0 }
   .stage h2 { font-size: 1.35rem }
   .stage hgroup p { font-size: 0.9rem }
+
+  /* The waiting donkey is out of the picture, so its weight is given in words. */
+  .stage hgroup .donkey { display: block }
 
   main.making { min-height: 34rem }
   .workshop { grid-template: auto minmax(0, 1fr) / minmax(0, 1fr) }

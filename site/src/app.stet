@@ -87,6 +87,9 @@ view Game() {
         <h2>{works.ford.name}</h2>
         if works.ford.origin == :village { <p>{works.ford.story}</p> }
         <p class="tally">"{@used} laid · {@goal}"</p>
+        <p class="donkey">
+          "The donkey has " <b>"{works.ford.site.hoof_weight}"</b> " on each pair of hooves."
+        </p>
       </hgroup>
       <Stage/>
       if trial.won is some(won) { <Triumph won={won}/> }

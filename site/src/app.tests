@@ -4,6 +4,7 @@ import ./play/vector { Vector }
 import ./player {
   drop, finish_the_brook, heavy, laid_count, light, open_game, plank, seen_at, status, visit,
 }
+import ./rules/fords
 
 with test_tabs
 
@@ -121,6 +122,23 @@ test "the widest ford's footstep numbers are large enough to read on a phone" {
   stem = Camera(Vector(390.0, 234.0), 32).origin.x + 41.0
   rows = List.filled_by(16, up => tab.color_at(css("canvas"), stem, 233.0 - F64(up)))
   expect rows.count(color => color.b > 140) >= 7
+}
+
+test "a phone gives the weight of the donkey that's out of view, at every ford and at a copy" {
+  set_time_limit(120s)
+  tab = open_game()
+  tab.resize(390, 800)
+  for ford in fords.all {
+    visit(tab, ford.name)
+    weight = if ford.name == "Market Day" { 7 } else { 4 }
+    expect tab.is_visible("The donkey has {weight} on each pair of hooves.")
+  }
+
+  visit(tab, "Market Day")
+  for button in ["Make a ford", "Keep"] { tab.click(button) }
+  box = tab.bounding_box(css(".donkey"))
+  expect tab.is_visible("The donkey has 7 on each pair of hooves.")
+  expect box.y >= 0.0 and box.y + box.height <= 800.0
 }
 
 test "the sound stays off after a reload" {
