@@ -1,5 +1,7 @@
+import json
 import test_tabs { css, wait }
 import ./picture/camera { Camera }
+import ./play/progress { Progress }
 import ./play/vector { Vector }
 import ./player {
   drop, finish_the_brook, heavy, laid_count, light, open_game, plank, seen_at, status, visit,
@@ -122,6 +124,23 @@ test "the widest ford's footstep numbers are large enough to read on a phone" {
   stem = Camera(Vector(390.0, 234.0), 32).origin.x + 41.0
   rows = List.filled_by(16, up => tab.color_at(css("canvas"), stem, 233.0 - F64(up)))
   expect rows.count(color => color.b > 140) >= 7
+}
+
+test "the weights on the widest ford's slabs are large enough to read on a phone" {
+  set_time_limit(120s)
+  var saved = Progress()
+  saved.laid["The Great Flood"] = fords.all[7].plan
+  tab = open_game()
+  tab.resize(390, 800)
+  tab.store(:local, "dry-feet", json.encode(saved))
+  visit(tab, "The Great Flood")
+  wait(300ms)
+
+  // Counts the rows of pixels that are inked by the stem of the 4 on the topmost slab.
+  Camera { origin, scale, .. } = Camera(Vector(390.0, 234.0), 32)
+  top = origin + Vector(16.0, -2.5) * scale + Vector(1.0, -4.0)
+  rows = List.filled_by(9, down => tab.color_at(css("canvas"), top.x, top.y + F64(down)))
+  expect rows.count(color => color.r < 160) >= 7
 }
 
 test "a phone gives the weight of the donkey that's out of view, at every ford and at a copy" {

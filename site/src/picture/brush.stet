@@ -8,6 +8,14 @@ pub type Pen = CanvasRenderingContext2D
 // Browsers draw tiny fonts badly, so text is set at this size and then scaled down.
 const font_pixels = 32.0
 
+// The box that a number covers.
+pub data Patch { center: Vector, size: Vector }
+
+pub fn Patch.is_clear_of(self, other: Patch) -> Bool {
+  (apart, room) = (@center - other.center, (@size + other.size) / 2.0)
+  apart.x.abs() >= room.x or apart.y.abs() >= room.y
+}
+
 // A number from 0 to 1 that looks random, but is the same in every frame.
 pub fn scatter(seed: Int, salt: Int) -> F64 {
   ((F64(seed) * 12.9898 + F64(salt) * 78.233).sin() * 43758.5453).floor_mod(1.0)

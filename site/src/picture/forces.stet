@@ -3,7 +3,7 @@ import browser
 import ../play/arrows { Arrow }
 import ../play/vector { Vector }
 import ../play/words { amount }
-import ./brush { Pen, label, line, placed, shape }
+import ./brush { Patch, Pen, label, line, placed, shape }
 import ./camera { Camera }
 
 const halo = "#fffaf0"
@@ -19,7 +19,7 @@ const nudges: List<Vector> = List
   .sorted_by(it => it.length() + it.y / 2.0)
 
 // The numbers go last, so that no arrow covers one.
-pub fn draw(pen: Pen, camera: Camera, arrows: [Arrow]) {
+pub fn draw(pen: Pen, camera: Camera, arrows: [Arrow], weights: [Patch]) {
   pushing = arrows.filter(arrow => arrow.force > 0.0)
   for arrow in pushing {
     line(pen, arrow.strain().color, 0.09, [
@@ -28,22 +28,26 @@ pub fn draw(pen: Pen, camera: Camera, arrows: [Arrow]) {
     ])
   }
 
-  tags = tags_for(camera, pushing)
+  tags = tags_for(camera, pushing, weights)
   for tag in tags { draw_thread(pen, tag) }
   for arrow in pushing { draw_arrow(pen, arrow) }
   for tag in tags { draw_number(pen, tag) }
 }
 
-// A tag that's enlarged grows away from its arrow, and moves aside if it would cover another.
-fn tags_for(camera: Camera, arrows: [Arrow]) -> List<Tag> {
+// A tag that's enlarged grows away from its arrow, and moves aside if it would cover another, or
+// a slab's weight.
+fn tags_for(camera: Camera, arrows: [Arrow], weights: [Patch]) -> List<Tag> {
   zoom = camera.zoom_for(number_height)
   var tags = List<Tag>()
+  var taken: List<Patch> = weights
   for arrow in arrows.sorted_by(it => it.length() - it.tip.y) {
     size = Vector(tag_height + 0.18 * F64(amount(arrow.force).size) - 0.16, tag_height) * zoom
     drop = arrow.length() + (size.y - tag_height) / 2.0
     wanted = Tag { arrow, center: arrow.tip - Vector(0.0, drop), size }
-    nudge = nudges.first_where(it => wanted.nudged(it).is_clear(camera, tags))
-    tags.push(wanted.nudged(nudge else Vector {}))
+    nudge = nudges.first_where(it => wanted.nudged(it).is_clear(camera, taken))
+    tag = wanted.nudged(nudge else Vector {})
+    taken.push(tag.patch())
+    tags.push(tag)
   }
 
   tags
@@ -51,15 +55,14 @@ fn tags_for(camera: Camera, arrows: [Arrow]) -> List<Tag> {
 
 fn Tag.nudged(self, by: Vector) -> Tag { Tag { ..self, center: @center + by * @size.y } }
 
-fn Tag.is_clear(self, camera: Camera, others: [Tag]) -> Bool {
+fn Tag.patch(self) -> Patch { Patch { center: @center, size: @size } }
+
+fn Tag.is_clear(self, camera: Camera, taken: [Patch]) -> Bool {
   (low, high) = (@center - @size / 2.0, @center + @size / 2.0)
   camera.top_left().x < low.x
     and high.x < camera.bottom_right().x
     and camera.bottom_right().y < low.y
-    and others.all(other => {
-      (apart, room) = (@center - other.center, (@size + other.size) / 2.0)
-      apart.x.abs() >= room.x or apart.y.abs() >= room.y
-    })
+    and taken.all(other => @patch().is_clear_of(other))
 }
 
 fn draw_thread(pen: Pen, tag: Tag) {

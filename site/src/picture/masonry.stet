@@ -2,7 +2,10 @@
 import browser
 import ../play/stone { Stone }
 import ../play/vector { Vector }
-import ./brush { Pen, label, line, oval, placed, scatter, shade, shape }
+import ./brush { Patch, Pen, label, line, oval, placed, scatter, shade, shape }
+import ./camera { Camera }
+
+const weight_height = 0.58
 
 pub table OutlineKind | color: Literal | wash: Literal {
   landing             | "#ffffff"      | "rgb(255 255 255 / 0.35)"
@@ -28,8 +31,30 @@ pub fn draw_stone(pen: Pen, stone: Stone) {
     draw_flecks(pen, stone)
     draw_ruler(pen, stone)
     line(pen, stone.rock.edge, 0.05, rim)
-    label(pen, stone.rock.ink, 0.58, Vector(stone.label_x, 0.0), "{stone.weight}")
   })
+}
+
+// A weight that's enlarged can be wider than a slab on its end, and then gets a plate to stand on.
+pub fn draw_weight(pen: Pen, camera: Camera, stone: Stone) {
+  size = weight_patch(camera, stone).size
+  height = weight_height * camera.zoom_for(weight_height)
+  placed(pen, stone.center, stone.angle, () => {
+    if size.x > stone.size.x { oval(pen, stone.rock.face, 0.0, 0.0, 0.65 * size.x, 0.9 * size.y) }
+    label(pen, stone.rock.ink, height, label_place(stone, size), "{stone.weight}")
+  })
+}
+
+// What the digits of a level slab's weight cover.
+pub fn weight_patch(camera: Camera, stone: Stone) -> Patch {
+  digits = F64("{stone.weight}".size)
+  size = Vector(0.7 * digits, 0.75) * weight_height * camera.zoom_for(weight_height)
+  Patch { center: stone.center + label_place(stone, size), size }
+}
+
+// A weight that has stepped aside for an arrow still stays on its slab.
+fn label_place(stone: Stone, size: Vector) -> Vector {
+  room = max(0.0, (stone.size.x - size.x) / 2.0)
+  Vector(stone.label_x.clamp(-room, room), 0.0)
 }
 
 // A closed outline about the stone's center, with a little knocked off each corner.

@@ -36,6 +36,7 @@ pub fn paint(pen: Pen, size: Vector, site: Site, scene: Scene, seconds: F64) {
   river.draw_far_water(pen, site.ground)
   markers.draw_stakes(pen, site, seconds)
   for stone in scene.stones { masonry.draw_stone(pen, stone) }
+  for stone in scene.stones { masonry.draw_weight(pen, camera, stone) }
   Party { walker, donkey_front, donkey_hind, has_arms_up } = scene.party
   travelers.draw_donkey(pen, donkey_front, donkey_hind, site.hoof_weight, seconds)
   travelers.draw_walker(pen, walker, has_arms_up, seconds)
@@ -45,5 +46,5 @@ pub fn paint(pen: Pen, size: Vector, site: Site, scene: Scene, seconds: F64) {
   for splash in scene.splashes { river.draw_splash(pen, splash) }
   for outline in scene.outlines { masonry.draw_outline(pen, outline) }
   for mark in scene.marks { markers.draw_mark(pen, mark) }
-  forces.draw(pen, camera, scene.arrows)
+  forces.draw(pen, camera, scene.arrows, scene.stones.map(it => masonry.weight_patch(camera, it)))
 }
