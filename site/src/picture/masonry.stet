@@ -39,7 +39,10 @@ pub fn draw_weight(pen: Pen, camera: Camera, stone: Stone) {
   size = weight_patch(camera, stone).size
   height = weight_height * camera.zoom_for(weight_height)
   placed(pen, stone.center, stone.angle, () => {
-    if size.x > stone.size.x { oval(pen, stone.rock.face, 0.0, 0.0, 0.65 * size.x, 0.9 * size.y) }
+    if size.x > stone.size.x {
+      oval(pen, stone.rock.face, 0.0, 0.0, 0.65 * size.x, 0.9 * size.y)
+    }
+
     label(pen, stone.rock.ink, height, label_place(stone, size), "{stone.weight}")
   })
 }

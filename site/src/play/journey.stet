@@ -8,7 +8,7 @@ import ../rules/win { Win }
 import ./arrows { Arrow, arrows_at_rest, arrows_of }
 
 // A walk is picked up this many footsteps before the one that went wrong.
-pub const lead = 3
+const lead = 3
 
 pub type Journey {
   pub readonly crossing: Crossing,
@@ -41,6 +41,19 @@ pub fn Journey.new(stack: Stack) -> Journey {
 // Picks the walk up just before a footstep that went wrong. The footsteps that are left out are
 // still judged, since the stack may have changed, and if one fails the walk leads up to that one.
 pub fn Journey.leading_to(stack: Stack, trouble: Footstep) -> Journey {
+  spec wanted = steps_behind(stack.layout.site.width, trouble)
+  claim result.crossing.layout == stack.layout and result.mishap is none
+
+  // It never starts late, and only starts early if no crossing of this stack could get that far.
+  claim result.crossing.held.size <= wanted
+  claim every other: Crossing {
+    if other.layout == stack.layout
+        and other.held.size >= wanted
+        and trouble.column < stack.layout.site.width {
+      result.crossing.held.size == wanted
+    }
+  }
+
   site = stack.layout.site
   start = trouble.column - lead
   earlier = if trouble.traveler == :donkey { steps_each(site) } else { 0 }
@@ -57,6 +70,12 @@ pub fn Journey.leading_to(stack: Stack, trouble: Footstep) -> Journey {
   }
 
   trip
+}
+
+// How many footsteps have been taken once a traveler stands three before this one, or is at their
+// usual place. The numbers are written out, so that this doesn't depend on how the code gets them.
+spec fn steps_behind(width: Int, trouble: Footstep) -> Int {
+  (if trouble.traveler == :donkey { width + 2 } else { 0 }) + max(0, trouble.column - 2)
 }
 
 pub fn Journey.has_ended(self) -> Bool {

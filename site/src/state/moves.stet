@@ -1,4 +1,5 @@
 // The moves that change the whole scene. Each first ends whatever was going on.
+import ../play/building { Building }
 import ../play/journey { Journey }
 import ../play/words
 import ../rules/fords { Ford }
@@ -7,7 +8,8 @@ import ./news
 import ./trial
 import ./works
 
-pub live can_carry_on = works.setback is not none and holding.held is none and not trial.is_under_way
+pub live can_carry_on =
+  works.setback is not none and holding.held is none and not trial.is_under_way
 
 pub fn visit(ford: Ford) {
   if ford == works.ford { return }
@@ -21,6 +23,12 @@ pub fn send_over() {
 }
 
 pub fn carry_on() {
+  // These are all the ways to change what's built, or what can be undone or redone.
+  claim works.open never called
+  claim never uses Building.replace
+  claim never uses Building.undo
+  claim never uses Building.redo
+
   if @can_carry_on and works.setback is some(setback) {
     interrupt()
     trial.start(Journey.leading_to(works.built, setback.step))

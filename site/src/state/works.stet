@@ -134,7 +134,11 @@ pub fn step_forward() {
 
 pub fn ask_for_hint() { @wants_hint = true }
 
-pub fn record_fall(step: Footstep) { @setback = Setback { ford: @ford, step } }
+pub fn record_fall(step: Footstep) {
+  claim never uses Storage.set
+
+  @setback = Setback { ford: @ford, step }
+}
 
 pub fn record_win(won: Win) {
   @setback = none
