@@ -11,7 +11,7 @@ It's written in Stet, whose pages are experimental. It has only been tried in Ch
 
 ## How to play
 
-Drag a slab from the pile to anywhere between the flags, or click it and then click its place. R, a right click or the Turn button turns it. While you hold it, the arrows show what laying it would do, and anything that would fall is red. When every footstep is on stone, press **Send them over**.
+Drag a slab from the pile to anywhere between the flags, or click it and then click its place. R, a right click or the Turn button turns it. While you hold it, the arrows show what laying it would do, and anything that would fall is red. When every footstep is on stone, press **Send them over**. After a fall, mend the stack and [carry on](#carrying-on). On a phone the donkey waits out of view, so its weight is given above the picture.
 
 The village has eight fords, and you can [make your own](#your-fords). Use no more slabs than the village mason for three stars, or one more for two. She gives hints, and at some fords she can be beaten. Your stacks and stars are kept in the browser, and every tab shows the same ones. If another tab builds at the ford in view, this one calls off its crossing, puts down the slab in hand, and forgets what it could undo. The page also works by touch or by keyboard, and its help lists the keys.
 
@@ -80,6 +80,7 @@ The claims are about calls that return: a panic, such as an overflow, isn't rule
 - **The footstep that's blamed for a fall** has a foot on it, and its stone goes down there (play/journey.stet). Putting it in the news and the picture is only tested.
 - **What's left after a fall stands where it stood.** Every slab that moves is gone. The others are all left, unless they then have a fair fall of their own, alone or under a foot that's still on them (stack.stet).
 - **No footstep is skipped.** A crossing isn't over until every column has had stone in it, and has borne the walker's 3, the donkey's front hooves, and its hind ones two columns behind. No step on the way was more than 2 up or down. It's only stopped by water, a steeper step or a fall (crossing.stet, footsteps.stet).
+- **Carrying on skips no footstep either.** It's a crossing of the stack that it's given, so all of the above holds of it. It begins with every footstep borne up to the one that's three before the fall, and with fewer only if no crossing of that stack could get so far (play/journey.stet). How far back it then goes, and where the travelers are drawn, are only tested.
 - **Stars are for a finished crossing.** They go by the number of slabs in the very stack that was crossed, to a ford that has the site that it was built at. No other ford's stars change, and a worse crossing takes none away (win.stet, play/progress.stet, play/shelf.stet). A copy has its original's site, so that it's the ford in view is only tested. Stars that are read from the browser's storage are believed, though a stack that's read is judged again.
 - **A saved stack comes back as it was,** if it ever stood at that ford, and a move reports a change just when it makes one (play/progress.stet, play/shelf.stet, play/building.stet). Writing it to the browser and reading it from there are only tested.
 - **A design passes just if it's within the limits above** (design.stet). Reading its numbers from the form is only tested.
@@ -92,7 +93,7 @@ The claims are about calls that return: a panic, such as an overflow, isn't rule
 
 The solver, an exact simplex method, isn't proved. Its answer is **checked on every call**, by checks that are proved to match the definitions (checks.stet), and a wrong one would panic. That goes for whether a stack stands, and for whether a slab is needed in a fall.
 
-The compiler also checks that the page saves only through eight named functions, that it deletes a ford only after a yes, that only a move or starting over adds a step to undo, and that there's just one way to pick a slab up (site/src/app.stet).
+The compiler also checks that the page saves only through eight named functions, that it deletes a ford only after a yes, that only a move or starting over adds a step to undo, and that there's just one way to pick a slab up (site/src/app.stet). Carry on can't make a move, undo, redo or reopen the ford (state/moves.stet), and remembering a fall saves nothing (state/works.stet).
 
 ## What's only tested
 
@@ -102,11 +103,12 @@ The compiler also checks that the page saves only through eight named functions,
 - That each of the village's fords has its own name and site, and can be crossed by following its hints from bare banks. A hint says to turn a slab just when it lies the wrong way up. The mason's plans aren't claimed to be the smallest.
 - That hints build a maker's plan just when some order does, against a search of every order on generated heaps. The slowest hint that was tried, for twelve slabs with no order, held the page for about a second.
 - The form, whether a link matches a ford that's already there, and what another tab sees of a change or a deletion.
+- When Carry on comes and goes, and that it goes by the footstep in the news. That a fall is only remembered at its own ford is looked at after every event of the page tests. On generated heaps, a walk that's picked up ends just as the whole walk does. On the largest stack that was tried, picking it up took about a tenth of a second.
 - That the page does give the stars when a crossing ends.
 - That the rounded arrows balance the travelers where they're drawn, at every footstep of the mason's plans.
 - The painted arrows, their colors, the marks and the words, against answers worked out by hand, and that the slab that's named is seen to move, as is the first of another part that falls by itself. The canvas is only sampled at a few pixels.
 
-The scenery and the stars' colors were checked by eye. Nobody has listened to the sounds.
+The scenery, the stars' colors, and that all of The Great Flood's weights can be read on a phone, were checked by eye. Nobody has listened to the sounds.
 
 ## The code
 
