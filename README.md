@@ -69,31 +69,47 @@ Once a traveler has tipped a slab, even during the tumble, **Carry on** appears 
 
 ## What's proved
 
-The claims are about calls that return: a panic, such as an overflow, isn't ruled out. The files are in site/src/rules, unless a folder is given.
+The proofs are about the rules, and have three limits in common:
 
-- **No slab is laid twice.** Each keeps its size, turned or not. None shares a square with another or with the ground, or reaches past the flags or above 8. A slab from the pile is never refused a place whose squares are free (layout.stet).
-- **What you've built stands.** It's kept with pushes that never pull, act only where stones touch, and exactly balance the weight and the leverage on every slab (statics.stet, loading.stet, stack.stet).
+- **The page around the rules is only tested.** That includes reading the pointer, the form, the address and the browser's storage, knowing which ford is in view, and painting or wording the answers.
+- **The solver isn't proved.** It says whether a stack stands, and which slabs a fall needs. Its answer is **checked on every call**, by checks that are proved (checks.stet), and a wrong one would panic.
+- **A panic isn't ruled out,** whether from that or from an overflow.
+
+The files are in site/src/rules, unless a folder is given.
+
+**Building**
+
+- **No slab is laid twice.** Each keeps its size, turned or not. None shares a square with another or with the ground, or reaches past the flags or above 8. Any place whose squares are free has room for a slab from the pile (layout.stet).
+- **What you've built stands.** It has pushes that never pull, act only where stones touch, and exactly balance the weight and the leverage on every slab (statics.stet, loading.stet, stack.stet).
 - **A move that topples changes nothing,** in the stack or in what can be undone. Any other move is made, and shifts no other slab (play/building.stet).
-- **Each contact has one arrow, and the arrows balance every slab,** at rest and at each footstep that's borne. None pulls, or acts outside its contact (contacts.stet). That's proved of exact fractions, and each arrow is proved to be its fraction worked out in floats (play/arrows.stet, play/journey.stet). The proof stops before the painting, which leaves out an arrow whose force is zero. Between footsteps the arrows just glide, and needn't balance.
-- **A fall is fair.** Each comes with a motion that lowers the weight without any slab sinking into what it rests on. Given such a motion, no pushes could have held the stack (virtual_work.stet). That covers vertical pushes of any fractional size, at any quarter of a column along a contact, ends included.
-- **The slab that's named has lost its support.** It's the lowest that moves, and one of its ends goes down. No slab moves needlessly: if any one were held still, the others that move couldn't fall (stack.stet, solver.stet).
-- **The footstep that's blamed for a fall** has a foot on it, and its stone goes down there (play/journey.stet). Putting it in the news and the picture is only tested.
-- **What's left after a fall stands where it stood.** Every slab that moves is gone. The others are all left, unless they then have a fair fall of their own, alone or under a foot that's still on them (stack.stet).
-- **No footstep is skipped.** A crossing isn't over until every column has had stone in it, and has borne the walker's 3, the donkey's front hooves, and its hind ones two columns behind. No step on the way was more than 2 up or down. It's only stopped by water, a steeper step or a fall (crossing.stet, footsteps.stet).
-- **Carrying on skips no footstep either.** It's a crossing of the stack that it's given, so all of the above holds of it. It begins with every footstep borne up to the one that's three before the fall, and with fewer only if no crossing of that stack could get so far (play/journey.stet). How far back it then goes, and where the travelers are drawn, are only tested.
-- **Stars are for a finished crossing.** They go by the number of slabs in the very stack that was crossed, to a ford that has the site that it was built at. No other ford's stars change, and a worse crossing takes none away (win.stet, play/progress.stet, play/shelf.stet). A copy has its original's site, so that it's the ford in view is only tested. Stars that are read from the browser's storage are believed, though a stack that's read is judged again.
-- **A saved stack comes back as it was,** if it ever stood at that ford, and a move reports a change just when it makes one (play/progress.stet, play/shelf.stet, play/building.stet). Writing it to the browser and reading it from there are only tested.
-- **A design passes just if it's within the limits above** (design.stet). Reading its numbers from the form is only tested.
-- **A link is given out or accepted just if its plan crosses.** The ford is within the limits, and the plan uses each of its slabs at most once, stands, and has a finished crossing at that very ford (link.stet). The page receives no ford but from a link that passed (site/src/app.stet).
-- **A link opens as exactly the ford and plan that were shared,** and is never refused (link.stet, play/shelf.stet). Putting it in the address, and taking it out, are only tested.
+- **Each contact has one arrow, and the arrows balance every slab,** at rest and at each footstep that holds. None pulls, or acts outside its contact. That's exact until the numbers are rounded for painting. Between footsteps the arrows just glide, and needn't balance (contacts.stet, play/arrows.stet, play/journey.stet).
+
+**Falling**
+
+- **A fall is fair.** No upright pushes could have held the stack, whatever their sizes, at any quarter of a column along its contacts, ends included (virtual_work.stet).
+- **The slab that's named has lost its support.** One of its ends goes down, and it's the lowest slab in its collapse. A collapse has no needless slab: if any one were held still, its others couldn't fall. If two parts could each fall, nothing is proved about which is named (stack.stet, solver.stet).
+- **The footstep that's blamed for a fall has a foot on it, and sinks** (play/journey.stet). That it's the front one when both pairs of hooves sink isn't proved, and [isn't always so](REVIEWS.md).
+- **The slabs that stay up in a fall stand where they stood.** All those in the collapse go. Any other goes only in a fair fall of its own, with or without a foot on it (stack.stet).
+
+**Crossing**
+
+- **No footstep is skipped.** A crossing isn't over until every footstep is on stone, and has borne the walker's 3, the donkey's front hooves, and its hind ones two columns behind. No step on the way is more than 2 up or down. Only water, a steeper step or a fall can stop it (crossing.stet, footsteps.stet).
+- **Carrying on skips no footstep either,** since those that aren't shown are still judged. It picks up three footsteps before the fall, and earlier only if the travelers can no longer get that far (play/journey.stet). How much earlier is only tested.
+- **Pressing Carry on doesn't change what's built, or what can be undone or redone** (state/moves.stet). That the walk which follows doesn't is only tested. Remembering a fall saves nothing (state/works.stet), but that a fall stays with its own ford and tab is only tested.
+- **Stars are for a finished crossing,** and go by the number of slabs in the stack that was crossed. They go to one ford, which has the ground, pile and donkey of that crossing, and a worse crossing takes none away (win.stet, play/progress.stet, play/shelf.stet). A copy and its original both fit that, so that the right one gets them is only tested. Saved stars are believed.
+- **A saved stack comes back as it was,** if it ever stood at that ford. It's judged again when it's read (play/progress.stet, play/shelf.stet).
+
+**Your fords**
+
+- **A ford passes the form's check if it's within the limits above, and not otherwise** (design.stet).
+- **A link is made or accepted if its plan crosses, and not otherwise.** Its ford has to be within the limits, and its plan has to use each slab at most once, stand, and bear both travelers at that very ford (link.stet). No ford is received but from a link that passed (site/src/app.stet). The plan may still be one that no moves can build.
+- **A link that was given out is never refused, and holds exactly the ford and plan that were shared** (link.stet). Those are what's added, unless one of your fords already matches (play/shelf.stet). Deciding whether one matches is only tested.
 - **Making, changing, receiving, crossing, building at or deleting one of your fords leaves your others as they were,** whatever their names (play/shelf.stet). Its wins are never recorded among the village's (play/progress.stet). That the village's stacks are left alone is only tested.
 - **A plan is the first stack that its maker crossed on, or a later one with fewer slabs.** A new ford has none, and a received ford and its plan never change (play/shelf.stet).
-- **Renaming keeps the stack, the plan and the stars.** Any other change clears the last two, and keeps the remaining slabs in their places just if they all fit and stand (play/shelf.stet). Which slabs the form says remain, and clearing Undo, are only tested.
-- **An order that's found for hints has the plan's slabs, and stands after each** (play/hints.stet). That one is found whenever there is one, and that the hints follow it, are only tested.
+- **Renaming keeps the stack, the plan and the stars.** Any other change clears the plan and the stars. The slabs that remain keep their places if they all fit and stand, and otherwise go back to the pile (play/shelf.stet). Working out which slabs remain, and clearing Undo, are only tested.
+- **An order that's found for a maker's hints has the plan's slabs, and stands after each one that's still to be laid** (play/hints.stet). It's only tested that an order is found whenever there is one, that the hints follow it, and that only a slab that's just alike can stand in for the plan's.
 
-The solver, an exact simplex method, isn't proved. Its answer is **checked on every call**, by checks that are proved to match the definitions (checks.stet), and a wrong one would panic. That goes for whether a stack stands, and for whether a slab is needed in a fall.
-
-The compiler also checks that the page saves only through eight named functions, that it deletes a ford only after a yes, that only a move or starting over adds a step to undo, and that there's just one way to pick a slab up (site/src/app.stet). Carry on can't make a move, undo, redo or reopen the ford (state/moves.stet), and remembering a fall saves nothing (state/works.stet).
+The compiler also checks that the page deletes a ford only after a yes, that only a move or Start over adds a step to undo, and that only eight named functions save anything (site/src/app.stet).
 
 ## What's only tested
 
