@@ -1,6 +1,10 @@
-import test_tabs { BrowserTab, css, open_blank_tab }
+import test_tabs { BrowserTab, becomes_true, css, open_blank_tab }
+import ./play/vector { Vector }
+import ./player { heavy, laid_count, pixel, plank, status, visit }
 
 with test_tabs
+
+const sideways: List<(Int, Int)> = [(667, 375), (640, 360), (568, 320), (640, 280)]
 
 fn open_on_a_phone(width: Int, height: Int) -> BrowserTab {
   tab = open_blank_tab()
@@ -26,4 +30,76 @@ test "a phone on its side scrolls on from the top of the picture" {
   before = scrolled(tab)
   swipe(tab, 333.0, 100.0, -80.0)
   expect scrolled(tab) > before + 40.0
+}
+
+// The finger starts at the screen's edge, where there's never a slab to pick up.
+test "wherever the page rests, a slow swipe moves it, all the way down and back" {
+  set_time_limit(120s)
+  (width, height) = each(sideways + [(800, 390), (320, 568)])
+  tab = open_on_a_phone(width, height)
+  visit(tab, "The Great Flood")
+  middle = F64(height) / 2.0
+  bottom = tab.bounding_box(css("main")).height - F64(height)
+  for (end, by) in [(bottom, -0.8 * middle), (0.0, 0.8 * middle)] {
+    while (scrolled(tab) - end).abs() > 1.0 {
+      before = scrolled(tab)
+      swipe(tab, 2.0, middle, by)
+      expect scrolled(tab) != before
+    }
+  }
+}
+
+// With a slab in hand, a touch anywhere in the picture moves that, so a swipe needs somewhere else.
+test "the picture always leaves room on the screen for a finger" {
+  tab = open_on_a_phone(390, 800)
+  for width in [320, 568, 640, 667, 700, 701, 932] {
+    for height in [280, 320, 375, 430, 520, 521] {
+      tab.resize(width, height)
+      expect tab.bounding_box(css("canvas")).height <= F64(height) - 80.0
+    }
+  }
+}
+
+// Swipes until all of the target is on the screen.
+fn swipe_to(tab: BrowserTab, target: Str, height: Int) {
+  middle = F64(height) / 2.0
+  loop {
+    box = tab.bounding_box(target)
+    (above, below) = (-box.y, box.y + box.height - F64(height))
+    if above <= 1.0 and below <= 1.0 { return }
+    reach = min(max(above, below) + 20.0, 0.9 * middle)
+    swipe(tab, 2.0, middle, if above > 1.0 { reach } else { -reach })
+    expect tab.bounding_box(target).y != box.y
+  }
+}
+
+fn drag_in_picture(tab: BrowserTab, from: Vector, to: Vector) {
+  (start, end) = (pixel(tab, from.x, from.y), pixel(tab, to.x, to.y))
+  before = scrolled(tab)
+  tab.finger_down(css("canvas"), start.x, start.y)
+  tab.finger_move(css("canvas"), end.x, end.y)
+  tab.finger_up()
+  expect scrolled(tab) == before
+}
+
+test "a phone on its side wins The Brook by touch alone, and a drag moves only its slab" {
+  set_time_limit(120s)
+  (width, height) = each(sideways)
+  tab = open_on_a_phone(width, height)
+  for (slab, x) in [(plank, 13.0), (heavy, 18.5)] {
+    swipe_to(tab, slab, height)
+    tab.tap(slab)
+    swipe_to(tab, css("canvas"), height)
+    drag_in_picture(tab, Vector(x, 8.0), Vector(x, 3.0))
+  }
+
+  // This sets out straight up, just as a swipe would.
+  drag_in_picture(tab, Vector(18.5, 0.5), Vector(18.5, 6.0))
+  drag_in_picture(tab, Vector(18.5, 0.5), Vector(14.5, 6.0))
+  expect laid_count(tab) == 4
+  swipe_to(tab, "Send them over", height)
+  for button in ["Send them over", "Hurry"] { tab.tap(button) }
+  expect becomes_true(10s, () => status(tab).starts_with("Dry feet"))
+  swipe_to(tab, css("header [role=tablist]"), height)
+  expect tab.count(css("header .earned")) == 3
 }
