@@ -81,7 +81,7 @@ main .yours [role="tab"] { display: flex; flex: none; max-width: min(18rem, 100%
   inset: 0;
   width: 100%;
   height: 100%;
-  touch-action: none;
+  touch-action: pan-y;
   user-select: none;
 }
 
@@ -283,6 +283,10 @@ main.making { grid-template-rows: auto minmax(0, 1fr); height: 100dvh; min-heigh
 }
 
 /* A phone on its side has little height to spare. */
+@media (max-height: 520px) and (max-width: 700px) {
+  .stage canvas { max-height: 60svh }
+}
+
 @media (max-height: 520px) and (min-width: 701px) {
   main > header, .yours { padding-block: 0.15rem }
   .ford { grid-template-rows: minmax(12rem, 1fr) auto }

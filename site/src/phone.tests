@@ -68,7 +68,10 @@ fn swipe_to(tab: BrowserTab, target: Str, height: Int) {
     (above, below) = (-box.y, box.y + box.height - F64(height))
     if above <= 1.0 and below <= 1.0 { return }
     reach = min(max(above, below) + 20.0, 0.9 * middle)
-    swipe(tab, 2.0, middle, if above > 1.0 { reach } else { -reach })
+
+    // While a slab is in hand, the swipe starts below the picture, so as not to move the slab.
+    start = if tab.is_visible("Lay it") { max(middle, box.y + box.height + 5.0) } else { middle }
+    swipe(tab, 2.0, start, if above > 1.0 { reach } else { -reach })
     expect tab.bounding_box(target).y != box.y
   }
 }

@@ -43,6 +43,8 @@ fn resize(canvas: HTMLCanvasElement, pixels: Vector) {
   if canvas.height != height { canvas.height = height }
 }
 
+// A swipe on the picture scrolls the page, unless there's a slab in hand. A touch starts just after
+// its pointerdown, so that includes a slab that it has picked up itself.
 pub view Stage() {
   <canvas
     id="ford"
@@ -59,6 +61,7 @@ pub view Stage() {
     on.pointermove={pointing.hover(event)}
     on.pointerup={pointing.release(event)}
     on.pointercancel={pointing.interrupt(event)}
+    on.touchstart={if holding.held is not none { event.prevent_default() }}
     on.contextmenu.prevent={if not event.touch { holding.turn() }}
   ></canvas>
   <ul class="sr-only pushes" aria-label="The pushes at each contact">
