@@ -1,6 +1,7 @@
 import test_tabs { BrowserTab, becomes_true, css, open_blank_tab }
+import ./maker { shift }
 import ./play/vector { Vector }
-import ./player { heavy, laid_count, pixel, plank, status, visit }
+import ./player { heavy, laid_count, pixel, plank, send_over, status, visit }
 
 with test_tabs
 
@@ -105,4 +106,26 @@ test "a phone on its side wins The Brook by touch alone, and a drag moves only i
   expect becomes_true(10s, () => status(tab).starts_with("Dry feet"))
   swipe_to(tab, css("header [role=tablist]"), height)
   expect tab.count(css("header .earned")) == 3
+}
+
+fn cross_a_copy_of_the_brook(tab: BrowserTab) {
+  for (slab, columns) in [
+    ("6 × 1 slab of weight 4", -3),
+    ("2 × 1 slab of weight 8", -5),
+    (plank, 3),
+    (heavy, 4),
+  ] {
+    shift(tab, slab, columns)
+  }
+
+  send_over(tab)
+  expect tab.is_visible("Share")
+}
+
+test "a phone doesn't scroll sideways once a maker's ford can be shared" {
+  set_time_limit(120s)
+  tab = open_on_a_phone(390, 800)
+  for button in ["Make a ford", "Keep"] { tab.click(button) }
+  cross_a_copy_of_the_brook(tab)
+  expect not tab.overflows_horizontally(css("html"))
 }
