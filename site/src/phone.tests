@@ -129,3 +129,43 @@ test "a phone doesn't scroll sideways once a maker's ford can be shared" {
   cross_a_copy_of_the_brook(tab)
   expect not tab.overflows_horizontally(css("html"))
 }
+
+// Tries what's now shown at several widths, on both sides of each change in the layout.
+fn expect_to_fit(tab: BrowserTab) {
+  for width in [320, 360, 361, 390, 480, 700, 701, 800] {
+    tab.resize(width, 800)
+    for box in tab.bounding_boxes(css("button, input")) {
+      expect box.x >= 0.0 and box.x + box.width <= F64(width)
+    }
+
+    // A slab is left out, since its target reaches beyond it on purpose.
+    whole = css("html, [role=tablist], .settings, dialog, button:not(.slab), .stepper input")
+    expect not tab.overflows_horizontally(whole)
+  }
+}
+
+test "from 320 wide up, every screen fits and has its buttons whole, with the longest name" {
+  set_time_limit(120s)
+  tab = open_on_a_phone(320, 800)
+  expect_to_fit(tab)
+  tab.click("Make a ford")
+  tab.type("Name", "W".repeat(30))
+  tab.type("Slab 5: Weight", "20")
+  expect_to_fit(tab)
+  tab.click("Keep")
+  cross_a_copy_of_the_brook(tab)
+  expect_to_fit(tab)
+  shift(tab, "{heavy}, laid", 4)
+  send_over(tab)
+  expect tab.is_visible("Carry on")
+  expect_to_fit(tab)
+  for button in [plank + ", laid", "Share", "Delete", "How to play"] {
+    tab.click(button)
+    expect_to_fit(tab)
+    tab.press("escape")
+  }
+
+  tab.reload()
+  expect tab.is_visible("Share")
+  expect_to_fit(tab)
+}
