@@ -222,10 +222,11 @@ main.making { grid-template-rows: auto minmax(0, 1fr); height: 100dvh; min-heigh
 .part > button { grid-area: 1 / 3 }
 .part .slab { cursor: auto; touch-action: auto }
 
-.stepper { display: grid; grid-template: 1fr auto / auto minmax(0, 1fr) auto; align-items: end; gap: 2px }
+/* Where there's little room, the buttons give way, so that two digits can still be read. */
+.stepper { display: grid; grid-template: 1fr auto / minmax(0, auto) minmax(1.5rem, 1fr) minmax(0, auto); align-items: end; gap: 2px }
 .stepper span { grid-column: 1 / -1; font-size: 0.8rem }
 .stepper input { width: 100%; min-width: 0; padding-inline: 0; text-align: center }
-.stepper button { touch-action: manipulation }
+.stepper button { min-width: 0; max-width: 100%; touch-action: manipulation }
 
 /* The help, and the link to share */
 
@@ -234,7 +235,7 @@ main.making { grid-template-rows: auto minmax(0, 1fr); height: 100dvh; min-heigh
 .help p { margin-block: 0.7rem; color: var(--ink) }
 .help kbd { color: var(--ink) }
 .help details { margin-bottom: 1rem }
-.share h2 { overflow-wrap: anywhere }
+dialog { overflow-wrap: anywhere }
 .share input { width: 100% }
 
 /* On a phone, the words move out of the picture and the bars fold into two rows. */
@@ -243,8 +244,10 @@ main.making { grid-template-rows: auto minmax(0, 1fr); height: 100dvh; min-heigh
   main > header { padding: 0.5rem 0.75rem 0.35rem; row-gap: 0.2rem }
   h1 { font-size: 1.35rem }
   main [role="tablist"] { order: 1; width: 100%; justify-content: space-between; gap: 0 }
-  main [role="tab"] { padding-inline: 0.3rem }
+  main > header [role="tab"] { flex: 0 1 2.5rem; min-width: 0; padding-inline: 0 }
   .yours { padding-inline: 0.75rem }
+  .yours .buttons { flex-wrap: wrap; gap: 0.25rem }
+  .yours .buttons > button { padding-inline: 0.5rem }
 
   .ford { grid-template-rows: auto 1fr }
   .stage { background: #a5cfdc }
