@@ -3,7 +3,8 @@ import ./maker { block, change, donkey, heading, listed, open_duck_ditch, shift,
 import ./picture/camera { Camera }
 import ./play/vector { Vector }
 import ./player {
-  drop, heavy, laid_count, light, open_game, plank, seen_at, send_over, status, visit,
+  drop, heavy, laid_count, light, open_game, plank, put_on_the_pile, seen_at, send_over, status,
+  visit,
 }
 import ./rules/samples { plank_alone, propped }
 
@@ -19,11 +20,6 @@ fn after_the_weak_stacks_fall() -> BrowserTab {
 }
 
 const donkey_fell = "At footstep 11, the donkey tipped the 6 × 1 slab of weight 3."
-
-fn put_on_the_pile(tab: BrowserTab, slab: Str) {
-  tab.press_in("{slab}, laid", "enter")
-  tab.press("backspace")
-}
 
 fn hurried_news(tab: BrowserTab) -> Text {
   tab.click("Hurry")

@@ -61,6 +61,11 @@ pub fn drop(tab: BrowserTab, slab: Str, x: F64) {
   tab.pointer_up()
 }
 
+pub fn put_on_the_pile(tab: BrowserTab, slab: Str) {
+  tab.press_in("{slab}, laid", "enter")
+  tab.press("backspace")
+}
+
 pub fn finish_the_brook(tab: BrowserTab) {
   drop(tab, plank, 13.0)
   drop(tab, heavy, 14.5)

@@ -1,0 +1,78 @@
+import json
+import test_tabs { BrowserTab, css }
+import ./maker { block, open_duck_ditch, shift }
+import ./play/progress { Progress }
+import ./player { heavy, open_game, plank, put_on_the_pile, status, visit }
+import ./rules/fords
+import ./rules/samples { at, plank_alone }
+import ./rules/site { Placement }
+
+with test_tabs
+
+fn hint(tab: BrowserTab) -> Text {
+  tab.click("Hint")
+  status(tab)
+}
+
+const all_in_place = "Every slab that the mason would use is in its place."
+
+fn open_the_great_flood(laid: [Placement]) -> BrowserTab {
+  var saved = Progress()
+  saved.laid["The Great Flood"] = laid
+  tab = open_game()
+  tab.store(:local, "dry-feet", json.encode(saved))
+  visit(tab, "The Great Flood")
+  tab
+}
+
+test "a slab's load is put on the pile before the slab is moved from under it" {
+  set_time_limit(120s)
+  tab = open_game()
+  shift(tab, plank, 6)
+  shift(tab, heavy, 7)
+  expect hint(tab) == "The mason would put the {heavy} on the pile."
+  expect tab.name_of(css(".hinted")) == "{heavy}, laid"
+  put_on_the_pile(tab, heavy)
+  expect hint(tab) == "The mason would take the {plank}, and lay it at footsteps 11 to 16."
+  shift(tab, "{plank}, laid", -3)
+  expect hint(tab) == "The mason would take the {heavy}, and lay it at footsteps 14 to 16."
+  shift(tab, heavy, 4)
+  expect hint(tab) == all_in_place
+}
+
+test "a load is put on the pile even if the slab under it has only one footstep to go" {
+  tab = open_the_great_flood([at(1, 2, 0), at(9, 1, 1)])
+  expect hint(tab) == "The mason would put the {heavy} on the pile."
+  put_on_the_pile(tab, heavy)
+  expect hint(tab)
+    == "The mason would take the 9 × 1 slab of weight 6, and lay it at footsteps 4 to 12."
+}
+
+test "a slab that stops the walker is put on the pile, though the whole plan is laid" {
+  tab = open_the_great_flood(fords.all[7].plan + [at(6, 0, 0)])
+  expect hint(tab) == "The mason would put the 3 × 2 slab of weight 16 on the pile."
+  put_on_the_pile(tab, "3 × 2 slab of weight 16")
+  expect hint(tab) == all_in_place
+}
+
+test "a slab that's in the way of the maker's plan is put on the pile first" {
+  tab = open_duck_ditch(plan: plank_alone)
+  tab.click("Start over")
+  shift(tab, block, -3)
+  expect hint(tab) == "The maker would put the {block} on the pile."
+  put_on_the_pile(tab, block)
+  expect hint(tab) == "The maker would take the {maker.plank}, and lay it at footsteps 4 to 9."
+}
+
+test "if no stray can go without a fall, the hint is to start over" {
+  set_time_limit(120s)
+  tab = open_game()
+  counterweight = "2 × 1 slab of weight 8"
+  for slab in [counterweight, "6 × 1 slab of weight 4"] { put_on_the_pile(tab, slab) }
+  shift(tab, plank, -4)
+  shift(tab, counterweight, -4)
+  shift(tab, "{plank}, laid", 2)
+  expect hint(tab) == "The mason would start over." and tab.count(css(".hinted")) == 0
+  tab.click("Start over")
+  expect hint(tab) == "The mason would take the {plank}, and lay it at footsteps 11 to 16."
+}
