@@ -10,6 +10,18 @@ pub type Hint = no_plan | lay(Placement) | all_in_place | whole_plan
 pub fn hint_for(ford: Ford, built: Layout) -> Hint {
   claim (result == :no_plan) == ford.plan.is_empty()
 
+  // A move that's hinted has room, and topples nothing.
+  claim if result is :lay(place) {
+    built.without(place.slab).has_room_for(place) and stands(built.moving(place.slab, place))
+  }
+
+  // The mason's plan is only called finished if nothing else is laid.
+  claim if result == :all_in_place and ford.origin == :village {
+    (every wanted in ford.plan { built.lies_at(wanted) }) and every it in built.laid {
+      any wanted in ford.plan { wanted.slab == it.slab }
+    }
+  }
+
   if ford.is_untried() { return :no_plan }
   order = if ford.origin == :village {
     ford.plan
@@ -18,6 +30,10 @@ pub fn hint_for(ford: Ford, built: Layout) -> Hint {
   }
 
   :lay(Ford { ..ford, plan: order }.hint(built) else return :all_in_place)
+}
+
+spec fn stands(layout: Layout) -> Bool {
+  any built: Stack { built.layout == layout }
 }
 
 pub fn Hint.outlined(self, ford: Ford) -> List<Placement> {

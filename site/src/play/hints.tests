@@ -1,4 +1,4 @@
-import ../rules/samples { at, brook, duck_ditch, propped, slab }
+import ../rules/samples { at, brook, duck_ditch, outcome, propped, slab }
 
 fn made(take site: Site, plan: [Placement]) -> Ford {
   Ford { name: "Ford", story: "", site, plan, origin: :made("a") }
@@ -83,4 +83,67 @@ test "hints build a plan just if some order does" (
       expect hint_for(ford, Layout(copy site)) == :whole_plan
     }
   }
+}
+
+// A move lays a slab at a column, or else near its place in the plan. One that topples is left out.
+data Move { slab: u8, column: u8, is_near_plan: Bool, is_turned: Bool }
+
+fn after_moves(ford: Ford, moves: [Move]) -> Stack {
+  var built = Stack(Layout(ford.site)) catch _ { panic("bare banks stand") }
+  for move in moves {
+    which = Int(move.slab) % ford.site.pile.size
+    held = if move.is_near_plan {
+      wanted = ford.plan[which % ford.plan.size]
+      like = (which + 1) % ford.site.pile.size
+      Placement {
+        ..wanted,
+        slab: if move.is_turned { like } else { wanted.slab },
+        left: wanted.left + [0, 0, 1, -1][move.column % 4],
+      }
+    } else {
+      Placement { ..at(which, Int(move.column) % ford.site.width, 9), is_turned: move.is_turned }
+    }
+
+    place = built.layout.without(held.slab).landing(held)
+    built = Stack(built.layout.moving(held.slab, place)) catch _ { continue }
+  }
+
+  built
+}
+
+// Does as the hints say. Each slab needs at most two, and then as many again after starting over.
+fn expect_hints_to_get_them_over(ford: Ford, take start: Stack) {
+  var built = start
+  for _ in 0..=4 * ford.site.pile.size {
+    match hint_for(ford, built.layout) {
+      :lay(place) => {
+        expect built.layout.without(place.slab).landing(place) == place
+        built = Stack(built.layout.moving(place.slab, place))
+      }
+      else => break
+    }
+  }
+
+  expect hint_for(ford, built.layout) == :all_in_place
+  expect built.layout.laid.size == ford.plan.size and outcome(built.layout).starts_with("over")
+}
+
+type FordIndex = Int where 0 <= it < 8
+
+test "from any stack in the village, the hints topple nothing and end in a crossing" (
+  index: FordIndex,
+  moves: [Move; 16],
+) {
+  set_time_limit(120s)
+  ford = fords.all[index]
+  expect_hints_to_get_them_over(ford, after_moves(ford, moves))
+}
+
+test "so do a maker's hints, with slabs that are alike, and whichever way up they were cut" (
+  moves: [Move; 16],
+) {
+  set_time_limit(120s)
+  site = brook([slab(6, 1, 3), slab(6, 1, 3), slab(2, 1, 9), slab(1, 2, 9), slab(2, 1, 9)])
+  ford = made(site, [at(4, 14, 1), at(2, 4, 1), at(0, 4, 0), at(1, 10, 0)])
+  expect_hints_to_get_them_over(ford, after_moves(ford, moves))
 }
