@@ -13,7 +13,7 @@ It's written in Stet, whose pages are experimental. It has only been tried in Ch
 
 Drag a slab from the pile to anywhere between the flags, or click it and then click its place. R, a right click or the Turn button turns it. While you hold it, the arrows show what laying it would do, and anything that would fall is red. When every footstep is on stone, press **Send them over**. After a fall, mend the stack and [carry on](#carrying-on). On a phone the donkey waits out of view, so its weight is given above the picture.
 
-The village has eight fords, and you can [make your own](#your-fords). Use no more slabs than the village mason for three stars, or one more for two. She gives hints, and at some fords she can be beaten. Your stacks and stars are kept in the browser, and every tab shows the same ones. If another tab builds at the ford in view, this one calls off its crossing, puts down the slab in hand, and forgets what it could undo. The page also works by touch or by keyboard, and its help lists the keys. A swipe scrolls the page, unless it starts on a slab, or in the picture while a slab is in hand.
+The village has eight fords, and you can [make your own](#your-fords). Use no more slabs than the village mason for three stars, or one more for two. She gives [hints](#hints), and at some fords she can be beaten. Your stacks and stars are kept in the browser, and every tab shows the same ones. If another tab builds at the ford in view, this one calls off its crossing, puts down the slab in hand, and forgets what it could undo. The page also works by touch or by keyboard, and its help lists the keys. A swipe scrolls the page, unless it starts on a slab, or in the picture while a slab is in hand.
 
 ## The rules
 
@@ -35,6 +35,16 @@ Decided here, where the brief is silent:
 - Undo ends on leaving a ford, or reloading. Start over doesn't ask first.
 - Everything is kept in the browser's local storage. A crash of the browser can lose the last minute's changes, and if two tabs save within milliseconds, one change can be lost.
 - Saved stars are believed, so a player can edit their own.
+
+## Hints
+
+A laid slab is a stray if the plan doesn't have it where it lies.
+
+- If the plan's next move has room and would stand, Hint gives it.
+- Otherwise it outlines a stray that can go without a fall, and says to put it on the pile. It takes the one with the highest top, and then the leftmost. If there's none, it says to start over.
+- Once the plan is in place, it does the same for any strays. Only with none left is every slab "in its place".
+
+So from any stack, doing as the hints say topples nothing, and ends in a crossing. That's so at [your own fords](#your-fords) too, unless one is untried, or its plan must be slid or propped.
 
 ## Carrying on
 

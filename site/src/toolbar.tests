@@ -113,8 +113,10 @@ test "hints give the mason's plan, one slab at a time" {
   expect tab.count(css(".hinted")) == 0
   drop(tab, light, 15.0)
   tab.click("Hint")
-  expect status(tab).ends_with("{heavy}, and lay it at footsteps 14 to 16. Make room for it first.")
+  expect status(tab) == "The mason would put the {light} on the pile."
   tab.click("Undo")
+  tab.click("Hint")
+  expect status(tab).ends_with("{heavy}, and lay it at footsteps 14 to 16.")
   drop(tab, heavy, 14.5)
   tab.click("Hint")
   expect status(tab) == "Every slab that the mason would use is in its place."

@@ -5,7 +5,14 @@ import ../rules/layout { Layout }
 import ../rules/site { Placement, Site }
 import ../rules/stack { Stack }
 
-pub type Hint = no_plan | lay(Placement) | all_in_place | whole_plan
+// A stray is a laid slab that the plan doesn't have where it lies.
+pub type Hint =
+  | no_plan
+  | lay(Placement)
+  | put_back(stray: Placement)
+  | start_over
+  | all_in_place
+  | whole_plan
 
 pub fn hint_for(ford: Ford, built: Layout) -> Hint {
   claim (result == :no_plan) == ford.plan.is_empty()
@@ -13,6 +20,10 @@ pub fn hint_for(ford: Ford, built: Layout) -> Hint {
   // A move that's hinted has room, and topples nothing.
   claim if result is :lay(place) {
     built.without(place.slab).has_room_for(place) and stands(built.moving(place.slab, place))
+  }
+
+  claim if result is :put_back(stray) {
+    built.laid.has(stray) and stands(built.without(stray.slab))
   }
 
   // The mason's plan is only called finished if nothing else is laid.
@@ -29,7 +40,29 @@ pub fn hint_for(ford: Ford, built: Layout) -> Hint {
     makers_order(ford, built) else return :whole_plan
   }
 
-  :lay(Ford { ..ford, plan: order }.hint(built) else return :all_in_place)
+  strays = built.laid.filter(it => {
+    not order.any(wanted => wanted.slab == it.slab and built.lies_at(wanted))
+  })
+
+  place = Ford { ..ford, plan: order }.hint(built) else {
+    return if strays.is_empty() { :all_in_place } else { clearing(built, strays) }
+  }
+
+  has_room = built.without(place.slab).has_room_for(place)
+  if has_room and would_stand(built.moving(place.slab, place)) { return :lay(place) }
+  clearing(built, strays)
+}
+
+// Of the strays that can go without a fall, this takes the highest, and then the leftmost.
+fn clearing(built: Layout, strays: [Placement]) -> Hint {
+  loose = strays.filter(it => would_stand((copy built).without(it.slab)))
+  first = loose.min_by(it => (-built.site.block_of(it).top, it.left)) else return :start_over
+  :put_back(first)
+}
+
+fn would_stand(take layout: Layout) -> Bool {
+  _ = Stack(layout) catch _ { return false }
+  true
 }
 
 spec fn stands(layout: Layout) -> Bool {
@@ -38,9 +71,9 @@ spec fn stands(layout: Layout) -> Bool {
 
 pub fn Hint.outlined(self, ford: Ford) -> List<Placement> {
   match self {
-    :lay(place) => [place]
+    :lay(place) | :put_back(place) => [place]
     :whole_plan => ford.plan
-    :no_plan | :all_in_place => []
+    :no_plan | :start_over | :all_in_place => []
   }
 }
 

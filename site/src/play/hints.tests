@@ -1,4 +1,5 @@
 import ../rules/samples { at, brook, duck_ditch, outcome, propped, slab }
+import ./progress { opening_stack }
 
 fn made(take site: Site, plan: [Placement]) -> Ford {
   Ford { name: "Ford", story: "", site, plan, origin: :made("a") }
@@ -49,7 +50,36 @@ test "a slab that's just like the maker's will do in its place" {
   ford = made(site, [at(0, 0, 0), at(1, 4, 0)])
   twin = Layout(site).moving(1, Placement { ..at(1, 0, 0), is_turned: true })
   expect hint_for(ford, twin) == :lay(Placement { ..at(0, 4, 0), is_turned: true })
-  expect hint_for(ford, Layout(site).moving(2, at(2, 0, 0))) == :lay(at(0, 0, 0))
+  expect hint_for(ford, Layout(site).moving(2, at(2, 0, 0))) == :put_back(at(2, 0, 0))
+}
+
+test "strays go from the highest top down, and then from the left, unless one holds another up" {
+  pile = [slab(8, 1, 4), slab(1, 3, 1), slab(1, 1, 1), slab(3, 1, 2), slab(1, 2, 1), slab(1, 1, 3)]
+  ford = made(brook(pile), [at(0, 6, 0)])
+
+  // Slab 3 is a seesaw on slab 2. Slab 4 is the highest, but it balances slab 5.
+  strays = [at(1, 19, 0), at(2, 16, 0), at(3, 15, 1), at(4, 15, 2), at(5, 17, 2)]
+  var built = Layout.of(ford.site, ford.plan + strays) else panic("they fit")
+  var gone = List<Int>()
+  while hint_for(ford, built) is :put_back(stray) {
+    expect hint_for(ford, built).outlined(ford) == [stray]
+    built = built.without(stray.slab)
+    gone.push(stray.slab)
+  }
+
+  expect gone == [5, 4, 1, 3, 2]
+}
+
+test "the plan's next move is given while it can be made, though there are strays" {
+  ford = made(duck_ditch.site(), [at(0, 3, 0)])
+  expect hint_for(ford, Layout(ford.site).moving(1, at(1, 0, 0))) == :lay(at(0, 3, 0))
+}
+
+test "a part of the plan that can't be finished is started over, though it has no stray" {
+  site = brook([slab(1, 1, 1), slab(7, 1, 6)] + [1, 1, 1, 3].map(weight => slab(1, 1, weight)))
+  plan = [at(0, 3, 0), at(1, 0, 1), at(2, 1, 2), at(4, 2, 2), at(3, 0, 2), at(5, 6, 2)]
+  expect Layout.of(site, plan[..4]) is some(part)
+    and hint_for(made(site, plan), part) == :start_over
 }
 
 test "a copy of one of the village's fords gets hints, in whatever order it was built" {
@@ -120,6 +150,8 @@ fn expect_hints_to_get_them_over(ford: Ford, take start: Stack) {
         expect built.layout.without(place.slab).landing(place) == place
         built = Stack(built.layout.moving(place.slab, place))
       }
+      :put_back(stray) => built = Stack(built.layout.without(stray.slab))
+      :start_over => built = opening_stack(ford)
       else => break
     }
   }

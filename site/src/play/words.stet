@@ -49,6 +49,9 @@ pub fn describe_hint(ford: Ford, built: Layout, hint: Hint) -> Text {
     :no_plan =>
       "This ford is untried, so it has no hints. Get both travelers over to give it a plan."
     :lay(place) => "The {planner(ford)} would {describe_laying(built, place)}"
+    :put_back(stray) =>
+      "The {planner(ford)} would put the {slab_name(built.site.pile[stray.slab])} on the pile."
+    :start_over => "The {planner(ford)} would start over."
     :all_in_place => "Every slab that the {planner(ford)} would use is in its place."
     :whole_plan =>
       "The maker's whole plan is outlined. Some slabs must be slid or propped into place."
@@ -62,13 +65,8 @@ fn describe_laying(built: Layout, place: Placement) -> Text {
   }
 
   verb = if built.site.block_of(as_it_lies) == built.site.block_of(place) { "take" } else { "turn" }
-  advice = "{verb} the {slab_name(built.site.pile[place.slab])}, and lay it at "
+  "{verb} the {slab_name(built.site.pile[place.slab])}, and lay it at "
     + "{footsteps_under(built.site, place)}."
-  if built.without(place.slab).has_room_for(place) {
-    advice
-  } else {
-    "{advice} Make room for it first."
-  }
 }
 
 pub fn describe_mishap(step: Footstep, mishap: Mishap) -> Text {
