@@ -35,6 +35,35 @@ test "any other change makes a ford untried, and its stack stays for as long as 
   expect laid_count(tab) == 0 and status(tab).ends_with("they've all gone back to the pile.")
 }
 
+test "a stack that no moves could build doesn't outlast the change that made it so" {
+  set_time_limit(120s)
+  tab = open_duck_ditch()
+  tab.click("Change")
+  for (field, text) in [
+    ("Near bank's length", "5"),
+    ("Far bank's length", "3"),
+    ("Far bank's height", "2"),
+    (donkey, "1"),
+    ("Slab 1: Width", "9"),
+    ("Slab 1: Weight", "1"),
+    ("Slab 2: Width", "1"),
+  ] {
+    tab.type(field, text)
+  }
+
+  tab.click("Keep")
+  shift(tab, "9 × 1 slab of weight 1", -2)
+  shift(tab, "1 × 1 slab of weight 20", -6)
+  change(tab, "Near bank's length", "6")
+  send_over(tab)
+  expect laid_count(tab) == 2 and tab.is_visible("Share")
+  change(tab, "Near bank's length", "4")
+  expect heading(tab) == "Duck Ditch: 0 slabs laid · untried" and not tab.is_visible("Share")
+  expect status(tab)
+    == "The laid slabs couldn't be laid straight into place, one at a time, "
+      + "so they've all gone back to the pile."
+}
+
 test "a laid slab stays when one before it in the pile is removed" {
   tab = open_duck_ditch(plan: plank_alone + [at(1, 0, 0)])
   for button in [
