@@ -1,4 +1,5 @@
-import ../rules/samples { at, brook, duck_ditch, outcome, propped, slab }
+import ../rules/samples { at, brook, duck_ditch, has_an_order, outcome, propped, slab }
+import ../rules/site { Site }
 import ./progress { opening_stack }
 
 fn made(take site: Site, plan: [Placement]) -> Ford {
@@ -85,13 +86,6 @@ test "a part of the plan that can't be finished is started over, though it has n
 test "a copy of one of the village's fords gets hints, in whatever order it was built" {
   original = fords.all[each(0..fords.all.size)]
   expect followed(made(original.site, original.plan.reversed())).size == original.plan.size
-}
-
-// The ticket's rule, tried on every order.
-fn has_an_order(site: Site, plan: [Placement]) -> Bool {
-  plan.is_empty()
-    or (Stack.rebuild(site, plan) is not none
-      and plan.any(last => has_an_order(site, plan.filter(it => it != last))))
 }
 
 type Length = Int where 1 <= it <= 5

@@ -72,3 +72,10 @@ pub fn fall_of(layout: Layout, feet: [Foot]) -> Fall {
   _ = bear(layout, feet) catch fall { return fall }
   panic("it stood")
 }
+
+// Whether the slabs can be laid straight into place, standing after each. It tries every order.
+pub fn has_an_order(site: Site, plan: [Placement]) -> Bool {
+  plan.is_empty()
+    or (Stack.rebuild(site, plan) is not none
+      and plan.any(last => has_an_order(site, plan.filter(it => it != last))))
+}
