@@ -2,11 +2,18 @@
 import ../rules/site { Placement, Site }
 import ../rules/stack { Stack }
 
-pub spec fn stands_after_each(site: Site, order: [Placement], from: Size) -> Bool {
+spec fn stands_after_each(site: Site, order: [Placement], from: Size) -> Bool {
   every count in from + 1..=order.size {
     any built: Stack {
       built.layout.site == site and built.layout.laid == order[..count]
     }
+  }
+}
+
+// From bare banks, these can be laid straight into place in some order, standing after each.
+pub spec fn can_be_laid(site: Site, slabs: [Placement]) -> Bool {
+  any order: List<Placement> {
+    stands_after_each(site, order, 0) and every it: Placement { order.has(it) == slabs.has(it) }
   }
 }
 

@@ -8,6 +8,7 @@ import ../rules/link { Parcel }
 import ../rules/site { Placement, Site }
 import ../rules/stack { Stack }
 import ../rules/win { Win }
+import ./order { can_be_laid }
 import ./progress { opening_stack }
 
 // `fewest` is the fewest slabs that this player has crossed on.
@@ -170,6 +171,15 @@ pub fn Shelf.change(edit self, from: Ford, to: Design, sources: [Int?]) -> Chang
         and @kept.get(from.id())
           == Kept { design, plan: [], laid: if stands { left } else { [] }, fewest: none }
     }
+  }
+
+  // A change leaves no stack that can't be built, unless the same one was there before, on the same
+  // ground and from the same pile.
+  claim if result != :refused and @kept.get(from.id()) is some(now) and not now.laid.is_empty() {
+    Site { width, ground, pile, .. } = now.design.site()
+    can_be_laid(now.design.site(), now.laid)
+      or ((old @kept).get(from.id())?.laid == now.laid
+        and (width, ground, pile) == (from.site.width, from.site.ground, from.site.pile))
   }
 
   if not @still_has(from.id(), from.site) { return :refused }

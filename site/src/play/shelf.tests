@@ -1,5 +1,6 @@
 import json
-import ../rules/samples { at, duck_ditch, plank_alone, propped, walked }
+import ../rules/design { Cut }
+import ../rules/samples { at, duck_ditch, has_an_order, plank_alone, propped, walked }
 
 fn ford_on(shelf: Shelf, id: Str) -> Ford { shelf.ford(id) else panic("it's kept") }
 
@@ -82,6 +83,43 @@ test "renaming loses nothing, and any other change loses the plan and the stars"
   ] {
     expect shelf.change(ford_on(shelf, "a"), design, [0, 1]) == outcome
     expect summary(shelf, "a") == left and ford_on(shelf, "a").name == design.name
+  }
+}
+
+type Length = Int where 1 <= it <= 5
+type Weight = Int where 1 <= it <= 20
+type Column = Int where 0 <= it <= 4
+type Edit = bank(Length) | weight(Weight) | width(Length) | remove_last | more_footsteps
+
+// The slabs are heaped on a plank, which may need them to stay on its bank.
+test "a stack outlasts a change of the ground or the pile just if some order lays it" (
+  first: Column,
+  drops: [(Length, Weight, Column); 3],
+  edited: Edit,
+) {
+  cuts = drops.map(((width, weight, _)) => Cut { width, height: 1, weight })
+  before = Design { ..duck_ditch, slabs: [duck_ditch.slabs[0]] + cuts }
+  var after = copy before
+  match edited {
+    :bank(length) => after.near.length = length + 1
+    :weight(weight) => after.slabs[1].weight = weight
+    :width(width) => after.slabs[1].width = width
+    :remove_last => after.slabs.truncate(3)
+    :more_footsteps => after.footsteps += 1
+  }
+
+  if after == before { return }
+  var heap = Layout(before.site()).moving(0, at(0, first, 0))
+  for index, (_, _, column) in drops {
+    heap = heap.moving(index + 1, heap.landing(at(index + 1, column, 9)))
+    if Stack.rebuild(before.site(), heap.laid) is none { continue }
+    var shelf = Shelf()
+    shelf.make("a", before)
+    shelf.keep_stack("a", heap)
+    _ = shelf.change(ford_on(shelf, "a"), after, List.filled_by(after.slabs.size, it => Int(it)))
+    left = heap.laid.filter(it => it.slab < after.slabs.size)
+    expect shelf.stack_at(ford_on(shelf, "a")).layout.laid
+      == if has_an_order(after.site(), left) { left } else { [] }
   }
 }
 
