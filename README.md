@@ -71,9 +71,9 @@ Once a traveler has tipped a slab, even during the tumble, **Carry on** appears 
 
 **Trying.** A new ford is untried, with no stars, hints or link, until its maker gets both travelers over. That stack becomes its plan, and only a crossing on fewer slabs replaces it. Stars go by the plan.
 
-**Changing.** Renaming loses nothing. Any other change makes the ford untried again, and clears Undo. The laid slabs that it still has stay if they all fit and stand, and otherwise they all go back to the pile. A laid slab that's resized keeps its lower left corner. Another tab's change calls off a crossing, but its renaming doesn't. If another tab has changed or deleted the ford by the time you press Keep, yours is kept as a new ford.
+**Changing.** Renaming loses nothing. Any other change makes the ford untried again, and clears Undo. If only the donkey's weight changes, with or without the name, the stack stays. After any other change, the laid slabs that the ford still has stay only if they could be laid straight into place there, in some order, standing after each. Otherwise they all go back to the pile, and the page says why. A laid slab that's resized keeps its lower left corner. Another tab's change calls off a crossing, but its renaming doesn't. If another tab has changed or deleted the ford by the time you press Keep, yours is kept as a new ford.
 
-**Sharing.** A link holds the ford and its plan, and needs no server. Opening it adds the ford on bare banks, with no stars, or goes to one of your fords that already matches in everything but the order that the plan was laid in. A link waits while a ford is being made, and leaves the address once it has been opened. A received ford can be shared or copied, but neither it nor its plan changes. A link that's unreadable, breaks a limit or has a plan that doesn't cross is refused, and changes nothing. **A link's plan is checked for crossing, but not for how it was built,** so there may be no moves that build it.
+**Sharing.** A link holds the ford and its plan, and needs no server. Opening it adds the ford on bare banks, with no stars, or goes to one of your fords that already matches in everything but the order that the plan was laid in. A link waits while a ford is being made, and leaves the address once it has been opened. A received ford can be shared or copied, but neither it nor its plan changes. A link that's unreadable, breaks a limit or has a plan that doesn't cross is refused, and changes nothing. **A link's plan is checked for crossing, but not for how it was built,** so there may be no moves that build it. Nor is a stack or a plan that's already saved.
 
 **Hints.** If the plan's slabs can be laid straight into place in some order, standing after each, hints follow such an order. That includes laying a slab under an overhang, and a slab that's just like the plan's will do. Otherwise Hint outlines the whole plan, and says that some slabs must be slid or propped.
 

@@ -20,7 +20,7 @@ test "renaming a ford after one of the village's loses nothing at either" {
   expect listed(tab) == ["The Brook 3 stars"] and tab.count(css("header .earned")) == 0
 }
 
-test "any other change makes a ford untried, and its stack stays for as long as it stands" {
+test "any other change makes a ford untried, and a stack that was slid outlasts the donkey's" {
   set_time_limit(120s)
   tab = open_duck_ditch(plan: propped)
   for button in ["Start over", "Undo"] { tab.click(button) }
@@ -29,10 +29,16 @@ test "any other change makes a ford untried, and its stack stays for as long as 
   expect listed(tab) == ["Duck Ditch untried"]
   send_over(tab)
   expect status(tab) == "At footstep 8, the donkey tipped the 6 × 1 slab of weight 2."
-  change(tab, "Slab 2: Weight", "2")
-  expect tab.texts(css(".pushes li")).has("The ground pushes the {plank} by 4, at the edge.")
   change(tab, "Slab 2: Weight", "1")
-  expect laid_count(tab) == 0 and status(tab).ends_with("they've all gone back to the pile.")
+  expect laid_count(tab) == 0
+  expect status(tab)
+    == "The laid slabs no longer fit and stand, so they've all gone back to the pile."
+}
+
+test "a stack that stays is judged with its slabs' new weights" {
+  tab = open_duck_ditch(plan: [at(0, 1, 0), at(1, 2, 1)])
+  change(tab, "Slab 2: Weight", "2")
+  expect tab.texts(css(".pushes li")).has("The ground pushes the {plank} by 4, near the edge.")
 }
 
 test "a stack that no moves could build doesn't outlast the change that made it so" {

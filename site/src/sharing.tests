@@ -1,7 +1,9 @@
 import codec
 import json
 import test_tabs { BrowserTab, css, open_tab }
-import ./maker { block, heading, listed, open_duck_ditch, plank, shift, visit_yours }
+import ./maker {
+  block, change, donkey, heading, listed, open_duck_ditch, plank, shift, visit_yours,
+}
 import ./player { laid_count, open_game, send_over, status, visit }
 import ./rules/design { Bank, Cut, Design, Islet }
 import ./rules/link { Parcel }
@@ -61,6 +63,26 @@ test "a ford has a link just while it's tried" {
   other = open_game()
   for button in ["Change", "Footsteps, more", "Keep"] { other.click(button) }
   expect tab.count(css("dialog")) == 0 and not tab.is_visible("Share")
+}
+
+test "a link outlasts the change that sends its slid stack back to the maker's pile" {
+  set_time_limit(120s)
+  tab = open_duck_ditch(plan: propped)
+  address = share(tab)
+  for (field, text, laid) in [
+    ("Name", "Goose Gap", 2),
+    (donkey, "4", 2),
+    ("Slab 2: Weight", "2", 0),
+  ] {
+    change(tab, field, text)
+    expect laid_count(tab) == laid
+  }
+
+  expect status(tab).starts_with("The laid slabs couldn't be laid straight into place")
+  tab.visit(address)
+  tab.click("Hint")
+  expect status(tab).starts_with("The maker's whole plan is outlined.")
+  expect heading(tab).starts_with("Duck Ditch") and tab.count(css(".hinted")) == 2
 }
 
 test "a link that was put away by opening another doesn't come back" {

@@ -8,7 +8,7 @@ import ../rules/link { Parcel }
 import ../rules/site { Placement, Site }
 import ../rules/stack { Stack }
 import ../rules/win { Win }
-import ./order { can_be_laid }
+import ./order { can_be_laid, laying_order }
 import ./progress { opening_stack }
 
 // `fewest` is the fewest slabs that this player has crossed on.
@@ -37,7 +37,10 @@ pub Shelf is Json
 
 // What came of changing a ford. It's refused if the ford was received, or isn't as the maker saw
 // it.
-pub type Change = renamed | slabs_stay | slabs_returned | refused
+pub type Change = renamed | slabs_stay | slabs_returned(Snag) | refused
+
+// Why the laid slabs can't stay: they don't all fit and stand, or there's no order to lay them in.
+pub type Snag = no_stack | no_order
 
 // Every other ford has the design, the plan, the stack and the stars that it had.
 spec fn touches_only(id: Text, was: Shelf, now: Shelf) -> Bool {
@@ -164,12 +167,16 @@ pub fn Shelf.change(edit self, from: Ford, to: Design, sources: [Int?]) -> Chang
     design = Design { ..to, name: if to.name == from.name { was.design.name } else { to.name } }
     left = renumbered(was.laid, sources)
     stands = Stack.rebuild(to.site(), left) is not none
+    is_just_the_donkey =
+      left == was.laid and Site { ..from.site, hoof_weight: to.hoof_weight } == to.site()
+    stays = stands and (is_just_the_donkey or laying_order(to.site(), left) is not none)
     if result == :renamed {
       @kept.get(from.id()) == Kept { ..was, design }
     } else {
-      (result == :slabs_stay) == stands
+      (result == :slabs_stay) == stays
+        and (result == :slabs_returned(:no_stack)) != stands
         and @kept.get(from.id())
-          == Kept { design, plan: [], laid: if stands { left } else { [] }, fewest: none }
+          == Kept { design, plan: [], laid: if stays { left } else { [] }, fewest: none }
     }
   }
 
@@ -191,10 +198,19 @@ pub fn Shelf.change(edit self, from: Ford, to: Design, sources: [Int?]) -> Chang
   if to.site() == from.site { return :renamed }
   it.plan = []
   it.fewest = none
-  it.laid = renumbered(it.laid, sources)
-  if Stack.rebuild(to.site(), it.laid) is not none { return :slabs_stay }
-  it.laid = []
-  :slabs_returned
+  (site, was_laid) = (to.site(), replace(edit it.laid, []))
+  left = renumbered(was_laid, sources)
+  if Stack.rebuild(site, left) is none { return :slabs_returned(:no_stack) }
+
+  // The donkey has no part in building, so a stack that was slid into place still can be.
+  is_just_the_donkey =
+    left == was_laid and Site { ..site, hoof_weight: from.site.hoof_weight } == from.site
+  if not is_just_the_donkey and laying_order(site, left) is none {
+    return :slabs_returned(:no_order)
+  }
+
+  it.laid = left
+  :slabs_stay
 }
 
 // The laid slabs that are still in the pile, by their new positions in it.

@@ -77,13 +77,28 @@ test "renaming loses nothing, and any other change loses the plan and the stars"
   for (design, outcome, left) in [
     (Design { ..duck_ditch, name: "The Brook" }, Change.renamed, "2 laid, plan of 2, 3 stars"),
     (Design { ..duck_ditch, hoof_weight: 4 }, Change.slabs_stay, "2 laid, plan of 0, 0 stars"),
-    (with_block_of(2), Change.slabs_stay, "2 laid, plan of 0, 0 stars"),
-    (with_block_of(1), Change.slabs_returned, "0 laid, plan of 0, 0 stars"),
+    (with_block_of(2), Change.slabs_returned(:no_order), "0 laid, plan of 0, 0 stars"),
     (duck_ditch, Change.slabs_stay, "0 laid, plan of 0, 0 stars"),
   ] {
     expect shelf.change(ford_on(shelf, "a"), design, [0, 1]) == outcome
     expect summary(shelf, "a") == left and ford_on(shelf, "a").name == design.name
   }
+}
+
+test "slabs that no longer stand go back to the pile for that reason" {
+  var shelf = tried()
+  expect shelf.change(ford_on(shelf, "a"), with_block_of(1), [0, 1]) == :slabs_returned(:no_stack)
+  expect summary(shelf, "a") == "0 laid, plan of 0, 0 stars"
+}
+
+test "swapping a laid slab for a new one just like it is more than a change of the donkey" {
+  design = Design { ..duck_ditch, slabs: duck_ditch.slabs + [duck_ditch.slabs[1]] }
+  var shelf = Shelf()
+  shelf.make("a", design)
+  built = Layout.of(design.site(), propped + [at(2, 10, 0)]) else panic("it fits")
+  shelf.keep_stack("a", built)
+  expect shelf.change(ford_on(shelf, "a"), Design { ..design, hoof_weight: 4 }, [0, 1, none])
+    == :slabs_returned(:no_order)
 }
 
 type Length = Int where 1 <= it <= 5
@@ -137,7 +152,7 @@ test "a change that leaves the name alone keeps another tab's renaming" {
   var shelf = tried()
   seen = ford_on(shelf, "a")
   _ = shelf.change(seen, Design { ..duck_ditch, name: "Goose Gap" }, [0, 1])
-  expect shelf.change(seen, with_block_of(2), [0, 1]) == :slabs_stay
+  expect shelf.change(seen, with_block_of(2), [0, 1]) == :slabs_returned(:no_order)
   expect ford_on(shelf, "a").name == "Goose Gap"
 }
 

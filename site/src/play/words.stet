@@ -10,6 +10,7 @@ import ../rules/stack { Fall }
 import ../rules/win { Win }
 import ./arrows { Arrow }
 import ./hints { Hint }
+import ./shelf { Snag }
 
 pub fn slab_name(slab: Slab) -> Text {
   "{max(slab.width, slab.height)} × {min(slab.width, slab.height)} slab of weight {slab.weight}"
@@ -102,6 +103,15 @@ pub fn describe_flaw(flaw: Flaw) -> Text {
     :no_water => "There must be water between the banks."
     :dry_rock => "Each rock must have water on both sides."
   }
+}
+
+pub fn describe_snag(snag: Snag) -> Text {
+  reason = match snag {
+    :no_stack => "no longer fit and stand"
+    :no_order => "couldn't be laid straight into place, one at a time"
+  }
+
+  "The laid slabs {reason}, so they've all gone back to the pile."
 }
 
 pub fn describe_refusal(refusal: Refusal) -> Text {

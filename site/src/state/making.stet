@@ -1,6 +1,7 @@
 // Making, changing and deleting the player's own fords.
 import widgets/dialog
 import ../play/draft { Draft }
+import ../play/words
 import ../rules/fords { Ford }
 import ./moves
 import ./news
@@ -29,8 +30,7 @@ pub fn keep(draft: Draft) {
 fn change(ford: Ford, draft: Draft) {
   match works.change(ford, draft.sketch(), draft.slabs.map(it => it.source)) {
     :renamed | :slabs_stay => {}
-    :slabs_returned =>
-      news.tell("The laid slabs no longer fit and stand, so they've all gone back to the pile.")
+    :slabs_returned(snag) => news.tell(words.describe_snag(snag))
     :refused => {
       works.make(draft.sketch())
       news.tell("Another tab had changed or deleted that ford, so this is kept as a new one.")

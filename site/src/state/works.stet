@@ -101,7 +101,7 @@ pub fn receive(parcel: Parcel) -> Bool {
 
 pub fn change(from: Ford, to: Design, sources: [Int?]) -> Change {
   outcome = @yours.change(it => it.change(from, to, sources))
-  if outcome is :slabs_stay | :slabs_returned { visit_yours(from.id()) }
+  if outcome is :slabs_stay | :slabs_returned(_) { visit_yours(from.id()) }
   outcome
 }
 
