@@ -227,6 +227,35 @@ test "if its hind hooves tipped the slab, the donkey still goes by the footstep 
   expect after_one_stride(tab, [(8, 2), (9, 2)], columns: 12) == ["both", "walker"]
 }
 
+test "if each pair of hooves tips a slab, the news, the mark and Carry on go by the front pair" {
+  set_time_limit(120s)
+  tab = open_duck_ditch()
+  for button in ["Change", "Far bank's length, more", "Add a rock (up to 2)"] { tab.click(button) }
+  for (field, text) in [
+    (donkey, "5"),
+    ("Slab 1: Width", "3"),
+    ("Slab 1: Weight", "3"),
+    ("Slab 2: Width", "3"),
+    ("Slab 2: Weight", "4"),
+  ] {
+    tab.type(field, text)
+  }
+
+  tab.click("Keep")
+  (front, hind) = each((3, 4), (4, 3))
+  for (weight, columns) in each([(front, 1), (hind, -3)], [(hind, -3), (front, 1)]) {
+    shift(tab, "3 × 1 slab of weight {weight}", columns)
+  }
+
+  send_over(tab)
+  expect status(tab) == "At footstep 7, the donkey tipped the 3 × 1 slab of weight {front}."
+  wait(4s)
+  expect seen_at(tab, 6.68, 1.32, columns: 12) == "red"
+  expect seen_at(tab, 4.68, 1.32, columns: 12) != "red"
+  tab.click("Carry on")
+  expect after_one_stride(tab, [(5, 1), (6, 0)], columns: 12) == ["both", "walker"]
+}
+
 test "canceling the workshop keeps Carry on, and a copy of the ford doesn't get it" {
   tab = after_the_weak_stacks_fall()
   for button in ["Make a ford", "Cancel"] { tab.click(button) }

@@ -9,17 +9,17 @@ pub fn open_game() -> BrowserTab {
   tab
 }
 
-// The canvas's pixel for a point of the first ford, which is 20 columns wide.
-pub fn pixel(tab: BrowserTab, x: F64, y: F64) -> Vector {
+// The canvas's pixel for a point of the ford. The first one is 20 columns wide.
+pub fn pixel(tab: BrowserTab, x: F64, y: F64, columns: Int = 20) -> Vector {
   box = tab.bounding_box(css("canvas"))
-  Camera { origin, scale, .. } = Camera(Vector(box.width, box.height), 20)
+  Camera { origin, scale, .. } = Camera(Vector(box.width, box.height), columns)
   origin + Vector(x, -y) * scale
 }
 
-// Names what's painted at a point of the first ford, going by its color.
-pub fn seen_at(tab: BrowserTab, x: F64, y: F64) -> Text {
+// Names what's painted at a point of the ford, going by its color.
+pub fn seen_at(tab: BrowserTab, x: F64, y: F64, columns: Int = 20) -> Text {
   wait(300ms)
-  at = pixel(tab, x, y)
+  at = pixel(tab, x, y, columns: columns)
   TestColor { r, g, b, .. } = tab.color_at(css("canvas"), at.x, at.y)
   for (name, red, green, blue) in known_colors {
     if (r - red).abs() + (g - green).abs() + (b - blue).abs() < 40 { return name }
