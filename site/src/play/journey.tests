@@ -1,5 +1,8 @@
+import ../rules/design { Bank, Cut, Design, Islet }
 import ../rules/fords
-import ../rules/samples { at, laid_out, slab }
+import ../rules/layout { Layout }
+import ../rules/samples { at, duck_ditch, laid_out, slab }
+import ../rules/site { Placement, Site }
 import ./stone { Stone, stones_of }
 
 fn onto_a_lever(counterweight: Int) -> Journey {
@@ -118,4 +121,51 @@ test "if a footstep that's left out now fails, the walk leads up to that one ins
   expect places(trip) == (F64(column - 3), -4.0) and not trip.has_ended()
   trip.advance(1000.0)
   expect trip.last_tried() == Footstep { traveler: :walker, column }
+}
+
+fn walked_to_the_end(take site: Site, laid: [Placement]) -> Journey {
+  var trip = Journey(Stack.rebuild(site, laid) else panic("it stands"))
+  trip.advance(1000.0)
+  trip
+}
+
+// The columns whose feet go down, in a fall and in those that follow it.
+fn sunk_columns(fall: Fall) -> List<Int> {
+  later = fall.sequel().map(sunk_columns) else []
+  later + (if fall.sinking_foot() is some(foot) { [foot.column] } else { [] })
+}
+
+type Length = Int where 3 <= it <= 5
+type Weight = Int where 2 <= it <= 6
+type Hooves = Int where 4 <= it <= 9
+type Column = Int where 0 <= it <= 9
+
+// Two ledges reach toward a rock, two footsteps apart, and two more slabs are dropped anywhere.
+test "in whatever order a stack was laid, the foremost footstep that sinks is blamed" (
+  cuts: [(Length, Weight); 4],
+  columns: [Column; 2],
+  hoof_weight: Hooves,
+) {
+  set_time_limit(120s)
+  site = Design {
+    ..duck_ditch,
+    far: Bank { length: 5, height: 0 },
+    rocks: [Islet { footstep: 6, width: 1 }],
+    slabs: cuts.map(((width, weight)) => Cut { width, height: 1, weight }),
+    hoof_weight,
+  }.site()
+
+  var heap = Layout(site)
+  for which, left in [5 - cuts[0].0, 6, columns[0], columns[1]] {
+    next = heap.moving(which, heap.landing(at(which, left, 9)))
+    if Stack.rebuild(copy site, next.laid) is none { continue }
+    heap = next
+    first = walked_to_the_end(copy site, heap.laid)
+    if first.fall() is none { continue }
+    for order in [heap.laid, heap.laid.reversed(), heap.laid[1..] + heap.laid[..1]] {
+      trip = walked_to_the_end(copy site, order)
+      expect trip.last_tried() == first.last_tried()
+      expect trip.fall().map(sunk_columns)?.max() == trip.last_tried().column
+    }
+  }
 }
