@@ -31,7 +31,7 @@ Decided here, where the brief is silent:
 - The walker weighs 3. The donkey starts once she's over, with 4 on its front hooves and 4 two columns behind, or 7 and 7 on Market Day.
 - If several sets of pushes would do, the arrows show one that favors the middles of the contacts. A push of zero isn't painted, and between footsteps the arrows glide.
 - The first slab to lose its support is the lowest one that moves in the collapse. If two parts could each fall, one is named and both go. The tumble that follows is only an animation, in which a slab may land on a bank instead of in the stream, and one that should follow another down may be pinned by it instead.
-- A fall is blamed on the footstep that sinks. If one sinks under each pair of hooves, it's the front one.
+- A fall is blamed on the footstep that sinks. If one sinks under each pair of hooves, it's the front one, even if its slab only goes because the other does. The slab that's named is the first in the collapse that sinks that footstep. The order that slabs were laid in changes neither.
 - Undo ends on leaving a ford, or reloading. Start over doesn't ask first.
 - Everything is kept in the browser's local storage. A crash of the browser can lose the last minute's changes, and if two tabs save within milliseconds, one change can be lost.
 - Saved stars are believed, so a player can edit their own.
@@ -98,7 +98,8 @@ The files are in site/src/rules, unless a folder is given.
 
 - **A fall is fair.** No upright pushes could have held the stack, whatever their sizes, at any quarter of a column along its contacts, ends included (virtual_work.stet).
 - **The slab that's named has lost its support.** One of its ends goes down, and it's the lowest slab in its collapse. A collapse has no needless slab: if any one were held still, its others couldn't fall. If two parts could each fall, nothing is proved about which is named (stack.stet, solver.stet).
-- **The footstep that's blamed for a fall has a foot on it, and sinks** (play/journey.stet). That it's the front one when both pairs of hooves sink isn't proved, and [isn't always so](REVIEWS.md).
+- **The footstep that's blamed for a fall has a foot on it, and sinks.** None further on sinks, in that collapse or in any that comes before or after it. The collapse that's kept for naming a slab is one that sinks that footstep (blame.stet, play/journey.stet).
+- **When a stride ends in a fall, the order that slabs were laid in changes neither the footstep that's blamed nor that collapse** (blame.stet, crossing.stet). That it's the same stride in every order is only tested.
 - **The slabs that stay up in a fall stand where they stood.** All those in the collapse go. Any other goes only in a fair fall of its own, with or without a foot on it (stack.stet).
 
 **Crossing**

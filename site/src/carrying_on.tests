@@ -3,8 +3,8 @@ import ./maker { block, change, donkey, heading, listed, open_duck_ditch, shift,
 import ./picture/camera { Camera }
 import ./play/vector { Vector }
 import ./player {
-  drop, heavy, laid_count, light, open_game, plank, put_on_the_pile, seen_at, send_over, status,
-  visit,
+  drop, heavy, laid_count, light, open_game, pixel, plank, put_on_the_pile, seen_at, send_over,
+  status, visit,
 }
 import ./rules/samples { plank_alone, propped }
 
@@ -254,6 +254,42 @@ test "if each pair of hooves tips a slab, the news, the mark and Carry on go by 
   expect seen_at(tab, 4.68, 1.32, columns: 12) != "red"
   tab.click("Carry on")
   expect after_one_stride(tab, [(5, 1), (6, 0)], columns: 12) == ["both", "walker"]
+}
+
+test "a span that sinks with the hind hooves' ledge is the slab that's named and outlined" {
+  set_time_limit(120s)
+  tab = open_duck_ditch()
+  for button in ["Change", "Add a slab (up to 12)"] { tab.click(button) }
+  for (field, text) in [
+    ("Near bank's length", "5"),
+    ("Far bank's length", "3"),
+    (donkey, "7"),
+    ("Slab 1: Weight", "1"),
+    ("Slab 2: Width", "5"),
+    ("Slab 2: Weight", "5"),
+    ("Slab 3: Width", "3"),
+  ] {
+    tab.type(field, text)
+  }
+
+  tab.click("Keep")
+  span = "6 × 1 slab of weight 1"
+  for (slab, columns) in [
+    ("5 × 1 slab of weight 5", -2),
+    ("3 × 1 slab of weight 20", 3),
+    (span, 3),
+  ] {
+    shift(tab, slab, columns)
+  }
+
+  wait(300ms)
+  spots = [pixel(tab, 2.5, 0.5, columns: 12), pixel(tab, 11.5, 1.5, columns: 12)]
+  before = spots.map(it => tab.color_at(css("canvas"), it.x, it.y))
+  send_over(tab)
+  expect status(tab) == "At footstep 8, the donkey tipped the {span}."
+  wait(4s)
+  after = spots.map(it => tab.color_at(css("canvas"), it.x, it.y))
+  expect after[0] == before[0] and after[1].g < before[1].g - 10
 }
 
 test "canceling the workshop keeps Carry on, and a copy of the ford doesn't get it" {

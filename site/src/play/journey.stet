@@ -1,9 +1,10 @@
 // Plays a crossing out in time. Each footstep is judged as its stride begins, and what comes of it
 // is shown when the foot lands.
+import ../rules/blame { Blame }
 import ../rules/crossing { Crossing, Mishap }
 import ../rules/footsteps { Footstep, Traveler, footstep, steps_each }
 import ../rules/fords { Ford }
-import ../rules/stack { Fall, Stack, gives_way_at }
+import ../rules/stack { Stack }
 import ../rules/win { Win }
 import ./arrows { Arrow, arrows_at_rest, arrows_of }
 
@@ -82,7 +83,7 @@ pub fn Journey.has_ended(self) -> Bool {
   @progress >= 1.0 and (@mishap is not none or @crossing.is_over())
 }
 
-pub fn Journey.fall(self) -> Fall? {
+pub fn Journey.blame(self) -> Blame? {
   if @has_ended() and @mishap is some(:fell(it)) { it } else { none }
 }
 
@@ -124,7 +125,7 @@ fn Journey.begin_stride(edit self) {
 // Where a mishap happened. For a fall, that may be under the donkey's hind hooves.
 pub fn Journey.last_tried(self) -> Footstep {
   claim if @mishap is some(:fell(it)) {
-    gives_way_at(it, result.column)
+    result.column == it.column
   } else {
     result == @crossing.next_step()
   }
@@ -133,8 +134,7 @@ pub fn Journey.last_tried(self) -> Footstep {
 
   step = @crossing.next_step()
   some(:fell(it)) = @mishap else return step
-  foot = it.sinking_foot() else panic("the stack stood until it was trodden on")
-  Footstep { ..step, column: foot.column }
+  Footstep { ..step, column: it.column }
 }
 
 // The column that a traveler has got to. It's a fraction in the middle of a stride.

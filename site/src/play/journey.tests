@@ -3,6 +3,7 @@ import ../rules/fords
 import ../rules/layout { Layout }
 import ../rules/samples { at, duck_ditch, laid_out, slab }
 import ../rules/site { Placement, Site }
+import ../rules/stack { Fall }
 import ./stone { Stone, stones_of }
 
 fn onto_a_lever(counterweight: Int) -> Journey {
@@ -161,11 +162,11 @@ test "in whatever order a stack was laid, the foremost footstep that sinks is bl
     if Stack.rebuild(copy site, next.laid) is none { continue }
     heap = next
     first = walked_to_the_end(copy site, heap.laid)
-    if first.fall() is none { continue }
+    if first.blame() is none { continue }
     for order in [heap.laid, heap.laid.reversed(), heap.laid[1..] + heap.laid[..1]] {
       trip = walked_to_the_end(copy site, order)
       expect trip.last_tried() == first.last_tried()
-      expect trip.fall().map(sunk_columns)?.max() == trip.last_tried().column
+      expect trip.blame().map(it => sunk_columns(it.fall))?.max() == trip.last_tried().column
     }
   }
 }

@@ -58,7 +58,7 @@ test "a heap at any ford has a link just if the travelers get over it" (
       expect unpack(pack(parcel)) == parcel
     } else {
       expect pack(parcel) fails Refusal.no_crossing(_) | Refusal.no_plan
-      if trip.fall() is some(fall) { expect Wreck(fall).stones_now().size == parcel.plan.size }
+      if trip.blame() is some(it) { expect Wreck(it.fall).stones_now().size == parcel.plan.size }
       expect 0 <= trip.last_tried().column <= design.footsteps
     }
   }

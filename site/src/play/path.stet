@@ -29,7 +29,7 @@ fn trouble(blocks: [Block], column: Int) -> Footing? {
 }
 
 fn tried(journey: Journey, column: Int) -> Footing {
-  if journey.fall() is not none and journey.last_tried().column == column { return :gave_way }
+  if journey.blame()?.column == column { return :gave_way }
   if journey.position(:donkey) >= F64(column) { return :bore_both }
   if journey.position(:walker) >= F64(column) { :bore_walker } else { :untried }
 }

@@ -76,8 +76,7 @@ pub fn describe_mishap(step: Footstep, mishap: Mishap) -> Text {
       "The walker stops short: footstep {step.column + 1} is still in the water."
     :blocked(:too_steep) =>
       "The walker stops short: she won't step up or down by more than {highest_step}."
-    :fell(fall) =>
-      "At footstep {step.column + 1}, the {step.traveler.name} tipped the {first_to_fall(fall)}."
+    :fell(blame) => "At footstep {step.column + 1}, the {step.traveler.name} tipped the {first_to_fall(blame.part)}."
   }
 }
 
@@ -124,7 +123,7 @@ pub fn describe_refusal(refusal: Refusal) -> Text {
     :no_stack => "Its plan's slabs don't all fit and stand."
     :no_crossing(:blocked(:open_water)) => "Its plan doesn't cross: a footstep is in the water."
     :no_crossing(:blocked(:too_steep)) => "Its plan doesn't cross: a step is too steep."
-    :no_crossing(:fell(fall)) => "Its plan doesn't cross: the {first_to_fall(fall)} tips."
+    :no_crossing(:fell(blame)) => "Its plan doesn't cross: the {first_to_fall(blame.part)} tips."
   }
 }
 

@@ -56,13 +56,10 @@ pub fn Wreck.new(fall: Fall) -> Wreck {
 
   // Another part may fall by itself, or under the donkey's other hooves. One that only follows an
   // earlier fall is left to gravity.
-  var earlier = fall
-  while earlier.sequel() is some(next) {
+  for next in fall.parts()[1..] {
     if next.sinking_foot() is not none or is_apart(next, fall.layout) {
       tippers.push(Tipper(next, fall.layout, all))
     }
-
-    earlier = next
   }
 
   Wreck { stones, bodies: all, has_traveler: lost_foot is not none, tippers }

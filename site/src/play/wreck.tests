@@ -56,7 +56,7 @@ fn falls_of_a_botched_plan(ford: fords.Ford, errors: [(Shift, Column, Bool)]) ->
 
   var trip = Crossing(built)
   while not trip.is_over() {
-    if (trip.step() else continue) is :fell(fall) { falls.push(fall) }
+    if (trip.step() else continue) is :fell(blame) { falls.push(blame.fall) }
     break
   }
 

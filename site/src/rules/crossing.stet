@@ -1,14 +1,15 @@
 // The test of a stack: the walker and then the donkey go over it, a footstep at a time.
+import ./blame { Blame }
 import ./block { Block }
 import ./footsteps { Footstep, Obstacle, footstep, is_gentle, obstacle, steps_each }
 import ./layout { Layout }
 import ./loading { Foot, loaded }
 import ./solver { judge }
-import ./stack { Fall, Stack, bear }
+import ./stack { Stack, bear }
 import ./statics { Balance, is_balance }
 import ./virtual_work { nothing_holds_a_collapse }
 
-pub type Mishap = blocked(Obstacle) | fell(Fall)
+pub type Mishap = blocked(Obstacle) | fell(Blame)
 
 // `held` has the pushes that bore each footstep so far.
 pub type Crossing { pub readonly layout: Layout, pub readonly held: List<Balance> }
@@ -52,9 +53,7 @@ pub fn Crossing.step(edit self) -> Mishap? {
 
   // The mishap that's reported is the one that this footstep met, on this stack.
   claim if result is some(:blocked(found)) { obstacle(@layout.blocks(), tried.column) == found }
-  claim if result is some(:fell(fall)) {
-    fall.layout == @layout and fall.feet == tried.feet(@layout.site)
-  }
+  claim if result is some(:fell(blame)) { blame == Blame(@layout, tried.feet(@layout.site)) }
 
   // A footstep that has been taken on this stack before is never refused.
   claim every other: Crossing {
@@ -71,7 +70,7 @@ pub fn Crossing.step(edit self) -> Mishap? {
       }
     }
 
-    return :fell(fall)
+    return :fell(Blame(@layout, fall.feet))
   }
 
   @held.push(balance)

@@ -154,6 +154,26 @@ pub fn Layout.is_same_as(self, other: Layout) -> Bool {
     and other.laid.all(it => @laid.has(it))
 }
 
+// The same slabs, as if they had been laid from the bottom up, and from left to right.
+pub fn Layout.sorted(self) -> Layout {
+  claim result.is_same_as(self) and result.laid.strictly_sorted(comes_before)
+
+  Layout.of(@site, @laid.sorted_by(it => (it.bottom, it.left))) else panic("they fit in any order")
+}
+
+spec fn comes_before(one: Placement, other: Placement) -> Bool {
+  one.bottom < other.bottom or (one.bottom == other.bottom and one.left < other.left)
+}
+
+pub proof fn sorting_forgets_the_order(one: Layout, other: Layout) {
+  require one.is_same_as(other)
+  claim if one.sorted() returns first and other.sorted() returns second { first == second }
+
+  if one.sorted() returns first and other.sorted() returns second {
+    same_members_sorted(first.laid, second.laid, comes_before)
+  }
+}
+
 // The slabs in the order that they were laid, and then the ground.
 pub fn Layout.blocks(self) -> List<Block> {
   claim result.size == @laid.size + @site.ground.size and result[@laid.size..] == @site.ground

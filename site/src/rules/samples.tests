@@ -49,7 +49,7 @@ pub fn outcome(layout: Layout) -> Text {
     mishap = trip.step() else continue
     what = match mishap {
       :blocked(found) => "{found.name}"
-      :fell(fall) => "slab {fall.first_slab().slab} falls"
+      :fell(blame) => "slab {blame.part.first_slab().slab} falls"
     }
 
     return "{step.traveler.name} at {step.column}: {what}"

@@ -101,17 +101,19 @@ pub spec fn gives_way_at(fall: Fall, column: Int) -> Bool {
   }
 }
 
-// The first of the feet that the stone goes down under.
+// The foremost of the feet that the stone goes down under.
 pub fn Fall.sinking_foot(self) -> Foot? {
   claim if result is some(foot) { gives_way_at(self, foot.column) }
-  claim if result is none {
-    every foot in @feet { not gives_way_at(self, foot.column) }
+  claim every column: Int {
+    if gives_way_at(self, column) { result is some(foot) and column <= foot.column }
   }
 
   blocks = @layout.blocks()
-  @feet.first_where(foot => {
+  sinking = @feet.filter(foot => {
     footfall(blocks, foot) is some(load) and speed_at(@collapse.motions, load.block, load.x) < 0
   })
+
+  sinking.max_by(foot => foot.column)
 }
 
 // What's left once the slabs that move have gone, and any others that can't stand without them or
@@ -135,6 +137,15 @@ pub fn Fall.survivors(self) -> Stack {
 pub fn Fall.sequel(self) -> Fall? {
   _ = @settle() catch next { return next }
   none
+}
+
+// This fall, and then each that follows it.
+pub fn Fall.parts(self) -> List<Fall> {
+  claim result.size >= 1 and result[0] == self
+  claim every index, part in result { part.sequel() == result.get(index + 1) }
+
+  next = @sequel() else return [self]
+  [self] + next.parts()
 }
 
 // The slabs that don't move have to bear any foot that's still on them, and then stand alone. This

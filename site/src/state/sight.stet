@@ -22,7 +22,7 @@ pub live resting_arrows = arrows_at_rest(holding.standing)
 pub live marked = marks(holding.standing.layout, trial.journey)
 
 live outlines = outlined(@laid.filter(it => it.slab == holding.slab), :landing)
-  + outlined(@laid.filter(it => it.slab == trial.fall?.first_slab().slab), :culprit)
+  + outlined(@laid.filter(it => it.slab == trial.blame?.part.first_slab().slab), :culprit)
   + outlined(@hinted, if works.hint == :whole_plan { :planned } else { :hint })
   + outlined(@doomed, :doomed)
 
@@ -36,7 +36,7 @@ pub fn bare(site: Site) -> Scene {
 
 // After a fall, the travelers are back on the near bank.
 fn upright() -> Scene {
-  trip = if trial.fall is none { trial.journey } else { none }
+  trip = if trial.blame is none { trial.journey } else { none }
   Scene {
     stones: @laid.map(raised),
     arrows: trip?.arrows() else @resting_arrows,

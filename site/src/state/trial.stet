@@ -20,7 +20,7 @@ pub var is_hurried = false
 pub var wreckage: Wreck? = none
 
 pub live is_under_way = @journey is some(trip) and not trip.has_ended()
-pub live fall = @journey?.fall()
+pub live blame = @journey?.blame()
 pub live won = @journey?.won(works.ford)
 pub live is_won = @won is not none
 
@@ -67,7 +67,7 @@ fn walk(seconds: F64) {
 fn conclude(trip: Journey) {
   if trip.mishap is some(mishap) {
     if mishap is :fell(what) {
-      topple(what)
+      topple(what.fall)
       works.record_fall(trip.last_tried())
     }
 
