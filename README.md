@@ -13,7 +13,7 @@ It's written in Stet, whose pages are experimental. It has only been tried in Ch
 
 Drag a slab from the pile to anywhere between the flags, or click it and then click its place. R, a right click or the Turn button turns it. While you hold it, the arrows show what laying it would do, and anything that would fall is red. When every footstep is on stone, press **Send them over**. After a fall, mend the stack and [carry on](#carrying-on). On a phone the donkey waits out of view, so its weight is given above the picture.
 
-The village has eight fords, and you can [make your own](#your-fords). Use no more slabs than the village mason for three stars, or one more for two. She gives [hints](#hints), and at some fords she can be beaten. Your stacks and stars are kept in the browser, and every tab shows the same ones. If another tab builds at the ford in view, this one calls off its crossing, puts down the slab in hand, and forgets what it could undo. The page also works by touch or by keyboard, and its help lists the keys. A swipe scrolls the page, unless it starts on a slab, or in the picture while a slab is in hand.
+The village has eight fords, and you can [make your own](#your-fords). Use no more slabs than the village mason for three stars, or one more for two. She gives [hints](#hints), and at some fords she can be beaten. Your stacks and stars are kept in the browser, and every tab shows the same ones. If another tab builds at the ford in view, this one calls off its crossing, puts down the slab in hand, and forgets what it could undo. The page also works by touch or by keyboard, and its help lists the keys. It fits any screen from 320 pixels wide. A swipe scrolls the page, unless it starts on a slab, or in the picture while a slab is in hand.
 
 ## The rules
 
@@ -33,7 +33,7 @@ Decided here, where the brief is silent:
 - The first slab to lose its support is the lowest one that moves in the collapse. If two parts could each fall, one is named and both go. The tumble that follows is only an animation, in which a slab may land on a bank instead of in the stream, and one that should follow another down may be pinned by it instead.
 - A fall is blamed on the footstep that sinks. If one sinks under each pair of hooves, it's the front one, even if its slab only goes because the other does. The slab that's named is the first in the collapse that sinks that footstep. The order that slabs were laid in changes neither.
 - Undo ends on leaving a ford, or reloading. Start over doesn't ask first.
-- Everything is kept in the browser's local storage. A crash of the browser can lose the last minute's changes, and if two tabs save within milliseconds, one change can be lost.
+- Everything is kept in the browser's local storage.
 - Saved stars are believed, so a player can edit their own.
 
 ## Hints
@@ -77,6 +77,13 @@ Once a traveler has tipped a slab, even during the tumble, **Carry on** appears 
 
 **Hints.** If the plan's slabs can be laid straight into place in some order, standing after each, hints follow such an order. That includes laying a slab under an overhang, and a slab that's just like the plan's will do. Otherwise Hint outlines the whole plan, and says that some slabs must be slid or propped.
 
+## Limits
+
+- Two tabs that save at once, within milliseconds, can lose a move. A crash of the browser can lose the last minute's changes.
+- A damaged save hides all of a player's own fords, with no warning.
+- A slab that's wedged between high banks may only lean as it falls.
+- A window that's 701 to 714 pixels wide, and has a scroll bar, can hide the donkey's weight.
+
 ## What's proved
 
 The proofs are about the rules, and have three limits in common:
@@ -93,6 +100,11 @@ The files are in site/src/rules, unless a folder is given.
 - **What you've built stands.** It has pushes that never pull, act only where stones touch, and exactly balance the weight and the leverage on every slab (statics.stet, loading.stet, stack.stet).
 - **A move that topples changes nothing,** in the stack or in what can be undone. Any other move is made, and shifts no other slab (play/building.stet).
 - **Each contact has one arrow, and the arrows balance every slab,** at rest and at each footstep that holds. None pulls, or acts outside its contact. That's exact until the numbers are rounded for painting. Between footsteps the arrows just glide, and needn't balance (contacts.stet, play/arrows.stet, play/journey.stet).
+
+**Hints**
+
+- **A hint never topples anything.** A move that's hinted has room and stands, and so does what's left when a slab is put on the pile as hinted (play/hints.stet). Which slab is chosen, and that the hints end in a crossing, are only tested.
+- **The mason only says that every slab is in its place if her whole plan is laid, and nothing else** (play/hints.stet). For a maker's plan that's only tested.
 
 **Falling**
 
@@ -117,8 +129,9 @@ The files are in site/src/rules, unless a folder is given.
 - **A link that was given out is never refused, and holds exactly the ford and plan that were shared** (link.stet). Those are what's added, unless one of your fords already matches (play/shelf.stet). Deciding whether one matches is only tested.
 - **Making, changing, receiving, crossing, building at or deleting one of your fords leaves your others as they were,** whatever their names (play/shelf.stet). Its wins are never recorded among the village's (play/progress.stet). That the village's stacks are left alone is only tested.
 - **A plan is the first stack that its maker crossed on, or a later one with fewer slabs.** A new ford has none, and a received ford and its plan never change (play/shelf.stet).
-- **Renaming keeps the stack, the plan and the stars.** Any other change clears the plan and the stars. The slabs that remain keep their places if they all fit and stand, and otherwise go back to the pile (play/shelf.stet). Working out which slabs remain, and clearing Undo, are only tested.
-- **An order that's found for a maker's hints has the plan's slabs, and stands after each one that's still to be laid** (play/hints.stet). It's only tested that an order is found whenever there is one, that the hints follow it, and that only a slab that's just alike can stand in for the plan's.
+- **Renaming keeps the stack, the plan and the stars.** Any other change clears the plan and the stars. The slabs that remain all keep their places, or all go back to the pile (play/shelf.stet). Working out which slabs remain, and clearing Undo, are only tested.
+- **Slabs that stay through a change can be laid straight into place from bare banks,** in some order, standing after each, unless the stack, the footsteps, the ground and the pile are all as they were. Slabs that fit and stand do stay if only the donkey changed, or if an order is found (play/shelf.stet). That one is found whenever there is one is only tested.
+- **An order that's found for a maker's hints has the plan's slabs, and stands after each one that's still to be laid** (play/order.stet). It's only tested that an order is found whenever there is one, that the hints follow it, and that only a slab that's just alike can stand in for the plan's.
 
 The compiler also checks that the page deletes a ford only after a yes, that only a move or Start over adds a step to undo, and that only eight named functions save anything (site/src/app.stet).
 
@@ -128,7 +141,9 @@ The compiler also checks that the page deletes a ford only after a yes, that onl
 - That the page hands the rules the right things: the slab and the place that you chose, and the stack and the ford that you see. The last two are looked at after every event of the page tests, and so is whether the stack that you see is the one that's saved.
 - Where a held slab lands, dragging, the keys and saving, also from two tabs at once. Undo and redo are compared with a plain list on generated moves. On generated heaps, the keys reach every place where a slab can land.
 - That each of the village's fords has its own name and site, and can be crossed by following its hints from bare banks. A hint says to turn a slab just when it lies the wrong way up. The mason's plans aren't claimed to be the smallest.
-- That hints build a maker's plan just when some order does, against a search of every order on generated heaps. The slowest hint that was tried, for twelve slabs with no order, held the page for about a second.
+- That hints build a maker's plan just when some order does, against a search of every order on generated heaps. The same goes for whether a stack outlasts a change. The slowest hint and the slowest change that were tried, for twelve slabs with no order, each held the page for a second or two.
+- That hints lead from generated stacks to a crossing, at the village's fords, and at a maker's that has like slabs.
+- That slow swipes reach all of the page on six small screens, that a drag moves only its slab, and that every screen fits at eight widths from 320 to 800. The phones are Chromium's imitations.
 - The form, whether a link matches a ford that's already there, and what another tab sees of a change or a deletion.
 - When Carry on comes and goes, and that it goes by the footstep in the news. That a fall is only remembered at its own ford is looked at after every event of the page tests. On generated heaps, a walk that's picked up ends just as the whole walk does. On the largest stack that was tried, picking it up took about a tenth of a second.
 - That the page does give the stars when a crossing ends.
@@ -141,7 +156,7 @@ The scenery, the stars' colors, and that all of The Great Flood's weights can be
 
 | In site/src | |
 |-|-|
-| rules/ | Slabs, statics, the solver, the crossing, the fords, a win, designs and links, all in whole numbers |
+| rules/ | Slabs, statics, the solver, the crossing, a fall's blame, the fords, a win, designs and links, all in whole numbers |
 | play/ | Plain functions that turn those into arrows, strides, tumbling, hints and words, and keep moves, stars, drafts and your fords |
 | picture/ | Painting on the canvas |
 | state/ | The page's vars, and the moves that change them |
