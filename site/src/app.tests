@@ -1,10 +1,9 @@
-import json
 import test_tabs { css, wait }
 import ./picture/camera { Camera }
-import ./play/progress { Progress }
 import ./play/vector { Vector }
 import ./player {
-  drop, finish_the_brook, heavy, laid_count, light, open_game, plank, seen_at, status, visit,
+  drop, finish_the_brook, heavy, laid_count, light, open_game, open_with, plank, save_at, seen_at,
+  status, visit,
 }
 import ./rules/fords
 
@@ -128,12 +127,8 @@ test "the widest ford's footstep numbers are large enough to read on a phone" {
 
 test "the weights on the widest ford's slabs are large enough to read on a phone" {
   set_time_limit(120s)
-  var saved = Progress()
-  saved.laid["The Great Flood"] = fords.all[7].plan
-  tab = open_game()
+  tab = open_with(save_at("The Great Flood", fords.all[7].plan))
   tab.resize(390, 800)
-  tab.store(:local, "dry-feet", json.encode(saved))
-  visit(tab, "The Great Flood")
   wait(300ms)
 
   // Counts the rows of pixels that are inked by the stem of the 4 on the topmost slab.

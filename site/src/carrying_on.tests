@@ -1,5 +1,5 @@
-import test_tabs { BrowserTab, becomes_true, css, open_blank_tab, wait }
-import ./maker { block, change, donkey, heading, listed, open_duck_ditch, shift, visit_yours }
+import test_tabs { BrowserTab, becomes_true, css, wait }
+import ./maker { block, change, donkey, heading, listed, open_duck_ditch, shift }
 import ./picture/camera { Camera }
 import ./play/vector { Vector }
 import ./player {
@@ -301,11 +301,7 @@ test "canceling the workshop keeps Carry on, and a copy of the ford doesn't get 
 }
 
 test "on a phone, every button is in reach after a fall, and the pile stays put for the mend" {
-  tab = open_blank_tab()
-  if each(true, false) { tab.add_touch_screen() }
-  tab.resize(390, 800)
-  tab.visit("/")
-  tab.set_frame_rate(4)
+  tab = open_game(screen: (390, 800), has_touch: each(true, false))
   shift(tab, plank, 3)
   send_over(tab)
   boxes = ["Undo", "Redo", "Start over", "Hint", "Carry on", "Send them over"].map(

@@ -1,11 +1,8 @@
-import json
 import test_tabs { BrowserTab, css }
 import ./maker { block, open_duck_ditch, shift }
-import ./play/progress { Progress }
-import ./player { heavy, open_game, plank, put_on_the_pile, status, visit }
+import ./player { heavy, open_game, open_with, plank, put_on_the_pile, save_at, status }
 import ./rules/fords
 import ./rules/samples { at, plank_alone }
-import ./rules/site { Placement }
 
 with test_tabs
 
@@ -15,15 +12,6 @@ fn hint(tab: BrowserTab) -> Text {
 }
 
 const all_in_place = "Every slab that the mason would use is in its place."
-
-fn open_the_great_flood(laid: [Placement]) -> BrowserTab {
-  var saved = Progress()
-  saved.laid["The Great Flood"] = laid
-  tab = open_game()
-  tab.store(:local, "dry-feet", json.encode(saved))
-  visit(tab, "The Great Flood")
-  tab
-}
 
 test "a slab's load is put on the pile before the slab is moved from under it" {
   set_time_limit(120s)
@@ -41,7 +29,7 @@ test "a slab's load is put on the pile before the slab is moved from under it" {
 }
 
 test "a load is put on the pile even if the slab under it has only one footstep to go" {
-  tab = open_the_great_flood([at(1, 2, 0), at(9, 1, 1)])
+  tab = open_with(save_at("The Great Flood", [at(1, 2, 0), at(9, 1, 1)]))
   expect hint(tab) == "The mason would put the {heavy} on the pile."
   put_on_the_pile(tab, heavy)
   expect hint(tab)
@@ -49,7 +37,7 @@ test "a load is put on the pile even if the slab under it has only one footstep 
 }
 
 test "a slab that stops the walker is put on the pile, though the whole plan is laid" {
-  tab = open_the_great_flood(fords.all[7].plan + [at(6, 0, 0)])
+  tab = open_with(save_at("The Great Flood", fords.all[7].plan + [at(6, 0, 0)]))
   expect hint(tab) == "The mason would put the 3 × 2 slab of weight 16 on the pile."
   put_on_the_pile(tab, "3 × 2 slab of weight 16")
   expect hint(tab) == all_in_place

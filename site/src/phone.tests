@@ -1,20 +1,11 @@
-import test_tabs { BrowserTab, becomes_true, css, open_blank_tab }
+import test_tabs { BrowserTab, becomes_true, css }
 import ./maker { shift }
 import ./play/vector { Vector }
-import ./player { heavy, laid_count, pixel, plank, send_over, status, visit }
+import ./player { heavy, laid_count, open_game, pixel, plank, send_over, status, visit }
 
 with test_tabs
 
 const sideways: List<(Int, Int)> = [(667, 375), (640, 360), (568, 320), (640, 280)]
-
-fn open_on_a_phone(width: Int, height: Int) -> BrowserTab {
-  tab = open_blank_tab()
-  tab.add_touch_screen()
-  tab.resize(width, height)
-  tab.visit("/")
-  tab.set_frame_rate(4)
-  tab
-}
 
 fn scrolled(tab: BrowserTab) -> F64 { -tab.bounding_box(css("main")).y }
 
@@ -26,7 +17,7 @@ fn swipe(tab: BrowserTab, x: F64, y: F64, by: F64) {
 }
 
 test "a phone on its side scrolls on from the top of the picture" {
-  tab = open_on_a_phone(667, 375)
+  tab = open_game(screen: (667, 375), has_touch: true)
   tab.scroll_by(css("h1"), 0.0, tab.bounding_box(css("canvas")).y + 5.0)
   before = scrolled(tab)
   swipe(tab, 333.0, 100.0, -80.0)
@@ -37,7 +28,7 @@ test "a phone on its side scrolls on from the top of the picture" {
 test "wherever the page rests, a slow swipe moves it, all the way down and back" {
   set_time_limit(120s)
   (width, height) = each(sideways + [(800, 390), (320, 568)])
-  tab = open_on_a_phone(width, height)
+  tab = open_game(screen: (width, height), has_touch: true)
   visit(tab, "The Great Flood")
   middle = F64(height) / 2.0
   bottom = tab.bounding_box(css("main")).height - F64(height)
@@ -52,7 +43,7 @@ test "wherever the page rests, a slow swipe moves it, all the way down and back"
 
 // With a slab in hand, a touch anywhere in the picture moves that, so a swipe needs somewhere else.
 test "the picture always leaves room on the screen for a finger" {
-  tab = open_on_a_phone(390, 800)
+  tab = open_game(screen: (390, 800), has_touch: true)
   for width in [320, 568, 640, 667, 700, 701, 932] {
     for height in [280, 320, 375, 430, 520, 521] {
       tab.resize(width, height)
@@ -89,7 +80,7 @@ fn drag_in_picture(tab: BrowserTab, from: Vector, to: Vector) {
 test "a phone on its side wins The Brook by touch alone, and a drag moves only its slab" {
   set_time_limit(120s)
   (width, height) = each(sideways)
-  tab = open_on_a_phone(width, height)
+  tab = open_game(screen: (width, height), has_touch: true)
   for (slab, x) in [(plank, 13.0), (heavy, 18.5)] {
     swipe_to(tab, slab, height)
     tab.tap(slab)
@@ -124,7 +115,7 @@ fn cross_a_copy_of_the_brook(tab: BrowserTab) {
 
 test "a phone doesn't scroll sideways once a maker's ford can be shared" {
   set_time_limit(120s)
-  tab = open_on_a_phone(390, 800)
+  tab = open_game(screen: (390, 800), has_touch: true)
   for button in ["Make a ford", "Keep"] { tab.click(button) }
   cross_a_copy_of_the_brook(tab)
   expect not tab.overflows_horizontally(css("html"))
@@ -146,7 +137,7 @@ fn expect_to_fit(tab: BrowserTab) {
 
 test "from 320 wide up, every screen fits and has its buttons whole, with the longest name" {
   set_time_limit(120s)
-  tab = open_on_a_phone(320, 800)
+  tab = open_game(screen: (320, 800), has_touch: true)
   expect_to_fit(tab)
   tab.click("Make a ford")
   tab.type("Name", "W".repeat(30))

@@ -1,11 +1,50 @@
 // What the page tests share: a player's eyes and hands.
-import test_tabs { BrowserTab, TestColor, becomes_true, css, open_tab, wait }
+import json { Json }
+import test_tabs { BrowserTab, TestColor, becomes_true, css, open_blank_tab, wait }
 import ./picture/camera { Camera }
 import ./play/vector { Vector }
+import ./rules/site { Placement }
 
-pub fn open_game() -> BrowserTab {
-  tab = open_tab("/")
+// Tabs share what's saved, unless they're in different browsers.
+pub fn open_game(
+  address: Str = "/",
+  browser: Str = "player",
+  screen: (Int, Int)? = none,
+  has_touch: Bool = false,
+) -> BrowserTab {
+  tab = open_blank_tab(browser: browser)
+  if has_touch { tab.add_touch_screen() }
+  if screen is some((width, height)) { tab.resize(width, height) }
+  tab.visit(address)
   tab.set_frame_rate(4)
+  tab
+}
+
+// What the browser keeps of the village. Unlike a Progress, it can have stars that weren't earned.
+pub data Save {
+  last_visited: Text = "",
+  laid: Map<Text, List<Placement>> = Map(),
+  fewest: Map<Text, Int> = Map(),
+}
+
+pub Save is Json
+
+// The save of a player who's at this ford, and has laid these slabs there.
+pub fn save_at(ford: Str, laid: [Placement]) -> Save {
+  var saved = Save { last_visited: ford }
+  saved.laid[ford] = laid
+  saved
+}
+
+// To the page, this is a save by another tab.
+pub fn plant(tab: BrowserTab, saved: Save, is_heard: Bool = true) {
+  tab.store(:local, "dry-feet", json.encode(saved), is_heard: is_heard)
+}
+
+pub fn open_with(saved: Save) -> BrowserTab {
+  tab = open_game()
+  plant(tab, saved)
+  tab.reload()
   tab
 }
 

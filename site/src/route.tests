@@ -1,37 +1,15 @@
-import json { Json }
 import test_tabs { BrowserTab, css, wait }
 import ./player {
-  drop, finish_the_brook, laid_count, light, open_game, plank, send_over, status, visit,
+  Save, drop, finish_the_brook, laid_count, light, open_game, open_with, plank, plant, save_at,
+  send_over, status, visit,
 }
 import ./rules/samples { at }
 import ./rules/site { Placement }
 
 with test_tabs
 
-// What the browser keeps. Unlike a Progress, it can be given stars that weren't earned.
-data Save {
-  last_visited: Text = "",
-  laid: Map<Text, List<Placement>> = Map(),
-  fewest: Map<Text, Int> = Map(),
-}
-
-Save is Json
-
 fn stars_at(tab: BrowserTab, number: Int) -> Text {
   tab.name_of(css("[role=tab]:nth-child({number}) .stars"))
-}
-
-fn open_with(saved: Str) -> BrowserTab {
-  tab = open_game()
-  tab.store(:local, "dry-feet", saved)
-  tab.reload()
-  tab
-}
-
-fn brook_with(laid: [Placement]) -> Text {
-  var saved = Save {}
-  saved.laid["The Brook"] = laid
-  json.encode(saved)
 }
 
 test "each ford keeps what was built there, even after a reload" {
@@ -74,11 +52,10 @@ test "leaving a ford calls off its crossing, and drops the slab in hand" {
 
 test "the last ford leads back to one that was skipped, or else counts up the stars" {
   last = fords.all[7]
-  var saved = Save { last_visited: last.name }
-  saved.laid[last.name] = last.plan
+  var saved = save_at(last.name, last.plan)
   skipped = each(0, 1)
   for ford in fords.all[skipped..7] { saved.fewest[ford.name] = ford.plan.size + 1 }
-  tab = open_with(json.encode(saved))
+  tab = open_with(saved)
   send_over(tab)
   expect tab.is_visible(["Every ford is crossed, with 17 of 24 stars.", "On to The Brook"][skipped])
 }
@@ -107,7 +84,7 @@ test "a move in a tab that was left open keeps what another tab has built at tha
 test "Undo doesn't go back to before another tab's work" {
   tab = open_game()
   drop(tab, light, 18.0)
-  tab.store(:local, "dry-feet", brook_with(fords.all[0].plan))
+  plant(tab, save_at("The Brook", fords.all[0].plan))
   tab.press("ctrl+z")
   tab.reload()
   expect laid_count(tab) == 4
@@ -141,7 +118,7 @@ test "a crossing is called off if another tab changes its stack, but not for any
 test "a slab in hand is put down if another tab builds at the ford" {
   tab = open_game()
   tab.press_in(light, "enter")
-  tab.store(:local, "dry-feet", brook_with(fords.all[0].plan))
+  plant(tab, save_at("The Brook", fords.all[0].plan))
   tab.press("down")
   expect laid_count(tab) == 4
 }
@@ -149,7 +126,7 @@ test "a slab in hand is put down if another tab builds at the ford" {
 test "a tab that slept through another's moves catches up when it's shown" {
   tab = open_game()
   tab.hide()
-  tab.store(:local, "dry-feet", brook_with(fords.all[0].plan), is_heard: false)
+  plant(tab, save_at("The Brook", fords.all[0].plan), is_heard: false)
   tab.show()
   expect laid_count(tab) == 4
 }
@@ -162,37 +139,28 @@ test "moves that couldn't be saved aren't lost when the tab wakes, or another sa
   tab.show()
   expect laid_count(tab) == 3
   tab.set_storage_full(false)
-  tab.store(:local, "dry-feet", json.encode(Save { last_visited: "Mill Race" }))
+  plant(tab, Save { last_visited: "Mill Race" })
   expect laid_count(tab) == 3
 }
 
 test "a save that breaks the rules is set aside" {
-  var saved = Save { last_visited: "Atlantis" }
-  saved.laid["The Brook"] = [
-    at(0, 0, 0),
-    at(1, 0, 1),
-    each(at(0, 13, 0), at(2, 7, 3), at(9, 13, 0)),
-  ]
-  tab = open_with(json.encode(saved))
+  laid = [at(0, 0, 0), at(1, 0, 1), each(at(0, 13, 0), at(2, 7, 3), at(9, 13, 0))]
+  tab = open_with(Save { ..save_at("The Brook", laid), last_visited: "Atlantis" })
   expect tab.texts(css("h2")) == ["The Brook"] and laid_count(tab) == 2
 }
 
 test "a slab that the hind hooves tip is blamed on their footstep" {
   market = fords.all[5]
-  var saved = Save { last_visited: market.name }
 
   // The last slab juts out over footstep 5, by enough for the donkey to tip it as it steps off.
   ledge = [at(5, 0, 0), Placement { ..at(7, 2, 1), is_turned: true }, at(8, 1, 2)]
-  saved.laid[market.name] = market.plan + ledge
-  tab = open_with(json.encode(saved))
+  tab = open_with(save_at(market.name, market.plan + ledge))
   send_over(tab)
   expect status(tab) == "At footstep 5, the donkey tipped the 4 × 1 slab of weight 3."
 }
 
 test "the mason can be beaten, with a plank whose ends rest right over the banks' edges" {
-  var saved = Save {}
-  saved.laid["The Brook"] = [at(4, 6, 0), at(1, 12, 0), at(0, 7, 1)]
-  tab = open_with(json.encode(saved))
+  tab = open_with(save_at("The Brook", [at(4, 6, 0), at(1, 12, 0), at(0, 7, 1)]))
   send_over(tab)
   expect status(tab).ends_with("They crossed on 3 slabs. That beats the mason!")
 }

@@ -1,6 +1,6 @@
 import codec
 import json
-import test_tabs { BrowserTab, css, open_tab }
+import test_tabs { BrowserTab, css }
 import ./maker {
   block, change, donkey, heading, listed, open_duck_ditch, plank, shift, visit_yours,
 }
@@ -25,16 +25,10 @@ fn share(tab: BrowserTab) -> Text {
   "/" + shown.split('/').list()[3..].join("/")
 }
 
-fn open_as_friend(address: Str) -> BrowserTab {
-  tab = open_tab(address, browser: "friend")
-  tab.set_frame_rate(4)
-  tab
-}
-
 test "a friend gets the ford on bare banks, and can pass it on but not change it" {
   set_time_limit(120s)
   address = share(open_duck_ditch(plan: propped))
-  friend = open_as_friend(address)
+  friend = open_game(address: address, browser: "friend")
   expect heading(friend) == "Duck Ditch: 0 slabs laid · three stars for 2"
   expect listed(friend) == ["Duck Ditch 0 stars"] and not friend.is_visible("Change")
   friend.click("Hint")
@@ -86,7 +80,7 @@ test "a link outlasts the change that sends its slid stack back to the maker's p
 }
 
 test "a link that was put away by opening another doesn't come back" {
-  tab = open_as_friend(link_with(propped))
+  tab = open_game(address: link_with(propped), browser: "friend")
   tab.click("Share")
   tab.visit(link_with(plank_alone))
   visit_yours(tab, 1)
@@ -94,7 +88,7 @@ test "a link that was put away by opening another doesn't come back" {
 }
 
 test "a link with a better plan adds a second ford, and leaves the first as it was" {
-  tab = open_as_friend(link_with(propped))
+  tab = open_game(address: link_with(propped), browser: "friend")
   shift(tab, plank, 0)
   send_over(tab)
   tab.visit(link_with(plank_alone))
@@ -143,7 +137,7 @@ test "a saved plan that doesn't cross gives no link" {
 }
 
 test "a reload doesn't bring back a received ford that was deleted" {
-  tab = open_as_friend(link_with(propped))
+  tab = open_game(address: link_with(propped), browser: "friend")
   for button in ["Delete", "Delete it"] { tab.click(button) }
   tab.reload()
   expect listed(tab).is_empty() and tab.address() == "/"
@@ -175,7 +169,7 @@ test "the largest ford's link opens, and is hinted and shared" {
   lefts = [0, 11, 23, 1, 12, 22, 2, 11, 21, 3, 12, 21]
   plan = List.filled_by(12, slab => Placement { slab, left: lefts[slab], bottom: slab / 3 })
   address = "/#ford={link.pack(Parcel { design, plan })}"
-  tab = open_as_friend(address)
+  tab = open_game(address: address, browser: "friend")
   tab.click("Hint")
   expect status(tab).ends_with("weight 20, and lay it at footsteps 1 to 9.")
   expect share(tab) == address and address.size < 2000
