@@ -2,7 +2,7 @@ import test_tabs { css, wait }
 import ./picture/camera { Camera }
 import ./play/vector { Vector }
 import ./player {
-  drop, finish_the_brook, heavy, laid_count, light, open_game, open_with, plank, save_at, seen_at,
+  drop, finish_the_brook, heavy, laid_count, light, long, open_game, open_with, save_at, seen_at,
   status, visit,
 }
 import ./rules/fords
@@ -40,7 +40,7 @@ test "all four arrows of a finished bridge are painted, on the slabs as well as 
 
 test "a ford can be crossed with the keyboard alone" {
   tab = open_game()
-  for (slab, nudges) in [(plank, 3), (heavy, 4)] {
+  for (slab, nudges) in [(long, 3), (heavy, 4)] {
     tab.press_in(slab, "enter")
     for _ in 0..nudges { tab.press("right") }
     tab.press("down")
@@ -58,7 +58,7 @@ test "a ford can be crossed with the keyboard alone" {
 test "the keys can move a slab under an overhang, and back on top" {
   tab = open_game()
   drop(tab, heavy, 18.5)
-  drop(tab, plank, 17.0)
+  drop(tab, long, 17.0)
   tab.press_in(light, "enter")
   for _ in 0..5 { tab.press("right") }
   tab.press("shift+down")
@@ -69,7 +69,7 @@ test "the keys can move a slab under an overhang, and back on top" {
 
   // The plank's middle is 1½ from one leg, and 2 from this one.
   pushes = tab.texts(css(".pushes li"))
-  expect pushes.has("The {light} pushes the {plank} by 1.3, with room to spare.")
+  expect pushes.has("The {light} pushes the {long} by 1.3, with room to spare.")
 }
 
 test "a slab stops at the flag, and Escape leaves it where it was" {

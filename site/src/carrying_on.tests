@@ -1,18 +1,16 @@
-import test_tabs { BrowserTab, becomes_true, css, wait }
-import ./maker { block, change, donkey, heading, listed, open_duck_ditch, shift }
-import ./picture/camera { Camera }
-import ./play/vector { Vector }
+import test_tabs { BrowserTab, css, wait }
+import ./maker { block, change, donkey, fill_in, listed, open_duck_ditch, plank }
 import ./player {
-  drop, heavy, laid_count, light, open_game, pixel, plank, put_on_the_pile, seen_at, send_over,
-  status, visit,
+  color_at, drop, heading, heavy, hurried_news, laid_count, light, long, open_game, put_on_the_pile,
+  seen_at, send_over, shift, status, visit,
 }
-import ./rules/samples { plank_alone, propped }
+import ./rules/samples { at, plank_alone, propped }
 
 with test_tabs
 
 fn after_the_weak_stacks_fall() -> BrowserTab {
   tab = open_game()
-  drop(tab, plank, 13.0)
+  drop(tab, long, 13.0)
   drop(tab, light, 15.0)
   send_over(tab)
   expect status(tab) == donkey_fell and tab.is_visible("Carry on")
@@ -21,21 +19,12 @@ fn after_the_weak_stacks_fall() -> BrowserTab {
 
 const donkey_fell = "At footstep 11, the donkey tipped the 6 × 1 slab of weight 3."
 
-fn hurried_news(tab: BrowserTab) -> Text {
-  tab.click("Hurry")
-  expect becomes_true(10s, () => tab.count(css(".plain-news")) == 0)
-  status(tab)
-}
-
 // Waits for one frame, in which the travelers make one stride, and says who has then trodden on
 // each of these footsteps, by the color of its mark. Each is given with the height of its stone.
 fn after_one_stride(tab: BrowserTab, footsteps: [(Int, Int)], columns: Int = 20) -> List<Text> {
   wait(250ms)
-  box = tab.bounding_box(css("canvas"))
-  Camera { origin, scale, .. } = Camera(Vector(box.width, box.height), columns)
   footsteps.map(((number, height)) => {
-    at = origin + Vector(F64(number) - 0.5, -F64(height) - 0.08) * scale
-    color = tab.color_at(css("canvas"), at.x, at.y)
+    color = color_at(tab, F64(number) - 0.5, F64(height) + 0.08, columns: columns)
     match (color.r, color.g, color.b) {
       (255, 250, 240) => "nobody"
       (255, 208, 77) => "walker"
@@ -50,7 +39,7 @@ test "there's no carrying on until a traveler has tipped a slab" {
   send_over(tab)
   tab.press("c")
   expect status(tab).starts_with("The walker stops short") and not tab.is_visible("Carry on")
-  drop(tab, plank, 12.0)
+  drop(tab, long, 12.0)
   tab.press("c")
   expect status(tab).contains("lost its support") and not tab.is_visible("Carry on")
 }
@@ -70,7 +59,7 @@ test "after a mend the donkey carries on from three footsteps back, and earns th
 test "the walker carries on from her fall, and the donkey's later fall replaces it" {
   set_time_limit(120s)
   tab = open_game()
-  drop(tab, plank, 13.0)
+  drop(tab, long, 13.0)
   send_over(tab)
   expect status(tab) == "At footstep 11, the walker tipped the 6 × 1 slab of weight 3."
   drop(tab, light, 15.0)
@@ -141,7 +130,7 @@ test "a move that topples, or a walker who stops short, leaves the fall that it 
   set_time_limit(120s)
   tab = after_the_weak_stacks_fall()
   for _ in 0..2 { tab.click("Undo") }
-  drop(tab, plank, 12.0)
+  drop(tab, long, 12.0)
   expect status(tab).contains("lost its support")
   for _ in 0..2 { tab.click("Redo") }
   drop(tab, heavy, 5.5)
@@ -183,11 +172,11 @@ test "another tab never offers it, and takes it away by building at this ford al
 
 test "carrying on outlasts a renaming, and gives an untried ford its plan" {
   tab = open_duck_ditch(plan: propped)
-  change(tab, donkey, "4")
+  change(tab, [(donkey, "4")])
   send_over(tab)
   expect status(tab).starts_with("At footstep 8, the donkey")
-  change(tab, "Name", "Goose Gap")
-  shift(tab, "{maker.plank}, laid", 1)
+  change(tab, [("Name", "Goose Gap")])
+  shift(tab, "{plank}, laid", 1)
   put_on_the_pile(tab, block)
   expect heading(tab) == "Goose Gap: 1 slab laid · untried"
   tab.click("Carry on")
@@ -199,26 +188,21 @@ test "carrying on outlasts a renaming, and gives an untried ford its plan" {
 }
 
 test "a walker who fell at footstep 3 starts from her usual place, until a setting changes" {
-  tab = open_duck_ditch(plan: plank_alone + [samples.at(1, 2, 1)])
-  change(tab, donkey, "4")
+  tab = open_duck_ditch(plan: plank_alone + [at(1, 2, 1)])
+  change(tab, [(donkey, "4")])
   send_over(tab)
   she_fell = "At footstep 3, the walker tipped the 2 × 1 slab of weight 20."
   expect status(tab) == she_fell
   tab.click("Carry on")
   expect after_one_stride(tab, [(1, 0), (2, 0)], columns: 12) == ["walker", "nobody"]
   expect hurried_news(tab) == she_fell
-  change(tab, donkey, "3")
+  change(tab, [(donkey, "3")])
   expect laid_count(tab) == 2 and not tab.is_visible("Carry on")
 }
 
 test "if its hind hooves tipped the slab, the donkey still goes by the footstep in the news" {
-  tab = open_duck_ditch(plan: plank_alone + [samples.at(1, 7, 1)])
-  tab.click("Change")
-  for (field, text) in [(donkey, "4"), ("Slab 2: Width", "3"), ("Slab 2: Weight", "3")] {
-    tab.type(field, text)
-  }
-
-  tab.click("Keep")
+  tab = open_duck_ditch(plan: plank_alone + [at(1, 7, 1)])
+  change(tab, [(donkey, "4"), ("Slab 2: Width", "3"), ("Slab 2: Weight", "3")])
   send_over(tab)
 
   // Its front hooves were on 12.
@@ -231,16 +215,13 @@ test "if each pair of hooves tips a slab, the news, the mark and Carry on go by 
   set_time_limit(120s)
   tab = open_duck_ditch()
   for button in ["Change", "Far bank's length, more", "Add a rock (up to 2)"] { tab.click(button) }
-  for (field, text) in [
+  fill_in(tab, [
     (donkey, "5"),
     ("Slab 1: Width", "3"),
     ("Slab 1: Weight", "3"),
     ("Slab 2: Width", "3"),
     ("Slab 2: Weight", "4"),
-  ] {
-    tab.type(field, text)
-  }
-
+  ])
   tab.click("Keep")
   (front, hind) = each((3, 4), (4, 3))
   for (weight, columns) in each([(front, 1), (hind, -3)], [(hind, -3), (front, 1)]) {
@@ -260,7 +241,7 @@ test "a span that sinks with the hind hooves' ledge is the slab that's named and
   set_time_limit(120s)
   tab = open_duck_ditch()
   for button in ["Change", "Add a slab (up to 12)"] { tab.click(button) }
-  for (field, text) in [
+  fill_in(tab, [
     ("Near bank's length", "5"),
     ("Far bank's length", "3"),
     (donkey, "7"),
@@ -268,10 +249,7 @@ test "a span that sinks with the hind hooves' ledge is the slab that's named and
     ("Slab 2: Width", "5"),
     ("Slab 2: Weight", "5"),
     ("Slab 3: Width", "3"),
-  ] {
-    tab.type(field, text)
-  }
-
+  ])
   tab.click("Keep")
   span = "6 × 1 slab of weight 1"
   for (slab, columns) in [
@@ -283,12 +261,12 @@ test "a span that sinks with the hind hooves' ledge is the slab that's named and
   }
 
   wait(300ms)
-  spots = [pixel(tab, 2.5, 0.5, columns: 12), pixel(tab, 11.5, 1.5, columns: 12)]
-  before = spots.map(it => tab.color_at(css("canvas"), it.x, it.y))
+  spots = [(2.5, 0.5), (11.5, 1.5)]
+  before = spots.map(((x, y)) => color_at(tab, x, y, columns: 12))
   send_over(tab)
   expect status(tab) == "At footstep 8, the donkey tipped the {span}."
   wait(4s)
-  after = spots.map(it => tab.color_at(css("canvas"), it.x, it.y))
+  after = spots.map(((x, y)) => color_at(tab, x, y, columns: 12))
   expect after[0] == before[0] and after[1].g < before[1].g - 10
 }
 
@@ -302,7 +280,7 @@ test "canceling the workshop keeps Carry on, and a copy of the ford doesn't get 
 
 test "on a phone, every button is in reach after a fall, and the pile stays put for the mend" {
   tab = open_game(screen: (390, 800), has_touch: each(true, false))
-  shift(tab, plank, 3)
+  shift(tab, long, 3)
   send_over(tab)
   boxes = ["Undo", "Redo", "Start over", "Hint", "Carry on", "Send them over"].map(
     it => tab.bounding_box(it)

@@ -1,8 +1,6 @@
 import test_tabs { css, wait }
-import ./maker {
-  block, change, donkey, heading, listed, open_duck_ditch, plank, shift, visit_yours,
-}
-import ./player { laid_count, open_game, send_over, status, visit }
+import ./maker { block, change, donkey, listed, open_duck_ditch, plank, visit_yours }
+import ./player { heading, laid_count, open_game, send_over, shift, status, visit }
 import ./rules/samples { at, plank_alone, propped }
 
 with test_tabs
@@ -10,7 +8,7 @@ with test_tabs
 test "renaming a ford after one of the village's loses nothing at either" {
   tab = open_duck_ditch(plan: propped)
   for button in ["Start over", "Undo"] { tab.click(button) }
-  change(tab, "Name", "The Brook")
+  change(tab, [("Name", "The Brook")])
   expect heading(tab) == "The Brook: 2 slabs laid · three stars for 2" and tab.is_enabled("Redo")
   tab.click("Redo")
   tab.reload()
@@ -24,12 +22,12 @@ test "any other change makes a ford untried, and a stack that was slid outlasts 
   set_time_limit(120s)
   tab = open_duck_ditch(plan: propped)
   for button in ["Start over", "Undo"] { tab.click(button) }
-  change(tab, donkey, "4")
+  change(tab, [(donkey, "4")])
   expect heading(tab) == "Duck Ditch: 2 slabs laid · untried" and tab.is_disabled("Redo")
   expect listed(tab) == ["Duck Ditch untried"]
   send_over(tab)
   expect status(tab) == "At footstep 8, the donkey tipped the 6 × 1 slab of weight 2."
-  change(tab, "Slab 2: Weight", "1")
+  change(tab, [("Slab 2: Weight", "1")])
   expect laid_count(tab) == 0
   expect status(tab)
     == "The laid slabs no longer fit and stand, so they've all gone back to the pile."
@@ -37,15 +35,14 @@ test "any other change makes a ford untried, and a stack that was slid outlasts 
 
 test "a stack that stays is judged with its slabs' new weights" {
   tab = open_duck_ditch(plan: [at(0, 1, 0), at(1, 2, 1)])
-  change(tab, "Slab 2: Weight", "2")
+  change(tab, [("Slab 2: Weight", "2")])
   expect tab.texts(css(".pushes li")).has("The ground pushes the {plank} by 4, near the edge.")
 }
 
 test "a stack that no moves could build doesn't outlast the change that made it so" {
   set_time_limit(120s)
   tab = open_duck_ditch()
-  tab.click("Change")
-  for (field, text) in [
+  change(tab, [
     ("Near bank's length", "5"),
     ("Far bank's length", "3"),
     ("Far bank's height", "2"),
@@ -53,17 +50,13 @@ test "a stack that no moves could build doesn't outlast the change that made it 
     ("Slab 1: Width", "9"),
     ("Slab 1: Weight", "1"),
     ("Slab 2: Width", "1"),
-  ] {
-    tab.type(field, text)
-  }
-
-  tab.click("Keep")
+  ])
   shift(tab, "9 × 1 slab of weight 1", -2)
   shift(tab, "1 × 1 slab of weight 20", -6)
-  change(tab, "Near bank's length", "6")
+  change(tab, [("Near bank's length", "6")])
   send_over(tab)
   expect laid_count(tab) == 2 and tab.is_visible("Share")
-  change(tab, "Near bank's length", "4")
+  change(tab, [("Near bank's length", "4")])
   expect heading(tab) == "Duck Ditch: 0 slabs laid · untried" and not tab.is_visible("Share")
   expect status(tab)
     == "The laid slabs couldn't be laid straight into place, one at a time, "
@@ -93,9 +86,9 @@ test "a crossing is called off if another tab changes the ford, but not if it re
   first = open_duck_ditch(plan: plank_alone + [at(1, 3, 1)])
   second = open_game()
   first.click("Send them over")
-  change(second, "Name", "Goose Gap")
+  change(second, [("Name", "Goose Gap")])
   expect first.is_visible("Hurry") and listed(first) == ["Goose Gap 3 stars"]
-  change(second, donkey, "4")
+  change(second, [(donkey, "4")])
   expect status(first) == "This ford was changed in another tab." and not first.is_visible("Hurry")
   for tab in [first, second] { expect heading(tab) == "Goose Gap: 2 slabs laid · untried" }
 }
@@ -118,7 +111,7 @@ test "if two tabs change a ford at once, both versions are kept" {
   second = open_game()
   first.click("Change")
   first.type("Name", "Goose Gap")
-  change(second, donkey, "4")
+  change(second, [(donkey, "4")])
   first.click("Keep")
   expect status(first).ends_with("so this is kept as a new one.")
   expect listed(second) == ["Duck Ditch untried", "Goose Gap untried"] and laid_count(second) == 2

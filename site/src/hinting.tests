@@ -1,6 +1,6 @@
 import test_tabs { BrowserTab, css }
-import ./maker { block, open_duck_ditch, shift }
-import ./player { heavy, open_game, open_with, plank, put_on_the_pile, save_at, status }
+import ./maker { block, open_duck_ditch, plank }
+import ./player { heavy, long, open_game, open_with, put_on_the_pile, save_at, shift, status }
 import ./rules/fords
 import ./rules/samples { at, plank_alone }
 
@@ -16,13 +16,13 @@ const all_in_place = "Every slab that the mason would use is in its place."
 test "a slab's load is put on the pile before the slab is moved from under it" {
   set_time_limit(120s)
   tab = open_game()
-  shift(tab, plank, 6)
+  shift(tab, long, 6)
   shift(tab, heavy, 7)
   expect hint(tab) == "The mason would put the {heavy} on the pile."
   expect tab.name_of(css(".hinted")) == "{heavy}, laid"
   put_on_the_pile(tab, heavy)
-  expect hint(tab) == "The mason would take the {plank}, and lay it at footsteps 11 to 16."
-  shift(tab, "{plank}, laid", -3)
+  expect hint(tab) == "The mason would take the {long}, and lay it at footsteps 11 to 16."
+  shift(tab, "{long}, laid", -3)
   expect hint(tab) == "The mason would take the {heavy}, and lay it at footsteps 14 to 16."
   shift(tab, heavy, 4)
   expect hint(tab) == all_in_place
@@ -49,7 +49,7 @@ test "a slab that's in the way of the maker's plan is put on the pile first" {
   shift(tab, block, -3)
   expect hint(tab) == "The maker would put the {block} on the pile."
   put_on_the_pile(tab, block)
-  expect hint(tab) == "The maker would take the {maker.plank}, and lay it at footsteps 4 to 9."
+  expect hint(tab) == "The maker would take the {plank}, and lay it at footsteps 4 to 9."
 }
 
 test "if no stray can go without a fall, the hint is to start over" {
@@ -57,10 +57,10 @@ test "if no stray can go without a fall, the hint is to start over" {
   tab = open_game()
   counterweight = "2 × 1 slab of weight 8"
   for slab in [counterweight, "6 × 1 slab of weight 4"] { put_on_the_pile(tab, slab) }
-  shift(tab, plank, -4)
+  shift(tab, long, -4)
   shift(tab, counterweight, -4)
-  shift(tab, "{plank}, laid", 2)
+  shift(tab, "{long}, laid", 2)
   expect hint(tab) == "The mason would start over." and tab.count(css(".hinted")) == 0
   tab.click("Start over")
-  expect hint(tab) == "The mason would take the {plank}, and lay it at footsteps 11 to 16."
+  expect hint(tab) == "The mason would take the {long}, and lay it at footsteps 11 to 16."
 }

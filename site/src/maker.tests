@@ -8,6 +8,7 @@ import ./rules/site { Placement }
 import ./rules/stack { Stack }
 import ./rules/win { Win }
 
+// Duck Ditch's pile.
 pub const plank = "6 × 1 slab of weight 2"
 pub const block = "2 × 1 slab of weight 20"
 
@@ -33,22 +34,14 @@ pub fn listed(tab: BrowserTab) -> List<Text> {
   List.filled_by(tab.count(css(".yours [role=tab]")), index => tab.name_of(your_tab(index + 1)))
 }
 
-pub fn heading(tab: BrowserTab) -> Text { tab.texts(css(".stage h2, .tally")).join(": ") }
-
-// Picks a slab up by the keys, moves it that far to the right, and lays it. One from the pile
-// starts in the middle of the ford.
-pub fn shift(tab: BrowserTab, slab: Str, columns: Int) {
-  tab.press_in(slab, "enter")
-  for _ in 0..columns.abs() {
-    tab.press(if columns < 0 { "left" } else { "right" })
-  }
-
-  tab.press("down")
+// Types each text into the form's field of that name.
+pub fn fill_in(tab: BrowserTab, fields: [(Str, Str)]) {
+  for (field, text) in fields { tab.type(field, text) }
 }
 
-pub fn change(tab: BrowserTab, field: Str, text: Str) {
+pub fn change(tab: BrowserTab, fields: [(Str, Str)]) {
   tab.click("Change")
-  tab.type(field, text)
+  fill_in(tab, fields)
   tab.click("Keep")
 }
 

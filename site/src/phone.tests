@@ -1,7 +1,6 @@
 import test_tabs { BrowserTab, becomes_true, css }
-import ./maker { shift }
 import ./play/vector { Vector }
-import ./player { heavy, laid_count, open_game, pixel, plank, send_over, status, visit }
+import ./player { heavy, laid_count, long, open_game, pixel, send_over, shift, status, visit }
 
 with test_tabs
 
@@ -81,7 +80,7 @@ test "a phone on its side wins The Brook by touch alone, and a drag moves only i
   set_time_limit(120s)
   (width, height) = each(sideways)
   tab = open_game(screen: (width, height), has_touch: true)
-  for (slab, x) in [(plank, 13.0), (heavy, 18.5)] {
+  for (slab, x) in [(long, 13.0), (heavy, 18.5)] {
     swipe_to(tab, slab, height)
     tab.tap(slab)
     swipe_to(tab, css("canvas"), height)
@@ -103,7 +102,7 @@ fn cross_a_copy_of_the_brook(tab: BrowserTab) {
   for (slab, columns) in [
     ("6 × 1 slab of weight 4", -3),
     ("2 × 1 slab of weight 8", -5),
-    (plank, 3),
+    (long, 3),
     (heavy, 4),
   ] {
     shift(tab, slab, columns)
@@ -150,7 +149,7 @@ test "from 320 wide up, every screen fits and has its buttons whole, with the lo
   send_over(tab)
   expect tab.is_visible("Carry on")
   expect_to_fit(tab)
-  for button in [plank + ", laid", "Share", "Delete", "How to play"] {
+  for button in [long + ", laid", "Share", "Delete", "How to play"] {
     tab.click(button)
     expect_to_fit(tab)
     tab.press("escape")

@@ -1,13 +1,13 @@
 import test_tabs { css }
 import ./player {
-  drop, heavy, laid_count, light, open_game, pixel, plank, point_to, seen_at, status,
+  drop, heavy, laid_count, light, long, open_game, pixel, point_to, seen_at, status,
 }
 
 with test_tabs
 
 test "a slab that's dragged to a bank is laid there, and gets an arrow" {
   tab = open_game()
-  drop(tab, plank, 13.0)
+  drop(tab, long, 13.0)
   expect laid_count(tab) == 3
   expect seen_at(tab, 15.7, 0.5) == "sandstone" and seen_at(tab, 16.3, 0.5) == "scenery"
   expect seen_at(tab, 13.0, -0.25) == "red"
@@ -28,7 +28,7 @@ test "a slab can be picked up by one click, turned, and laid by another" {
 
 test "a slab that would fall is warned of, and is never part of what's built" {
   tab = open_game()
-  tab.click(plank)
+  tab.click(long)
   for _ in 0..2 { tab.click("Move right") }
   expect status(tab) == "At footsteps 10 to 15: 1 slab would fall."
   expect seen_at(tab, 14.5, 1.3) == "warning"
@@ -39,10 +39,10 @@ test "a slab that would fall is warned of, and is never part of what's built" {
 
 test "a laid slab whose move topples is back in its place, even after a reload" {
   tab = open_game()
-  drop(tab, plank, 13.0)
+  drop(tab, long, 13.0)
   pushes = tab.texts(css(".pushes li"))
-  drop(tab, "{plank}, laid", 12.0)
-  expect status(tab).starts_with("The {plank} lost its support.")
+  drop(tab, "{long}, laid", 12.0)
+  expect status(tab).starts_with("The {long} lost its support.")
   expect tab.texts(css(".pushes li")) == pushes
   tab.reload()
   expect tab.texts(css(".pushes li")) == pushes and seen_at(tab, 15.7, 0.5) == "sandstone"

@@ -55,11 +55,15 @@ pub fn pixel(tab: BrowserTab, x: F64, y: F64, columns: Int = 20) -> Vector {
   origin + Vector(x, -y) * scale
 }
 
+pub fn color_at(tab: BrowserTab, x: F64, y: F64, columns: Int = 20) -> TestColor {
+  at = pixel(tab, x, y, columns: columns)
+  tab.color_at(css("canvas"), at.x, at.y)
+}
+
 // Names what's painted at a point of the ford, going by its color.
 pub fn seen_at(tab: BrowserTab, x: F64, y: F64, columns: Int = 20) -> Text {
   wait(300ms)
-  at = pixel(tab, x, y, columns: columns)
-  TestColor { r, g, b, .. } = tab.color_at(css("canvas"), at.x, at.y)
+  TestColor { r, g, b, .. } = color_at(tab, x, y, columns: columns)
   for (name, red, green, blue) in known_colors {
     if (r - red).abs() + (g - green).abs() + (b - blue).abs() < 40 { return name }
   }
@@ -78,12 +82,14 @@ const known_colors: List<(Text, Int, Int, Int)> = [
   ("red", 209, 45, 45),
 ]
 
-// The three slabs that the first ford leaves in the pile.
-pub const plank = "6 × 1 slab of weight 3"
+// The three slabs that The Brook leaves in the pile.
+pub const long = "6 × 1 slab of weight 3"
 pub const heavy = "3 × 1 slab of weight 9"
 pub const light = "2 × 1 slab of weight 4"
 
 pub fn status(tab: BrowserTab) -> Text { tab.texts(css(".news")).join("") }
+
+pub fn heading(tab: BrowserTab) -> Text { tab.texts(css(".stage h2, .tally")).join(": ") }
 
 pub fn laid_count(tab: BrowserTab) -> Int { tab.count(css(".slab.laid")) }
 
@@ -100,21 +106,38 @@ pub fn drop(tab: BrowserTab, slab: Str, x: F64) {
   tab.pointer_up()
 }
 
+// Picks a slab up by the keys, moves it that far to the right, and lays it. One from the pile
+// starts in the middle of the ford.
+pub fn shift(tab: BrowserTab, slab: Str, columns: Int) {
+  tab.press_in(slab, "enter")
+  for _ in 0..columns.abs() {
+    tab.press(if columns < 0 { "left" } else { "right" })
+  }
+
+  tab.press("down")
+}
+
 pub fn put_on_the_pile(tab: BrowserTab, slab: Str) {
   tab.press_in("{slab}, laid", "enter")
   tab.press("backspace")
 }
 
 pub fn finish_the_brook(tab: BrowserTab) {
-  drop(tab, plank, 13.0)
+  drop(tab, long, 13.0)
   drop(tab, heavy, 14.5)
 }
 
 // Sends the travelers, and waits until there's news of them.
 pub fn send_over(tab: BrowserTab) {
   tab.click("Send them over")
+  _ = hurried_news(tab)
+}
+
+// Hurries the travelers who are walking, and waits for news of them.
+pub fn hurried_news(tab: BrowserTab) -> Text {
   tab.click("Hurry")
   expect becomes_true(10s, () => tab.count(css(".plain-news")) == 0)
+  status(tab)
 }
 
 pub fn visit(tab: BrowserTab, ford: Str) { tab.click(css("header [role=tab]", showing: ford)) }

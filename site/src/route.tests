@@ -1,6 +1,6 @@
 import test_tabs { BrowserTab, css, wait }
 import ./player {
-  Save, drop, finish_the_brook, laid_count, light, open_game, open_with, plank, plant, save_at,
+  Save, drop, finish_the_brook, laid_count, light, long, open_game, open_with, plant, save_at,
   send_over, status, visit,
 }
 import ./rules/samples { at }
@@ -14,7 +14,7 @@ fn stars_at(tab: BrowserTab, number: Int) -> Text {
 
 test "each ford keeps what was built there, even after a reload" {
   tab = open_game()
-  drop(tab, plank, 13.0)
+  drop(tab, long, 13.0)
   visit(tab, "Heron Rock")
   tab.reload()
   expect tab.texts(css("h2")) == ["Heron Rock"] and laid_count(tab) == 0
@@ -134,7 +134,7 @@ test "a tab that slept through another's moves catches up when it's shown" {
 test "moves that couldn't be saved aren't lost when the tab wakes, or another saves" {
   tab = open_game()
   tab.set_storage_full(true)
-  drop(tab, plank, 13.0)
+  drop(tab, long, 13.0)
   tab.hide()
   tab.show()
   expect laid_count(tab) == 3

@@ -1,10 +1,8 @@
 import codec
 import json
 import test_tabs { BrowserTab, css }
-import ./maker {
-  block, change, donkey, heading, listed, open_duck_ditch, plank, shift, visit_yours,
-}
-import ./player { laid_count, open_game, send_over, status, visit }
+import ./maker { block, change, donkey, listed, open_duck_ditch, plank, visit_yours }
+import ./player { heading, laid_count, open_game, send_over, shift, status, visit }
 import ./rules/design { Bank, Cut, Design, Islet }
 import ./rules/link { Parcel }
 import ./rules/samples { duck_ditch, plank_alone, propped }
@@ -68,7 +66,7 @@ test "a link outlasts the change that sends its slid stack back to the maker's p
     (donkey, "4", 2),
     ("Slab 2: Weight", "2", 0),
   ] {
-    change(tab, field, text)
+    change(tab, [(field, text)])
     expect laid_count(tab) == laid
   }
 

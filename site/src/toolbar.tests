@@ -1,6 +1,6 @@
 import test_tabs { css, wait }
 import ./player {
-  drop, finish_the_brook, heavy, laid_count, light, open_game, plank, seen_at, send_over, status,
+  drop, finish_the_brook, heavy, laid_count, light, long, open_game, seen_at, send_over, status,
   visit,
 }
 
@@ -9,7 +9,7 @@ with test_tabs
 test "the advice follows the state of the path" {
   tab = open_game()
   expect status(tab) == "3 footsteps are still in the water. Drag a slab up from the pile."
-  drop(tab, plank, 13.0)
+  drop(tab, long, 13.0)
   expect status(tab) == "Every footstep is on stone. But will it hold?"
   drop(tab, light, 5.0)
   expect status(tab).starts_with("The path is too steep at the red marks.")
@@ -47,7 +47,7 @@ test "the walker crosses, and then the donkey" {
 
 test "a light counterweight holds the walker, but not the donkey" {
   tab = open_game()
-  drop(tab, plank, 13.0)
+  drop(tab, long, 13.0)
   send_over(tab)
   expect status(tab) == "At footstep 11, the walker tipped the 6 × 1 slab of weight 3."
 
@@ -70,7 +70,7 @@ test "a crossing that's called off, or has a slab taken from it, isn't won" {
 
 test "the slab that's tipped leaves the picture, and is back afterward with its footstep marked" {
   tab = open_game()
-  drop(tab, plank, 13.0)
+  drop(tab, long, 13.0)
   send_over(tab)
   wait(2s)
   expect seen_at(tab, 15.7, 0.5) == "scenery" and seen_at(tab, 6.5, 0.5) == "sandstone"
@@ -95,11 +95,11 @@ test "a move, and starting over, can be undone and redone" {
 
 test "there's nothing to undo after a fall, a move that changes nothing, or a change of ford" {
   tab = open_game()
-  drop(tab, plank, 12.0)
+  drop(tab, long, 12.0)
   tab.click("6 × 1 slab of weight 4, laid")
   tab.click("Lay it")
   expect tab.is_disabled("Undo")
-  drop(tab, plank, 13.0)
+  drop(tab, long, 13.0)
   visit(tab, "Mill Race")
   expect tab.is_disabled("Undo")
 }
@@ -107,9 +107,9 @@ test "there's nothing to undo after a fall, a move that changes nothing, or a ch
 test "hints give the mason's plan, one slab at a time" {
   tab = open_game()
   tab.click("Hint")
-  expect status(tab) == "The mason would take the {plank}, and lay it at footsteps 11 to 16."
-  expect tab.name_of(css(".hinted")) == plank
-  drop(tab, plank, 13.0)
+  expect status(tab) == "The mason would take the {long}, and lay it at footsteps 11 to 16."
+  expect tab.name_of(css(".hinted")) == long
+  drop(tab, long, 13.0)
   expect tab.count(css(".hinted")) == 0
   drop(tab, light, 15.0)
   tab.click("Hint")

@@ -1,6 +1,6 @@
 import test_tabs { BrowserTab, css, role, wait }
-import ./maker { block, heading, listed, plank, shift }
-import ./player { laid_count, open_game, seen_at, send_over, status, visit }
+import ./maker { block, fill_in, listed, plank }
+import ./player { heading, laid_count, open_game, seen_at, send_over, shift, status, visit }
 
 with test_tabs
 
@@ -9,13 +9,10 @@ fn draft_duck_ditch() -> BrowserTab {
   tab = open_game()
   tab.click("Make a ford")
   for _ in 0..3 { tab.click("Remove Slab 3") }
-  for (field, text) in [
+  fill_in(tab, [
     ("Name", " Duck Ditch "), ("Footsteps", "12"), ("Near bank's length", "4"),
     ("Far bank's length", "4"), ("Slab 1: Weight", "2"), ("Slab 2: Weight", "20"),
-  ] {
-    tab.type(field, text)
-  }
-
+  ])
   tab.press_in("Donkey's weight on each pair of hooves", "down")
   tab
 }
@@ -101,15 +98,12 @@ test "the largest ford can be made and played on a phone" {
   tab.resize(390, 800)
   tab.click("Make a ford")
   for _ in 0..4 { tab.tap("Remove Slab 2") }
-  for (field, text) in [
+  fill_in(tab, [
     ("Name", "W".repeat(30)),
     ("Footsteps", "32"),
     ("Slab 1: Width", "9"),
     ("Slab 1: Height", "3"),
-  ] {
-    tab.type(field, text)
-  }
-
+  ])
   for _ in 0..2 { tab.tap("Add a rock (up to 2)") }
   for number in 2..=12 {
     tab.tap("Add a slab (up to 12)")

@@ -1,6 +1,6 @@
 import test_tabs { css }
-import ./maker { block, heading, listed, open_duck_ditch, plank, shift }
-import ./player { send_over, status, visit }
+import ./maker { block, listed, open_duck_ditch, plank }
+import ./player { heading, send_over, shift, status }
 import ./rules/samples { propped }
 
 with test_tabs
