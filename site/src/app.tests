@@ -1,11 +1,7 @@
 import test_tabs { css, wait }
-import ./picture/camera { Camera }
-import ./play/vector { Vector }
 import ./player {
-  drop, finish_the_brook, heavy, laid_count, light, long, open_game, open_with, save_at, seen_at,
-  status, visit,
+  drop, finish_the_brook, heavy, laid_count, light, long, open_game, seen_at, status,
 }
-import ./rules/fords
 
 with test_tabs
 
@@ -100,59 +96,6 @@ test "the help says what each color of mark means" {
   for color in ["white", "pale blue", "yellow", "green", "red !", "red ×"] {
     expect tab.has_text(marks, color)
   }
-}
-
-test "the widest ford fits a phone" {
-  tab = open_game()
-  tab.resize(360, 740)
-  visit(tab, "The Great Flood")
-  expect not tab.overflows_horizontally(css("html"))
-  tab.tap("9 × 1 slab of weight 7")
-  tab.click("Turn")
-  expect status(tab) == "There's no room for it here, this way up." and tab.is_disabled("Lay it")
-  expect not tab.overflows_horizontally(css("html"))
-}
-
-test "the widest ford's footstep numbers are large enough to read on a phone" {
-  tab = open_game()
-  tab.resize(390, 800)
-  visit(tab, "The Great Flood")
-  wait(300ms)
-
-  // Counts the rows of pixels that are lit by the stem of the 4.
-  stem = Camera(Vector(390.0, 234.0), 32).origin.x + 41.0
-  rows = List.filled_by(16, up => tab.color_at(css("canvas"), stem, 233.0 - F64(up)))
-  expect rows.count(color => color.b > 140) >= 7
-}
-
-test "the weights on the widest ford's slabs are large enough to read on a phone" {
-  set_time_limit(120s)
-  tab = open_with(save_at("The Great Flood", fords.all[7].plan))
-  tab.resize(390, 800)
-  wait(300ms)
-
-  // Counts the rows of pixels that are inked by the stem of the 4 on the topmost slab.
-  Camera { origin, scale, .. } = Camera(Vector(390.0, 234.0), 32)
-  top = origin + Vector(16.0, -2.5) * scale + Vector(1.0, -4.0)
-  rows = List.filled_by(9, down => tab.color_at(css("canvas"), top.x, top.y + F64(down)))
-  expect rows.count(color => color.r < 160) >= 7
-}
-
-test "a phone gives the weight of the donkey that's out of view, at every ford and at a copy" {
-  set_time_limit(120s)
-  tab = open_game()
-  tab.resize(390, 800)
-  for ford in fords.all {
-    visit(tab, ford.name)
-    weight = if ford.name == "Market Day" { 7 } else { 4 }
-    expect tab.is_visible("The donkey has {weight} on each pair of hooves.")
-  }
-
-  visit(tab, "Market Day")
-  for button in ["Make a ford", "Keep"] { tab.click(button) }
-  box = tab.bounding_box(css(".donkey"))
-  expect tab.is_visible("The donkey has 7 on each pair of hooves.")
-  expect box.y >= 0.0 and box.y + box.height <= 800.0
 }
 
 test "the sound stays off after a reload" {

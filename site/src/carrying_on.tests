@@ -278,24 +278,6 @@ test "canceling the workshop keeps Carry on, and a copy of the ford doesn't get 
   expect heading(tab) == "The Brook: 0 slabs laid · untried" and not tab.is_visible("Carry on")
 }
 
-test "on a phone, every button is in reach after a fall, and the pile stays put for the mend" {
-  tab = open_game(screen: (390, 800), has_touch: each(true, false))
-  shift(tab, long, 3)
-  send_over(tab)
-  boxes = ["Undo", "Redo", "Start over", "Hint", "Carry on", "Send them over"].map(
-    it => tab.bounding_box(it)
-  )
-  for index, box in boxes {
-    expect box.x >= 0.0 and box.x + box.width <= 390.0 and box.y + box.height <= 800.0
-    expect boxes[..index].all(other => not other.overlaps(box))
-  }
-
-  expect boxes[4].y == boxes[5].y and not tab.overflows_horizontally(css("html"))
-  pile = tab.bounding_box(css(".pile"))
-  tab.click(heavy)
-  expect tab.is_visible("Lay it") and tab.bounding_box(css(".pile")) == pile
-}
-
 test "the help mentions Carry on, and its key" {
   tab = open_game()
   tab.click("How to play")

@@ -1,6 +1,12 @@
-import test_tabs { BrowserTab, becomes_true, css }
+// The page on small screens, and under a finger.
+import test_tabs { BrowserTab, becomes_true, css, wait }
+import ./maker { fill_in, open_duck_ditch }
+import ./picture/camera { Camera }
 import ./play/vector { Vector }
-import ./player { heavy, laid_count, long, open_game, pixel, send_over, shift, status, visit }
+import ./player {
+  heavy, laid_count, long, open_game, open_with, pixel, save_at, send_over, shift, status, visit,
+}
+import ./rules/fords
 
 with test_tabs
 
@@ -158,4 +164,118 @@ test "from 320 wide up, every screen fits and has its buttons whole, with the lo
   tab.reload()
   expect tab.is_visible("Share")
   expect_to_fit(tab)
+}
+
+test "on a phone, every button is in reach after a fall, and the pile stays put for the mend" {
+  tab = open_game(screen: (390, 800), has_touch: each(true, false))
+  shift(tab, long, 3)
+  send_over(tab)
+  boxes = ["Undo", "Redo", "Start over", "Hint", "Carry on", "Send them over"].map(
+    it => tab.bounding_box(it)
+  )
+  for index, box in boxes {
+    expect box.x >= 0.0 and box.x + box.width <= 390.0 and box.y + box.height <= 800.0
+    expect boxes[..index].all(other => not other.overlaps(box))
+  }
+
+  expect boxes[4].y == boxes[5].y and not tab.overflows_horizontally(css("html"))
+  pile = tab.bounding_box(css(".pile"))
+  tab.click(heavy)
+  expect tab.is_visible("Lay it") and tab.bounding_box(css(".pile")) == pile
+}
+
+test "the widest ford fits a phone" {
+  tab = open_game()
+  tab.resize(360, 740)
+  visit(tab, "The Great Flood")
+  expect not tab.overflows_horizontally(css("html"))
+  tab.tap("9 × 1 slab of weight 7")
+  tab.click("Turn")
+  expect status(tab) == "There's no room for it here, this way up." and tab.is_disabled("Lay it")
+  expect not tab.overflows_horizontally(css("html"))
+}
+
+test "the widest ford's footstep numbers are large enough to read on a phone" {
+  tab = open_game()
+  tab.resize(390, 800)
+  visit(tab, "The Great Flood")
+  wait(300ms)
+
+  // Counts the rows of pixels that are lit by the stem of the 4.
+  stem = Camera(Vector(390.0, 234.0), 32).origin.x + 41.0
+  rows = List.filled_by(16, up => tab.color_at(css("canvas"), stem, 233.0 - F64(up)))
+  expect rows.count(color => color.b > 140) >= 7
+}
+
+test "the weights on the widest ford's slabs are large enough to read on a phone" {
+  set_time_limit(120s)
+  tab = open_with(save_at("The Great Flood", fords.all[7].plan))
+  tab.resize(390, 800)
+  wait(300ms)
+
+  // Counts the rows of pixels that are inked by the stem of the 4 on the topmost slab.
+  Camera { origin, scale, .. } = Camera(Vector(390.0, 234.0), 32)
+  top = origin + Vector(16.0, -2.5) * scale + Vector(1.0, -4.0)
+  rows = List.filled_by(9, down => tab.color_at(css("canvas"), top.x, top.y + F64(down)))
+  expect rows.count(color => color.r < 160) >= 7
+}
+
+test "a phone gives the weight of the donkey that's out of view, at every ford and at a copy" {
+  set_time_limit(120s)
+  tab = open_game()
+  tab.resize(390, 800)
+  for ford in fords.all {
+    visit(tab, ford.name)
+    weight = if ford.name == "Market Day" { 7 } else { 4 }
+    expect tab.is_visible("The donkey has {weight} on each pair of hooves.")
+  }
+
+  visit(tab, "Market Day")
+  for button in ["Make a ford", "Keep"] { tab.click(button) }
+  box = tab.bounding_box(css(".donkey"))
+  expect tab.is_visible("The donkey has 7 on each pair of hooves.")
+  expect box.y >= 0.0 and box.y + box.height <= 800.0
+}
+
+test "the largest ford can be made and played on a phone" {
+  set_time_limit(120s)
+  tab = open_game()
+  tab.resize(390, 800)
+  tab.click("Make a ford")
+  for _ in 0..4 { tab.tap("Remove Slab 2") }
+  fill_in(tab, [
+    ("Name", "W".repeat(30)),
+    ("Footsteps", "32"),
+    ("Slab 1: Width", "9"),
+    ("Slab 1: Height", "3"),
+  ])
+  for _ in 0..2 { tab.tap("Add a rock (up to 2)") }
+  for number in 2..=12 {
+    tab.tap("Add a slab (up to 12)")
+    tab.tap("Slab {number}: Weight, more")
+  }
+
+  expect tab.is_disabled("Add a slab (up to 12)") and tab.is_disabled("Add a rock (up to 2)")
+  expect not tab.overflows_horizontally(css("html, .settings"))
+  tab.tap("Keep")
+  wait(1s)
+  expect not tab.overflows_horizontally(css("html"))
+
+  // A finger can't scroll the page by a slab, so they all have to be in view.
+  boxes = tab.bounding_boxes(css(".slab"))
+  expect boxes.size == 12
+    and boxes.all(it => it.x + it.width <= 390.0 and it.y + it.height <= 800.0)
+  tab.tap("9 × 3 slab of weight 15")
+  expect tab.is_visible("Lay it")
+}
+
+test "the ford in view is scrolled to in a long list" {
+  tab = open_duck_ditch()
+  tab.resize(390, 800)
+  for _ in 0..4 {
+    for button in ["Make a ford", "Keep"] { tab.click(button) }
+  }
+
+  selected = tab.bounding_box(css(".yours [aria-selected=true]"))
+  expect selected.x + selected.width <= 390.0 and not tab.overflows_horizontally(css("html"))
 }

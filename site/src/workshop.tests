@@ -1,4 +1,4 @@
-import test_tabs { BrowserTab, css, role, wait }
+import test_tabs { BrowserTab, css, role }
 import ./maker { block, fill_in, listed, plank }
 import ./player { heading, laid_count, open_game, seen_at, send_over, shift, status, visit }
 
@@ -90,36 +90,4 @@ test "crossing a copy gives the original no stars, and leaves its stack alone" {
   visit(tab, "The Brook")
   expect listed(tab) == ["The Brook 3 stars"] and tab.count(css("header .earned")) == 0
   expect heading(tab) == "The Brook: 2 slabs laid · three stars for 4"
-}
-
-test "the largest ford can be made and played on a phone" {
-  set_time_limit(120s)
-  tab = open_game()
-  tab.resize(390, 800)
-  tab.click("Make a ford")
-  for _ in 0..4 { tab.tap("Remove Slab 2") }
-  fill_in(tab, [
-    ("Name", "W".repeat(30)),
-    ("Footsteps", "32"),
-    ("Slab 1: Width", "9"),
-    ("Slab 1: Height", "3"),
-  ])
-  for _ in 0..2 { tab.tap("Add a rock (up to 2)") }
-  for number in 2..=12 {
-    tab.tap("Add a slab (up to 12)")
-    tab.tap("Slab {number}: Weight, more")
-  }
-
-  expect tab.is_disabled("Add a slab (up to 12)") and tab.is_disabled("Add a rock (up to 2)")
-  expect not tab.overflows_horizontally(css("html, .settings"))
-  tab.tap("Keep")
-  wait(1s)
-  expect not tab.overflows_horizontally(css("html"))
-
-  // A finger can't scroll the page by a slab, so they all have to be in view.
-  boxes = tab.bounding_boxes(css(".slab"))
-  expect boxes.size == 12
-    and boxes.all(it => it.x + it.width <= 390.0 and it.y + it.height <= 800.0)
-  tab.tap("9 × 3 slab of weight 15")
-  expect tab.is_visible("Lay it")
 }

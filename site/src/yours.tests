@@ -61,17 +61,6 @@ test "hints lay the maker's plan straight into place, though the maker slid it t
   expect tab.is_visible("Match the maker.") and not tab.has_text(css("main"), "mason")
 }
 
-test "the ford in view is scrolled to in a long list" {
-  tab = open_duck_ditch()
-  tab.resize(390, 800)
-  for _ in 0..4 {
-    for button in ["Make a ford", "Keep"] { tab.click(button) }
-  }
-
-  selected = tab.bounding_box(css(".yours [aria-selected=true]"))
-  expect selected.x + selected.width <= 390.0 and not tab.overflows_horizontally(css("html"))
-}
-
 test "the Tab key reaches each list of fords while the other has the one in view" {
   tab = open_duck_ditch()
   tab.press_in("Mute", "shift+tab")
