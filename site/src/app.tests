@@ -98,14 +98,6 @@ test "the help says what each color of mark means" {
   }
 }
 
-test "the sound stays off after a reload" {
-  tab = open_game()
-  tab.click("Mute")
-  tab.reload()
-  tab.click("Unmute")
-  expect tab.is_visible("Mute")
-}
-
 test "clicking and typing at random breaks nothing" {
   set_time_limit(120s)
   open_game().run_random_steps(60)

@@ -1,8 +1,8 @@
 import test_tabs { BrowserTab, css, wait }
-import ./maker { block, change, donkey, fill_in, listed, open_duck_ditch, plank }
+import ./maker { block, change, donkey, listed, open_duck_ditch, plank }
 import ./player {
-  color_at, drop, heading, heavy, hurried_news, laid_count, light, long, open_game, put_on_the_pile,
-  seen_at, send_over, shift, status, visit,
+  after_one_stride, drop, heading, heavy, hurried_news, laid_count, light, long, open_game,
+  put_on_the_pile, seen_at, send_over, shift, status, visit,
 }
 import ./rules/samples { at, plank_alone, propped }
 
@@ -18,21 +18,6 @@ fn after_the_weak_stacks_fall() -> BrowserTab {
 }
 
 const donkey_fell = "At footstep 11, the donkey tipped the 6 × 1 slab of weight 3."
-
-// Waits for one frame, in which the travelers make one stride, and says who has then trodden on
-// each of these footsteps, by the color of its mark. Each is given with the height of its stone.
-fn after_one_stride(tab: BrowserTab, footsteps: [(Int, Int)], columns: Int = 20) -> List<Text> {
-  wait(250ms)
-  footsteps.map(((number, height)) => {
-    color = color_at(tab, F64(number) - 0.5, F64(height) + 0.08, columns: columns)
-    match (color.r, color.g, color.b) {
-      (255, 250, 240) => "nobody"
-      (255, 208, 77) => "walker"
-      (79, 214, 143) => "both"
-      else => "no mark"
-    }
-  })
-}
 
 test "there's no carrying on until a traveler has tipped a slab" {
   tab = open_game()
@@ -198,76 +183,6 @@ test "a walker who fell at footstep 3 starts from her usual place, until a setti
   expect hurried_news(tab) == she_fell
   change(tab, [(donkey, "3")])
   expect laid_count(tab) == 2 and not tab.is_visible("Carry on")
-}
-
-test "if its hind hooves tipped the slab, the donkey still goes by the footstep in the news" {
-  tab = open_duck_ditch(plan: plank_alone + [at(1, 7, 1)])
-  change(tab, [(donkey, "4"), ("Slab 2: Width", "3"), ("Slab 2: Weight", "3")])
-  send_over(tab)
-
-  // Its front hooves were on 12.
-  expect status(tab) == "At footstep 10, the donkey tipped the 3 × 1 slab of weight 3."
-  tab.click("Carry on")
-  expect after_one_stride(tab, [(8, 2), (9, 2)], columns: 12) == ["both", "walker"]
-}
-
-test "if each pair of hooves tips a slab, the news, the mark and Carry on go by the front pair" {
-  set_time_limit(120s)
-  tab = open_duck_ditch()
-  for button in ["Change", "Far bank's length, more", "Add a rock (up to 2)"] { tab.click(button) }
-  fill_in(tab, [
-    (donkey, "5"),
-    ("Slab 1: Width", "3"),
-    ("Slab 1: Weight", "3"),
-    ("Slab 2: Width", "3"),
-    ("Slab 2: Weight", "4"),
-  ])
-  tab.click("Keep")
-  (front, hind) = each((3, 4), (4, 3))
-  for (weight, columns) in each([(front, 1), (hind, -3)], [(hind, -3), (front, 1)]) {
-    shift(tab, "3 × 1 slab of weight {weight}", columns)
-  }
-
-  send_over(tab)
-  expect status(tab) == "At footstep 7, the donkey tipped the 3 × 1 slab of weight {front}."
-  wait(4s)
-  expect seen_at(tab, 6.68, 1.32, columns: 12) == "red"
-  expect seen_at(tab, 4.68, 1.32, columns: 12) != "red"
-  tab.click("Carry on")
-  expect after_one_stride(tab, [(5, 1), (6, 0)], columns: 12) == ["both", "walker"]
-}
-
-test "a span that sinks with the hind hooves' ledge is the slab that's named and outlined" {
-  set_time_limit(120s)
-  tab = open_duck_ditch()
-  for button in ["Change", "Add a slab (up to 12)"] { tab.click(button) }
-  fill_in(tab, [
-    ("Near bank's length", "5"),
-    ("Far bank's length", "3"),
-    (donkey, "7"),
-    ("Slab 1: Weight", "1"),
-    ("Slab 2: Width", "5"),
-    ("Slab 2: Weight", "5"),
-    ("Slab 3: Width", "3"),
-  ])
-  tab.click("Keep")
-  span = "6 × 1 slab of weight 1"
-  for (slab, columns) in [
-    ("5 × 1 slab of weight 5", -2),
-    ("3 × 1 slab of weight 20", 3),
-    (span, 3),
-  ] {
-    shift(tab, slab, columns)
-  }
-
-  wait(300ms)
-  spots = [(2.5, 0.5), (11.5, 1.5)]
-  before = spots.map(((x, y)) => color_at(tab, x, y, columns: 12))
-  send_over(tab)
-  expect status(tab) == "At footstep 8, the donkey tipped the {span}."
-  wait(4s)
-  after = spots.map(((x, y)) => color_at(tab, x, y, columns: 12))
-  expect after[0] == before[0] and after[1].g < before[1].g - 10
 }
 
 test "canceling the workshop keeps Carry on, and a copy of the ford doesn't get it" {

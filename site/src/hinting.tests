@@ -1,6 +1,9 @@
 import test_tabs { BrowserTab, css }
 import ./maker { block, open_duck_ditch, plank }
-import ./player { heavy, long, open_game, open_with, put_on_the_pile, save_at, shift, status }
+import ./player {
+  drop, heavy, light, long, open_game, open_with, put_on_the_pile, save_at, send_over, shift,
+  status,
+}
 import ./rules/fords
 import ./rules/samples { at, plank_alone }
 
@@ -12,6 +15,24 @@ fn hint(tab: BrowserTab) -> Text {
 }
 
 const all_in_place = "Every slab that the mason would use is in its place."
+
+test "hints give the mason's plan, one slab at a time" {
+  tab = open_game()
+  tab.click("Hint")
+  expect status(tab) == "The mason would take the {long}, and lay it at footsteps 11 to 16."
+  expect tab.name_of(css(".hinted")) == long
+  drop(tab, long, 13.0)
+  expect tab.count(css(".hinted")) == 0
+  drop(tab, light, 15.0)
+  tab.click("Hint")
+  expect status(tab) == "The mason would put the {light} on the pile."
+  tab.click("Undo")
+  tab.click("Hint")
+  expect status(tab).ends_with("{heavy}, and lay it at footsteps 14 to 16.")
+  drop(tab, heavy, 14.5)
+  tab.click("Hint")
+  expect status(tab) == "Every slab that the mason would use is in its place."
+}
 
 test "a slab's load is put on the pile before the slab is moved from under it" {
   set_time_limit(120s)
@@ -63,4 +84,30 @@ test "if no stray can go without a fall, the hint is to start over" {
   expect hint(tab) == "The mason would start over." and tab.count(css(".hinted")) == 0
   tab.click("Start over")
   expect hint(tab) == "The mason would take the {long}, and lay it at footsteps 11 to 16."
+}
+
+test "an untried ford gives no hint" {
+  tab = open_duck_ditch()
+  tab.click("Hint")
+  expect status(tab).starts_with("This ford is untried, so it has no hints.")
+  expect tab.count(css(".hinted")) == 0
+}
+
+test "hints lay the maker's plan straight into place, though the maker slid it there" {
+  tab = open_duck_ditch()
+  shift(tab, plank, -3)
+  shift(tab, block, -2)
+  shift(tab, "{plank}, laid", 3)
+  send_over(tab)
+  tab.click("Start over")
+  for (slab, place, columns) in [(plank, "4 to 9", 0), (block, "4 to 5", -2)] {
+    tab.click("Hint")
+    expect status(tab) == "The maker would take the {slab}, and lay it at footsteps {place}."
+    shift(tab, slab, columns)
+  }
+
+  tab.click("Hint")
+  expect status(tab) == "Every slab that the maker would use is in its place."
+  tab.click("How to play")
+  expect tab.is_visible("Match the maker.") and not tab.has_text(css("main"), "mason")
 }

@@ -82,6 +82,21 @@ const known_colors: List<(Text, Int, Int, Int)> = [
   ("red", 209, 45, 45),
 ]
 
+// Waits for one frame, in which the travelers make one stride, and says who has then trodden on
+// each of these footsteps, by the color of its mark. Each is given with the height of its stone.
+pub fn after_one_stride(tab: BrowserTab, footsteps: [(Int, Int)], columns: Int = 20) -> List<Text> {
+  wait(250ms)
+  footsteps.map(((number, height)) => {
+    color = color_at(tab, F64(number) - 0.5, F64(height) + 0.08, columns: columns)
+    match (color.r, color.g, color.b) {
+      (255, 250, 240) => "nobody"
+      (255, 208, 77) => "walker"
+      (79, 214, 143) => "both"
+      else => "no mark"
+    }
+  })
+}
+
 // The three slabs that The Brook leaves in the pile.
 pub const long = "6 × 1 slab of weight 3"
 pub const heavy = "3 × 1 slab of weight 9"
@@ -141,3 +156,8 @@ pub fn hurried_news(tab: BrowserTab) -> Text {
 }
 
 pub fn visit(tab: BrowserTab, ford: Str) { tab.click(css("header [role=tab]", showing: ford)) }
+
+// The stars on the village's tab of that number.
+pub fn stars_at(tab: BrowserTab, number: Int) -> Text {
+  tab.name_of(css("[role=tab]:nth-child({number}) .stars"))
+}

@@ -1,4 +1,4 @@
-import test_tabs { css, wait }
+import test_tabs { wait }
 import ./player {
   drop, finish_the_brook, heavy, laid_count, light, long, open_game, seen_at, send_over, status,
   visit,
@@ -102,22 +102,4 @@ test "there's nothing to undo after a fall, a move that changes nothing, or a ch
   drop(tab, long, 13.0)
   visit(tab, "Mill Race")
   expect tab.is_disabled("Undo")
-}
-
-test "hints give the mason's plan, one slab at a time" {
-  tab = open_game()
-  tab.click("Hint")
-  expect status(tab) == "The mason would take the {long}, and lay it at footsteps 11 to 16."
-  expect tab.name_of(css(".hinted")) == long
-  drop(tab, long, 13.0)
-  expect tab.count(css(".hinted")) == 0
-  drop(tab, light, 15.0)
-  tab.click("Hint")
-  expect status(tab) == "The mason would put the {light} on the pile."
-  tab.click("Undo")
-  tab.click("Hint")
-  expect status(tab).ends_with("{heavy}, and lay it at footsteps 14 to 16.")
-  drop(tab, heavy, 14.5)
-  tab.click("Hint")
-  expect status(tab) == "Every slab that the mason would use is in its place."
 }

@@ -35,32 +35,6 @@ test "a crossing on fewer slabs replaces the plan, and one on more doesn't" {
   expect tab.name_of(css(".triumph .stars")) == "2 stars" and listed(tab) == ["Duck Ditch 3 stars"]
 }
 
-test "an untried ford gives no hint" {
-  tab = open_duck_ditch()
-  tab.click("Hint")
-  expect status(tab).starts_with("This ford is untried, so it has no hints.")
-  expect tab.count(css(".hinted")) == 0
-}
-
-test "hints lay the maker's plan straight into place, though the maker slid it there" {
-  tab = open_duck_ditch()
-  shift(tab, plank, -3)
-  shift(tab, block, -2)
-  shift(tab, "{plank}, laid", 3)
-  send_over(tab)
-  tab.click("Start over")
-  for (slab, place, columns) in [(plank, "4 to 9", 0), (block, "4 to 5", -2)] {
-    tab.click("Hint")
-    expect status(tab) == "The maker would take the {slab}, and lay it at footsteps {place}."
-    shift(tab, slab, columns)
-  }
-
-  tab.click("Hint")
-  expect status(tab) == "Every slab that the maker would use is in its place."
-  tab.click("How to play")
-  expect tab.is_visible("Match the maker.") and not tab.has_text(css("main"), "mason")
-}
-
 test "the Tab key reaches each list of fords while the other has the one in view" {
   tab = open_duck_ditch()
   tab.press_in("Mute", "shift+tab")
