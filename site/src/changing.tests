@@ -93,6 +93,25 @@ test "a crossing is called off if another tab changes the ford, but not if it re
   for tab in [first, second] { expect heading(tab) == "Goose Gap: 2 slabs laid · untried" }
 }
 
+test "another tab is told of a change, and of whether it sent the slabs back to the pile" {
+  set_time_limit(120s)
+  first = open_duck_ditch()
+  for (slab, columns) in [(plank, -3), (block, -3), (plank + ", laid", 2)] {
+    shift(first, slab, columns)
+  }
+
+  send_over(first)
+  second = open_game()
+  expect heading(second) == "Duck Ditch: 2 slabs laid · three stars for 2"
+  change(first, [("Name", "Goose Gap"), (donkey, "2")])
+  for tab in [first, second] { expect heading(tab) == "Goose Gap: 2 slabs laid · untried" }
+  expect status(second) == "This ford was changed in another tab."
+  change(first, [("Footsteps", "13")])
+  for tab in [first, second] { expect heading(tab) == "Goose Gap: 0 slabs laid · untried" }
+  expect status(second)
+    == "This ford was changed in another tab, and its slabs are all back in the pile."
+}
+
 test "a crossing gives no plan to a ford whose change this tab hadn't heard of" {
   tab = open_duck_ditch()
   shift(tab, plank, 0)
@@ -115,6 +134,23 @@ test "if two tabs change a ford at once, both versions are kept" {
   first.click("Keep")
   expect status(first).ends_with("so this is kept as a new one.")
   expect listed(second) == ["Duck Ditch untried", "Goose Gap untried"] and laid_count(second) == 2
+}
+
+test "a change to a ford that another tab has deleted is kept as a new ford" {
+  set_time_limit(120s)
+  first = open_duck_ditch()
+  second = open_game()
+  first.click("Change")
+  first.type("Slab 1: Weight", "5")
+  for button in ["Delete", "Delete it"] { second.click(button) }
+  first.click("Keep")
+  expect status(first)
+    == "Another tab had changed or deleted that ford, so this is kept as a new one."
+  expect heading(second).starts_with("The Brook")
+  visit_yours(second, 1)
+  for tab in [first, second] {
+    expect listed(tab) == ["Duck Ditch untried"] and tab.is_visible("6 × 1 slab of weight 5")
+  }
 }
 
 test "deleting asks first, and takes just that ford from every tab" {

@@ -1,8 +1,8 @@
 import test_tabs { BrowserTab, css }
 import ./maker { block, open_duck_ditch, plank }
 import ./player {
-  drop, heavy, light, long, open_game, open_with, put_on_the_pile, save_at, send_over, shift,
-  status,
+  Save, drop, heavy, light, long, open_game, open_with, plant, put_on_the_pile, save_at, send_over,
+  shift, status, visit,
 }
 import ./rules/fords
 import ./rules/samples { at, plank_alone }
@@ -32,6 +32,31 @@ test "hints give the mason's plan, one slab at a time" {
   drop(tab, heavy, 14.5)
   tab.click("Hint")
   expect status(tab) == "Every slab that the mason would use is in its place."
+}
+
+test "a hint says to turn a slab that has to stand on its end" {
+  tab = open_game()
+  visit(tab, "Drowned Pier")
+  expect hint(tab) == "The mason would turn the 3 × 1 slab of weight 5, and lay it at footstep 12."
+}
+
+test "a hint's outline stays until a move is made, or the player leaves" {
+  tab = open_game()
+  shift(tab, light, 7)
+  tab.click("Hint")
+
+  // One of these moves topples, and the other changes nothing.
+  shift(tab, long, 2)
+  shift(tab, "{light}, laid", 0)
+  for button in ["Undo", "Start over", "Redo"] { tab.click(button) }
+  expect tab.name_of(css(".hinted")) == long
+  match each("start over", "leave", "another tab") {
+    "start over" => tab.click("Start over")
+    "leave" => visit(tab, "Mill Race")
+    else => plant(tab, Save {})
+  }
+
+  expect tab.count(css(".hinted")) == 0
 }
 
 test "a slab's load is put on the pile before the slab is moved from under it" {

@@ -66,6 +66,19 @@ test "a slab that's dragged out of the picture goes back to the pile, unless it'
   }
 }
 
+test "a slab that's held outside the picture says what its going would do, until Escape" {
+  tab = open_game()
+  for (y, forecast) in [(1.5, "everything would stand"), (0.5, "1 slab would fall")] {
+    point_to(tab, 4.5, y)
+    tab.pointer_down()
+    point_to(tab, 4.5, -6.0)
+    expect status(tab) == "Back on the pile: {forecast}."
+    tab.press("escape")
+    tab.pointer_up()
+    expect laid_count(tab) == 2
+  }
+}
+
 test "a drag that's interrupted changes nothing, and a second finger is ignored" {
   tab = open_game()
   (from, to) = (pixel(tab, 5.0, 1.5), pixel(tab, 16.0, 3.0))

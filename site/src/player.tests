@@ -159,5 +159,5 @@ pub fn visit(tab: BrowserTab, ford: Str) { tab.click(css("header [role=tab]", sh
 
 // The stars on the village's tab of that number.
 pub fn stars_at(tab: BrowserTab, number: Int) -> Text {
-  tab.name_of(css("[role=tab]:nth-child({number}) .stars"))
+  tab.name_of(css("header [role=tab]:nth-child({number}) .stars"))
 }

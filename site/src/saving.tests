@@ -1,9 +1,29 @@
-// What the browser keeps of the village's fords.
+// What the browser keeps between visits.
 import test_tabs { css }
-import ./player { Save, drop, laid_count, long, open_game, open_with, plant, save_at, visit }
+import ./maker { block, listed }
+import ./player {
+  Save, drop, heading, laid_count, long, open_game, open_with, plant, save_at, stars_at, status,
+  visit,
+}
 import ./rules/samples { at }
 
 with test_tabs
+
+// Saves outlive the page that wrote them, so these texts have to stay.
+const old_progress = `{"last_visited":"duck","laid":{},"fewest":{"The Brook":5}}`
+const old_shelf = `{"kept":{"duck":{"design":{"name":"Duck Ditch","footsteps":12,"near":{"length":4,"height":0},"far":{"length":4,"height":0},"rocks":[],"slabs":[{"width":6,"height":1,"weight":2},{"width":2,"height":1,"weight":20}],"hoof_weight":3},"plan":[{"slab":0,"left":3,"bottom":0,"is_turned":false}],"is_received":true,"laid":[{"slab":1,"left":0,"bottom":0,"is_turned":true}],"fewest":2}}}`
+
+test "what an earlier page saved still opens, with its stack and its stars" {
+  tab = open_game()
+  tab.store(:local, "dry-feet", old_progress)
+  tab.store(:local, "dry-feet-yours", old_shelf)
+  tab.reload()
+  expect heading(tab) == "Duck Ditch: 1 slab laid · three stars for 1"
+  expect listed(tab) == ["Duck Ditch 2 stars"] and stars_at(tab, 1) == "2 stars"
+  expect tab.is_visible("Share") and tab.is_visible("Delete") and not tab.is_visible("Change")
+  tab.click("{block}, laid")
+  expect status(tab) == "At footstep 1: everything would stand."
+}
 
 test "each ford keeps what was built there, even after a reload" {
   tab = open_game()

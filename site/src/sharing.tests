@@ -5,7 +5,7 @@ import ./maker { block, change, donkey, listed, open_duck_ditch, plank, visit_yo
 import ./player { heading, laid_count, open_game, send_over, shift, status, visit }
 import ./rules/design { Bank, Cut, Design, Islet }
 import ./rules/link { Parcel }
-import ./rules/samples { duck_ditch, plank_alone, propped }
+import ./rules/samples { at, duck_ditch, plank_alone, propped }
 import ./rules/site { Placement }
 
 with test_tabs
@@ -14,6 +14,9 @@ fn link_with(plan: [Placement]) -> Text {
   "/#ford={link.pack(Parcel { design: duck_ditch, plan })}"
 }
 
+// Duck Ditch on the plank alone. Links outlive the page that wrote them, so this text has to stay.
+const old_link = "/#ford=eyJkZXNpZ24iOnsibmFtZSI6IkR1Y2sgRGl0Y2giLCJmb290c3RlcHMiOjEyLCJuZWFyIjp7Imxlbmd0aCI6NCwiaGVpZ2h0IjowfSwiZmFyIjp7Imxlbmd0aCI6NCwiaGVpZ2h0IjowfSwicm9ja3MiOltdLCJzbGFicyI6W3sid2lkdGgiOjYsImhlaWdodCI6MSwid2VpZ2h0IjoyfSx7IndpZHRoIjoyLCJoZWlnaHQiOjEsIndlaWdodCI6MjB9XSwiaG9vZl93ZWlnaHQiOjN9LCJwbGFuIjpbeyJzbGFiIjowLCJsZWZ0IjozLCJib3R0b20iOjAsImlzX3R1cm5lZCI6ZmFsc2V9XX0"
+
 // Returns the link that's shown and copied, from its path on.
 fn share(tab: BrowserTab) -> Text {
   tab.click("Share")
@@ -21,6 +24,30 @@ fn share(tab: BrowserTab) -> Text {
   expect tab.copied() == shown and tab.is_visible("It's been copied.")
   tab.click("Back to the ford")
   "/" + shown.split('/').list()[3..].join("/")
+}
+
+test "a link that an earlier page gave out still opens, and is still the one that's given" {
+  friend = open_game(address: old_link, browser: "friend")
+  expect status(friend) == "Duck Ditch is now one of your fords."
+  expect heading(friend) == "Duck Ditch: 0 slabs laid · three stars for 1"
+  friend.click("Hint")
+  expect status(friend) == "The maker would take the {plank}, and lay it at footsteps 4 to 9."
+  tab = open_duck_ditch()
+  shift(tab, plank, 0)
+  send_over(tab)
+  expect share(tab) == old_link
+}
+
+test "a copy of a received ford is the player's own, and earns its own plan and stars" {
+  tab = open_game(address: old_link)
+  for button in ["Make a ford", "Keep"] { tab.click(button) }
+  expect heading(tab) == "Duck Ditch: 0 slabs laid · untried"
+  expect tab.is_visible("Change") and not tab.is_visible("Share")
+  shift(tab, plank, 0)
+  shift(tab, block, -5)
+  send_over(tab)
+  expect heading(tab) == "Duck Ditch: 2 slabs laid · three stars for 2" and tab.is_visible("Share")
+  expect listed(tab) == ["Duck Ditch 0 stars", "Duck Ditch 3 stars"]
 }
 
 test "a friend gets the ford on bare banks, and can pass it on but not change it" {
@@ -124,6 +151,35 @@ test "a bad link is refused with its reason, and changes nothing" {
 
   shift(tab, plank, 0)
   expect laid_count(tab) == 1
+}
+
+test "a link is refused for water, a fall, a steep step or a third rock, and adds no ford" {
+  tab = open_game()
+  rocks = [6, 8, 10].map(footstep => Islet { footstep, width: 1 })
+  block_on_end = Placement { ..at(1, 3, 1), is_turned: true }
+  refusals: List<(Design, List<Placement>, Text)> = [
+    (duck_ditch, [at(1, 0, 0)], "Its plan doesn't cross: a footstep is in the water."),
+    (duck_ditch, [at(0, 2, 0)], "Its plan's slabs don't all fit and stand."),
+    (duck_ditch, plank_alone + [block_on_end], "Its plan doesn't cross: a step is too steep."),
+    (
+      Design { ..duck_ditch, footsteps: 20, rocks },
+      plank_alone,
+      "There can't be more than 2 rocks.",
+    ),
+  ]
+  for (design, plan, reason) in refusals {
+    tab.visit("/#ford={codec.base64_url(json.encode(Parcel { design, plan }))}")
+    expect status(tab) == "That link was refused. {reason}" and listed(tab).is_empty()
+  }
+}
+
+test "a link's news comes last, even if opening it is how this tab hears of another's move" {
+  tab = open_duck_ditch(plan: plank_alone)
+  saved = tab.stored(:local, "dry-feet-yours") else panic("it's kept")
+  moved = saved.replace(`"laid":[`, `"laid":[{"slab":1,"left":0,"bottom":0},`)
+  tab.store(:local, "dry-feet-yours", moved, is_heard: false)
+  tab.visit(old_link)
+  expect status(tab) == "Duck Ditch is already one of your fords." and laid_count(tab) == 2
 }
 
 test "a saved plan that doesn't cross gives no link" {
