@@ -1,4 +1,5 @@
 import ../rules/fords
+import ../rules/heaps { from_above }
 import ../rules/samples { at }
 import ./progress { opening_stack }
 
@@ -24,7 +25,7 @@ test "moves, undo and redo agree with a plain list of the stacks that stood" (mo
     var wanted = versions[now]
     match move {
       :drop(slab, left) => {
-        place = real.built.layout.without(slab).landing(at(slab, left, 9)) else continue
+        place = real.built.layout.without(slab).landing(from_above(slab, left)) else continue
         _ = real.move_slab(slab, place) catch _ { false }
         wanted = in_order(wanted.filter(it => it.slab != slab) + [place])
       }

@@ -1,4 +1,5 @@
 import ../rules/fords
+import ../rules/heaps { FordIndex, from_above, heaps }
 
 // Every place that the slab can be brought to by nudging and turning it.
 fn reached_by_keys(layout: Layout, slab: Int) -> Set<Placement> {
@@ -20,7 +21,6 @@ fn reached_by_keys(layout: Layout, slab: Int) -> Set<Placement> {
   places
 }
 
-type FordIndex = Int where 0 <= it < 8
 type Column = Int where 0 <= it < 12
 
 test "the keys reach just the places where a slab fits and can sink no further" (
@@ -30,12 +30,8 @@ test "the keys reach just the places where a slab fits and can sink no further" 
 ) {
   set_time_limit(120s)
   site = fords.all[index].site
-  var heap = Layout(site)
-  for which, (left, is_turned) in drops[..site.pile.size] {
-    place = heap.landing(Placement { slab: which, left, bottom: 9, is_turned }) else continue
-    heap = heap.moving(which, place)
-  }
-
+  held = List.filled_by(site.pile.size, it => from_above(it, drops[it].0, is_turned: drops[it].1))
+  heap = heaps(Layout(site), held)[held.size]
   slab = Int(choice) % site.pile.size
   (reached, rest) = (reached_by_keys(heap, slab), heap.without(slab))
   for left in 0..site.width {

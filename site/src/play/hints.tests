@@ -1,3 +1,4 @@
+import ../rules/heaps { FordIndex, from_above, heaps, last_stack, over_columns }
 import ../rules/samples { at, brook, duck_ditch, has_an_order, outcome, propped, slab }
 import ../rules/site { Site }
 import ./progress { opening_stack }
@@ -97,9 +98,8 @@ test "hints build a plan just if some order does" (
   drops: [(Length, Weight, Column); 5],
 ) {
   site = brook([slab(7, 1, 4)] + drops.map(((length, weight, _)) => slab(length, 1, weight)))
-  var heap = Layout(site).moving(0, at(0, min(first, 5), 0))
-  for index, (_, _, column) in drops {
-    heap = heap.moving(index + 1, heap.landing(at(index + 1, column, 9)))
+  columns: List<Int> = [min(first, 5)] + drops.map(((_, _, column)) => Int(column))
+  for heap in heaps(Layout(site), over_columns(columns))[1..] {
     ford = made(copy site, heap.laid)
     if has_an_order(site, heap.laid) {
       expect followed(ford).size == heap.laid.size
@@ -113,26 +113,22 @@ test "hints build a plan just if some order does" (
 data Move { slab: u8, column: u8, is_near_plan: Bool, is_turned: Bool }
 
 fn after_moves(ford: Ford, moves: [Move]) -> Stack {
-  var built = Stack(Layout(ford.site)) catch _ { panic("bare banks stand") }
-  for move in moves {
-    which = Int(move.slab) % ford.site.pile.size
-    held = if move.is_near_plan {
-      wanted = ford.plan[which % ford.plan.size]
-      like = (which + 1) % ford.site.pile.size
-      Placement {
-        ..wanted,
-        slab: if move.is_turned { like } else { wanted.slab },
-        left: wanted.left + [0, 0, 1, -1][move.column % 4],
-      }
-    } else {
-      Placement { ..at(which, Int(move.column) % ford.site.width, 9), is_turned: move.is_turned }
-    }
+  last_stack(ford.site, moves.map(it => held_for(ford, it)))
+}
 
-    place = built.layout.without(held.slab).landing(held)
-    built = Stack(built.layout.moving(held.slab, place)) catch _ { continue }
+fn held_for(ford: Ford, move: Move) -> Placement {
+  which = Int(move.slab) % ford.site.pile.size
+  if not move.is_near_plan {
+    return from_above(which, Int(move.column) % ford.site.width, is_turned: move.is_turned)
   }
 
-  built
+  wanted = ford.plan[which % ford.plan.size]
+  like = (which + 1) % ford.site.pile.size
+  Placement {
+    ..wanted,
+    slab: if move.is_turned { like } else { wanted.slab },
+    left: wanted.left + [0, 0, 1, -1][move.column % 4],
+  }
 }
 
 // Does as the hints say. Each slab needs at most two, and then as many again after starting over.
@@ -153,8 +149,6 @@ fn expect_hints_to_get_them_over(ford: Ford, take start: Stack) {
   expect hint_for(ford, built.layout) == :all_in_place
   expect built.layout.laid.size == ford.plan.size and outcome(built.layout).starts_with("over")
 }
-
-type FordIndex = Int where 0 <= it < 8
 
 test "from any stack in the village, the hints topple nothing and end in a crossing" (
   index: FordIndex,

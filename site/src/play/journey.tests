@@ -1,10 +1,11 @@
 import ../rules/design { Bank, Cut, Design, Islet }
 import ../rules/fords
-import ../rules/layout { Layout }
-import ../rules/samples { at, duck_ditch, laid_out, slab }
+import ../rules/heaps { Drop, design_from, held_over, last_stack, over_columns, stacks }
+import ../rules/samples { at, duck_ditch, laid_out, slab, walked }
 import ../rules/site { Placement, Site }
 import ../rules/stack { Fall }
 import ./stone { Stone, stones_of }
+import ./wreck { Wreck }
 
 fn onto_a_lever(counterweight: Int) -> Journey {
   Journey(Stack(laid_out([slab(6, 1, 4), slab(2, 1, counterweight)], [at(0, 4, 0), at(1, 4, 1)])))
@@ -156,17 +157,48 @@ test "in whatever order a stack was laid, the foremost footstep that sinks is bl
     hoof_weight,
   }.site()
 
-  var heap = Layout(site)
-  for which, left in [5 - cuts[0].0, 6, columns[0], columns[1]] {
-    next = heap.moving(which, heap.landing(at(which, left, 9)))
-    if Stack.rebuild(copy site, next.laid) is none { continue }
-    heap = next
-    first = walked_to_the_end(copy site, heap.laid)
+  for built in stacks(site, over_columns([5 - cuts[0].0, 6, columns[0], columns[1]])) {
+    laid = built.layout.laid
+    first = walked_to_the_end(copy site, laid)
     if first.blame() is none { continue }
-    for order in [heap.laid, heap.laid.reversed(), heap.laid[1..] + heap.laid[..1]] {
+    for order in [laid, laid.reversed(), laid[1..] + laid[..1]] {
       trip = walked_to_the_end(copy site, order)
       expect trip.last_tried() == first.last_tried()
       expect trip.blame().map(it => sunk_columns(it.fall))?.max() == trip.last_tried().column
     }
+  }
+}
+
+test "a walk on a heap at any ford ends as its crossing does, and a mishap can be shown" (
+  numbers: [u8; 7],
+  drops: [Drop; 12],
+) {
+  design = design_from(numbers, drops)
+  for built in stacks(design.site(), held_over(design, drops)) {
+    var trip = Journey(built)
+    trip.advance(1000.0)
+    expect (trip.mishap is none) == walked(built).is_over()
+    if trip.mishap is not none { expect 0 <= trip.last_tried().column <= design.footsteps }
+    if trip.blame() is some(it) {
+      expect Wreck(it.fall).stones_now().size == built.layout.laid.size
+    }
+  }
+}
+
+test "wherever a walk is picked up on a heap, it ends as the whole walk does" (
+  numbers: [u8; 7],
+  drops: [Drop; 12],
+  column: u8,
+) {
+  design = design_from(numbers, drops)
+  built = last_stack(design.site(), held_over(design, drops))
+  var whole = Journey(built)
+  whole.advance(1000.0)
+  for traveler in Traveler.all {
+    trouble = Footstep { traveler, column: Int(column) % design.footsteps }
+    var resumed = Journey.leading_to(built, trouble)
+    expect not resumed.has_ended()
+    resumed.advance(1000.0)
+    expect resumed.crossing == whole.crossing and resumed.mishap == whole.mishap
   }
 }

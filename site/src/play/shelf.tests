@@ -1,5 +1,6 @@
 import json
 import ../rules/design { Cut }
+import ../rules/heaps { heaps, over_columns }
 import ../rules/samples { at, duck_ditch, has_an_order, plank_alone, propped, walked }
 
 fn ford_on(shelf: Shelf, id: Str) -> Ford { shelf.ford(id) else panic("it's kept") }
@@ -124,9 +125,8 @@ test "a stack outlasts a change of the ground or the pile just if some order lay
   }
 
   if after == before { return }
-  var heap = Layout(before.site()).moving(0, at(0, first, 0))
-  for index, (_, _, column) in drops {
-    heap = heap.moving(index + 1, heap.landing(at(index + 1, column, 9)))
+  columns: List<Int> = [Int(first)] + drops.map(((_, _, column)) => Int(column))
+  for heap in heaps(Layout(before.site()), over_columns(columns))[1..] {
     if Stack.rebuild(before.site(), heap.laid) is none { continue }
     var shelf = Shelf()
     shelf.make("a", before)

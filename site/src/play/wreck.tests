@@ -1,5 +1,6 @@
 import ../rules/crossing { Crossing }
 import ../rules/fords
+import ../rules/heaps { FordIndex, dropped, from_above }
 import ../rules/layout { Layout }
 import ../rules/loading { Foot }
 import ../rules/samples { at, fall_of, laid_out, slab }
@@ -33,7 +34,6 @@ test "a slab that slips off over dry land comes to rest on the bank" {
   expect wreck.stones_now()[0].center.y.is_near(0.5, 0.05) and wreck.splashes.is_empty()
 }
 
-type FordIndex = Int where 0 <= it < 8
 type Shift = Int where -1 <= it <= 1
 type Column = Int where 0 <= it < 32
 
@@ -46,9 +46,9 @@ fn falls_of_a_botched_plan(ford: fords.Ford, errors: [(Shift, Column, Bool)]) ->
 
   var built = Stack(Layout(ford.site)), falls = List<Fall>()
   for wanted in ford.plan + spares {
-    held = Placement { ..wanted, left: wanted.left + errors[wanted.slab].0, bottom: 9 }
-    next = built.layout.adding(built.layout.landing(held) else continue) else panic("it has room")
-    built = Stack(next) catch fall {
+    if built.layout.placement_of(wanted.slab) is not none { continue }
+    held = from_above(wanted.slab, wanted.left + errors[wanted.slab].0, is_turned: wanted.is_turned)
+    built = Stack(dropped(built.layout, held)) catch fall {
       falls.push(fall)
       continue
     }

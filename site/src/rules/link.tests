@@ -1,5 +1,6 @@
 import ./fords
-import ./samples { at, duck_ditch, propped }
+import ./heaps { Drop, design_from, held_over, stacks }
+import ./samples { at, duck_ditch, propped, walked }
 
 const shared = Parcel { design: duck_ditch, plan: propped }
 
@@ -48,4 +49,20 @@ test "no link is given for a plan that doesn't cross" {
   }) fails Refusal.no_crossing(_)
 
   expect pack(Parcel { ..shared, plan: [] }) fails Refusal.no_plan
+}
+
+test "a heap at any ford has a link just if the travelers get over it" (
+  numbers: [u8; 7],
+  drops: [Drop; 12],
+) {
+  design = design_from(numbers, drops)
+  expect design.flaw() is none
+  for built in stacks(design.site(), held_over(design, drops)) {
+    parcel = Parcel { design: copy design, plan: built.layout.laid }
+    if walked(built).is_over() {
+      expect unpack(pack(parcel)) == parcel
+    } else {
+      expect pack(parcel) fails Refusal.no_crossing(_) | Refusal.no_plan
+    }
+  }
 }

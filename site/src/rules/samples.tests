@@ -36,9 +36,7 @@ pub const propped: List<Placement> = [at(1, 2, 1), at(0, 2, 0)]
 pub const plank_alone: List<Placement> = [at(0, 3, 0)]
 
 pub fn laid_out(take pile: List<Slab>, placements: [Placement]) -> Layout {
-  var built = Layout(brook(pile))
-  for placement in placements { built = built.adding(placement) else panic("it doesn't fit") }
-  built
+  Layout.of(brook(pile), placements) else panic("it doesn't fit")
 }
 
 // Says how far the travelers get.

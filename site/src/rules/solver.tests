@@ -1,7 +1,8 @@
+import ./heaps { dropped, over_columns }
 import ./layout { Layout }
 import ./loading { Foot, loaded }
 import ./samples { at, brook, laid_out, slab }
-import ./site { Slab }
+import ./site { Placement, Slab }
 
 fn stands(layout: Layout, feet: [Foot] = []) -> Bool { judge(loaded(layout, feet)) is :stands(_) }
 
@@ -69,16 +70,19 @@ test "towers agree with the schoolbook rule" (courses: [(Length, Weight, Offset)
   }
 }
 
+fn mirrored(heap: Layout) -> Layout {
+  site = heap.site
+  flipped = heap.laid.map(it => Placement { ..it, left: site.width - site.block_of(it).right })
+  Layout.of(site, flipped) else panic("the brook is symmetric")
+}
+
 // The judge panics unless its answer passes the checks, so this also tests that it finds one.
 test "any heap is judged the same as its mirror image" (drops: [(Length, Weight, Column); 12]) {
   pile: List<Slab> = drops.map(((length, weight, _)) => slab(length, 1, weight))
-  var heap = Layout(brook(pile)), mirror = Layout(brook(pile))
-  for index, (length, _, column) in drops {
-    place = heap.landing(at(index, column, 9)) else continue
-    next = heap.adding(place) else panic("a landing has room")
-    next_mirror = mirror.adding(at(index, 20 - length - place.left, place.bottom))
-      else panic("the brook is symmetric")
-    expect stands(next) == stands(next_mirror)
-    if stands(next) { (heap, mirror) = (next, next_mirror) }
+  var heap = Layout(brook(pile))
+  for held in over_columns(drops.map(((_, _, column)) => Int(column))) {
+    next = dropped(heap, held)
+    expect stands(next) == stands(mirrored(next))
+    if stands(next) { heap = next }
   }
 }

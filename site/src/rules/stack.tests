@@ -1,5 +1,6 @@
 import ./contacts { contacts_of }
 import ./fords
+import ./heaps { FordIndex, dropped, from_above }
 import ./samples { at, brook, fall_of, laid_out, outcome, slab }
 
 test "a slab that slips off the top leaves the one below" {
@@ -44,7 +45,6 @@ test "only placements that fit and stand are rebuilt" {
   expect Stack.rebuild(site, [at(0, 4, 0), at(0, 10, 0)]) is none
 }
 
-type FordIndex = Int where 0 <= it < 8
 type Column = Int where 0 <= it < 12
 
 // Crowding a whole pile onto one bank gives the most contacts, and so the largest fractions. The
@@ -59,8 +59,8 @@ test "a ford's whole pile in one heap is judged under the donkey, and any fall i
   weight = heap.site.hoof_weight
   feet = [Foot { column: hooves, weight }, Foot { column: hooves - 2, weight }]
   for which, (left, is_turned) in drops[..heap.site.pile.size] {
-    place = heap.landing(Placement { slab: which, left, bottom: 9, is_turned }) else continue
-    heap = heap.adding(place) else panic("a landing has room")
+    heap = dropped(heap, from_above(which, left, is_turned: is_turned))
+    if heap.placement_of(which) is none { continue }
     balance = bear(heap, feet) catch fall {
       heap = fall.survivors().layout
       expect not heap.laid.has(fall.first_slab())
