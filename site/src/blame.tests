@@ -4,14 +4,14 @@ import ./maker { change, donkey, fill_in, open_duck_ditch }
 import ./player {
   after_one_stride, color_at, open_with, save_at, seen_at, send_over, shift, status,
 }
-import ./rules/fords
 import ./rules/samples { at, plank_alone }
 import ./rules/site { Placement }
+import ./rules/village
 
 with test_tabs
 
 test "a slab that the hind hooves tip is blamed on their footstep" {
-  market = fords.all[5]
+  market = village.fords[5]
 
   // The last slab juts out over footstep 5, by enough for the donkey to tip it as it steps off.
   ledge = [at(5, 0, 0), Placement { ..at(7, 2, 1), is_turned: true }, at(8, 1, 2)]

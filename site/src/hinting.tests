@@ -4,8 +4,8 @@ import ./player {
   Save, drop, heavy, light, long, open_game, open_with, plant, put_on_the_pile, save_at, send_over,
   shift, status, visit,
 }
-import ./rules/fords
 import ./rules/samples { at, plank_alone }
+import ./rules/village
 
 with test_tabs
 
@@ -83,7 +83,7 @@ test "a load is put on the pile even if the slab under it has only one footstep 
 }
 
 test "a slab that stops the walker is put on the pile, though the whole plan is laid" {
-  tab = open_with(save_at("The Great Flood", fords.all[7].plan + [at(6, 0, 0)]))
+  tab = open_with(save_at("The Great Flood", village.fords[7].plan + [at(6, 0, 0)]))
   expect hint(tab) == "The mason would put the 3 × 2 slab of weight 16 on the pile."
   put_on_the_pile(tab, "3 × 2 slab of weight 16")
   expect hint(tab) == all_in_place

@@ -4,7 +4,7 @@ import ./player {
   drop, finish_the_brook, laid_count, light, open_game, plant, save_at, send_over, stars_at, status,
   visit,
 }
-import ./rules/fords
+import ./rules/village
 
 with test_tabs
 
@@ -32,7 +32,7 @@ test "a move in a tab that was left open keeps what another tab has built at tha
 test "Undo doesn't go back to before another tab's work" {
   tab = open_game()
   drop(tab, light, 18.0)
-  plant(tab, save_at("The Brook", fords.all[0].plan))
+  plant(tab, save_at("The Brook", village.fords[0].plan))
   tab.press("ctrl+z")
   tab.reload()
   expect laid_count(tab) == 4
@@ -66,7 +66,7 @@ test "a crossing is called off if another tab changes its stack, but not for any
 test "a slab in hand is put down if another tab builds at the ford" {
   tab = open_game()
   tab.press_in(light, "enter")
-  plant(tab, save_at("The Brook", fords.all[0].plan))
+  plant(tab, save_at("The Brook", village.fords[0].plan))
   tab.press("down")
   expect laid_count(tab) == 4
 }
@@ -74,7 +74,7 @@ test "a slab in hand is put down if another tab builds at the ford" {
 test "a tab that slept through another's moves catches up when it's shown" {
   tab = open_game()
   tab.hide()
-  plant(tab, save_at("The Brook", fords.all[0].plan), is_heard: false)
+  plant(tab, save_at("The Brook", village.fords[0].plan), is_heard: false)
   tab.show()
   expect laid_count(tab) == 4
 }

@@ -6,7 +6,7 @@ import ./play/vector { Vector }
 import ./player {
   heavy, laid_count, long, open_game, open_with, pixel, save_at, send_over, shift, status, visit,
 }
-import ./rules/fords
+import ./rules/village
 
 with test_tabs
 
@@ -209,7 +209,7 @@ test "the widest ford's footstep numbers are large enough to read on a phone" {
 
 test "the weights on the widest ford's slabs are large enough to read on a phone" {
   set_time_limit(120s)
-  tab = open_with(save_at("The Great Flood", fords.all[7].plan))
+  tab = open_with(save_at("The Great Flood", village.fords[7].plan))
   tab.resize(390, 800)
   wait(300ms)
 
@@ -224,7 +224,7 @@ test "a phone gives the weight of the donkey that's out of view, at every ford a
   set_time_limit(120s)
   tab = open_game()
   tab.resize(390, 800)
-  for ford in fords.all {
+  for ford in village.fords {
     visit(tab, ford.name)
     weight = if ford.name == "Market Day" { 7 } else { 4 }
     expect tab.is_visible("The donkey has {weight} on each pair of hooves.")

@@ -1,6 +1,6 @@
 // The way from ford to ford: a tab for each, and the card that's shown when one is crossed.
 import widgets/tabs
-import ./rules/fords
+import ./rules/village
 import ./rules/win { Win }
 import ./state/moves
 import ./state/works
@@ -9,13 +9,13 @@ pub view FordTabs() {
   <tabs.Tabs
     id="fords"
     aria-label="Fords"
-    items={List.filled_by(fords.all.size, index => Int(index))}
-    selected={fords.all.find(works.ford) else -1}
-    on.select={moves.visit(fords.all[value])}
+    items={List.filled_by(village.fords.size, index => Int(index))}
+    selected={village.fords.find(works.ford) else -1}
+    on.select={moves.visit(village.fords[value])}
   >
     view label(index) {
       <b>"{index + 1}"</b>
-      <span class="sr-only">" {fords.all[index].name} "</span>
+      <span class="sr-only">" {village.fords[index].name} "</span>
       <Stars count={works.stars[index]}/>
     }
   </tabs.Tabs>
@@ -30,19 +30,19 @@ pub view Stars(count: Int) {
 pub view Triumph(won: Win) {
   <div class="triumph">
     <Stars count={won.stars()}/>
-    if fords.all.find(won.ford) is some(index) { <WayOn from={index}/> }
+    if village.fords.find(won.ford) is some(index) { <WayOn from={index}/> }
   </div>
 }
 
 view WayOn(from: Int) {
   // After the last ford, the way leads back to any that was skipped.
-  live next: Int? = if from + 1 < fords.all.size { from + 1 } else { works.stars.find(0) }
+  live next: Int? = if from + 1 < village.fords.size { from + 1 } else { works.stars.find(0) }
 
   if @next is some(index) {
-    <button class="primary" on.click={moves.visit(fords.all[index])}>
-      "On to {fords.all[index].name}"
+    <button class="primary" on.click={moves.visit(village.fords[index])}>
+      "On to {village.fords[index].name}"
     </button>
   } else {
-    <p>"Every ford is crossed, with {works.stars.sum()} of {3 * fords.all.size} stars."</p>
+    <p>"Every ford is crossed, with {works.stars.sum()} of {3 * village.fords.size} stars."</p>
   }
 }

@@ -2,8 +2,8 @@ import test_tabs { css, wait }
 import ./player {
   drop, finish_the_brook, light, open_game, open_with, save_at, send_over, stars_at, status, visit,
 }
-import ./rules/fords
 import ./rules/samples { at }
+import ./rules/village
 
 with test_tabs
 
@@ -36,10 +36,10 @@ test "leaving a ford calls off its crossing, and drops the slab in hand" {
 }
 
 test "the last ford leads back to one that was skipped, or else counts up the stars" {
-  last = fords.all[7]
+  last = village.fords[7]
   var saved = save_at(last.name, last.plan)
   skipped = each(0, 1)
-  for ford in fords.all[skipped..7] { saved.fewest[ford.name] = ford.plan.size + 1 }
+  for ford in village.fords[skipped..7] { saved.fewest[ford.name] = ford.plan.size + 1 }
   tab = open_with(saved)
   send_over(tab)
   expect tab.is_visible(["Every ford is crossed, with 17 of 24 stars.", "On to The Brook"][skipped])

@@ -4,7 +4,6 @@ import icons { Icon }
 import widgets/dialog
 import widgets/tabs
 import ./route { Stars }
-import ./rules/fords { Ford }
 import ./state/making
 import ./state/moves
 import ./state/sharing { Offer }

@@ -1,12 +1,12 @@
 import ../play/arrows { arrows_at_rest, with_clear_label }
 import ../play/journey { Journey }
 import ../play/stone { stones_of }
-import ../rules/fords
 import ../rules/stack { Stack }
+import ../rules/village
 import ./masonry { weight_patch }
 
 test "on a phone, each push's number is 11 pixels high, in the picture and clear of every other number" {
-  ford = fords.all[each(0..fords.all.size)]
+  ford = village.fords[each(0..village.fords.size)]
   phone = Camera(Vector(390.0, 234.0), ford.site.width)
   built = Stack.rebuild(ford.site, ford.plan) else panic("the plan stands")
   weights = stones_of(built.layout)

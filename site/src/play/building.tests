@@ -1,10 +1,9 @@
-import ../rules/fords
 import ../rules/heaps { from_above }
 import ../rules/samples { at }
-import ./progress { opening_stack }
+import ../rules/village
 
 test "lifting a plank from under its load changes nothing, and what was undone can be redone" {
-  var lever = Building(opening_stack(fords.all[0]))
+  var lever = Building(village.fords[0].opening_stack())
   expect lever.move_slab(2, at(2, 10, 0)) and lever.undo()
   expect lever.move_slab(0, none) fails _
   expect lever.built.layout.laid == [at(0, 4, 0), at(1, 4, 1)] and not lever.history.can_undo()
@@ -18,8 +17,8 @@ type Move = drop(SlabIndex, Column) | lift(SlabIndex) | back | forward
 fn in_order(laid: [Placement]) -> List<Placement> { laid.sorted_by(it => it.slab) }
 
 test "moves, undo and redo agree with a plain list of the stacks that stood" (moves: List<Move>) {
-  brook = fords.all[0]
-  var real = Building(opening_stack(brook))
+  brook = village.fords[0]
+  var real = Building(brook.opening_stack())
   var versions: List<List<Placement>> = [in_order(brook.plan[..2])], now = 0
   for move in moves {
     var wanted = versions[now]

@@ -1,5 +1,5 @@
-import ../rules/fords
 import ../rules/heaps { FordIndex, from_above, heaps }
+import ../rules/village
 
 // Every place that the slab can be brought to by nudging and turning it.
 fn reached_by_keys(layout: Layout, slab: Int) -> Set<Placement> {
@@ -29,7 +29,7 @@ test "the keys reach just the places where a slab fits and can sink no further" 
   choice: u8,
 ) {
   set_time_limit(120s)
-  site = fords.all[index].site
+  site = village.fords[index].site
   held = List.filled_by(site.pile.size, it => from_above(it, drops[it].0, is_turned: drops[it].1))
   heap = heaps(Layout(site), held)[held.size]
   slab = Int(choice) % site.pile.size

@@ -1,6 +1,6 @@
 // Hints. The mason's plan is in the order that she'd lay it, but a maker's is just a stack, so an
 // order has to be found for it, and there may be none.
-import ../rules/fords { Ford }
+import ../rules/ford { Ford }
 import ../rules/layout { Layout }
 import ../rules/site { Placement }
 import ../rules/stack { Stack }
@@ -45,7 +45,7 @@ pub fn hint_for(ford: Ford, built: Layout) -> Hint {
     not order.any(wanted => wanted.slab == it.slab and built.lies_at(wanted))
   })
 
-  place = Ford { ..ford, plan: order }.hint(built) else {
+  place = order.first_where(wanted => not built.lies_at(wanted)) else {
     return if strays.is_empty() { :all_in_place } else { clearing(built, strays) }
   }
 

@@ -1,7 +1,7 @@
-import ../rules/heaps { FordIndex, from_above, heaps, last_stack, over_columns }
+import ../rules/heaps { FordIndex, dropped, from_above, heaps, last_stack, over_columns }
 import ../rules/samples { at, brook, duck_ditch, has_an_order, outcome, propped, slab }
 import ../rules/site { Site }
-import ./progress { opening_stack }
+import ../rules/village
 
 fn made(take site: Site, plan: [Placement]) -> Ford {
   Ford { name: "Ford", story: "", site, plan, origin: :made("a") }
@@ -16,6 +16,17 @@ fn followed(ford: Ford, start: [Placement] = []) -> List<Int> {
   }
 
   built.layout.laid.map(it => it.slab)
+}
+
+test "following the mason's hints from bare banks, and dropping each slab from above, builds her plan" {
+  ford = village.fords[each(0..village.fords.size)]
+  var built = Layout(ford.site)
+  while hint_for(ford, built) is :lay(wanted) {
+    built = dropped(built, from_above(wanted.slab, wanted.left, is_turned: wanted.is_turned))
+    expect built.laid.last() == wanted
+  }
+
+  expect built.laid == ford.plan and hint_for(ford, built) == :all_in_place
 }
 
 test "the whole plan is outlined if neither slab stands alone in its place" {
@@ -85,7 +96,7 @@ test "a part of the plan that can't be finished is started over, though it has n
 }
 
 test "a copy of one of the village's fords gets hints, in whatever order it was built" {
-  original = fords.all[each(0..fords.all.size)]
+  original = village.fords[each(0..village.fords.size)]
   expect followed(made(original.site, original.plan.reversed())).size == original.plan.size
 }
 
@@ -141,7 +152,7 @@ fn expect_hints_to_get_them_over(ford: Ford, take start: Stack) {
         built = Stack(built.layout.moving(place.slab, place))
       }
       :put_back(stray) => built = Stack(built.layout.without(stray.slab))
-      :start_over => built = opening_stack(ford)
+      :start_over => built = ford.opening_stack()
       else => break
     }
   }
@@ -155,7 +166,7 @@ test "from any stack in the village, the hints topple nothing and end in a cross
   moves: [Move; 16],
 ) {
   set_time_limit(120s)
-  ford = fords.all[index]
+  ford = village.fords[index]
   expect_hints_to_get_them_over(ford, after_moves(ford, moves))
 }
 

@@ -3,7 +3,7 @@
 import ../rules/blame { Blame }
 import ../rules/crossing { Crossing, Mishap }
 import ../rules/footsteps { Footstep, Traveler, footstep, steps_each }
-import ../rules/fords { Ford }
+import ../rules/ford { Ford }
 import ../rules/stack { Stack }
 import ../rules/win { Win }
 import ./arrows { Arrow, arrows_at_rest, arrows_of }

@@ -1,9 +1,9 @@
 import ../rules/design { Bank, Cut, Design, Islet }
-import ../rules/fords
 import ../rules/heaps { Drop, design_from, held_over, last_stack, over_columns, stacks }
 import ../rules/samples { at, duck_ditch, laid_out, slab, walked }
 import ../rules/site { Placement, Site }
 import ../rules/stack { Fall }
+import ../rules/village
 import ./stone { Stone, stones_of }
 import ./wreck { Wreck }
 
@@ -57,7 +57,7 @@ fn expect_balanced(stones: [Stone], feet: [(F64, F64)], shown: [Arrow]) {
 }
 
 test "at each footstep of each ford, the arrows balance the travelers where they're seen" {
-  ford = fords.all[each(0..fords.all.size)]
+  ford = village.fords[each(0..village.fords.size)]
   built = Stack.rebuild(ford.site, ford.plan) else panic("the plan stands")
   hooves = F64(ford.site.hoof_weight)
   var trip = Journey(built)

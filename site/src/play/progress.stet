@@ -1,8 +1,9 @@
 // What's kept between visits. It's plain data, and goes back through the rules when it's read.
 import json { Json }
-import ../rules/fords { Ford }
+import ../rules/ford { Ford }
 import ../rules/site { Placement }
 import ../rules/stack { Stack }
+import ../rules/village
 import ../rules/win { Win }
 
 // The village's fords are known by their names. `fewest` has the fewest slabs that each has been
@@ -22,7 +23,7 @@ pub fn Progress.new() -> Progress {
 }
 
 pub fn Progress.ford_index(self) -> Int {
-  fords.all.find_where(ford => ford.name == @last_visited) else 0
+  village.fords.find_where(ford => ford.name == @last_visited) else 0
 }
 
 // If what was saved doesn't fit or doesn't stand, the player starts that ford afresh.
@@ -36,8 +37,8 @@ pub fn Progress.stack_at(self, ford: Ford) -> Stack {
     }
   }
 
-  placements = @laid.get(ford.name) else return opening_stack(ford)
-  Stack.rebuild(ford.site, placements) else opening_stack(ford)
+  placements = @laid.get(ford.name) else return ford.opening_stack()
+  Stack.rebuild(ford.site, placements) else ford.opening_stack()
 }
 
 pub fn Progress.stars_at(self, ford: Ford) -> Int {
@@ -68,8 +69,4 @@ pub fn Progress.record_win(edit self, won: Win) {
 
   edit best = @fewest.get_or_insert(won.ford.name, won.slabs())
   best = min(best, won.slabs())
-}
-
-pub fn opening_stack(ford: Ford) -> Stack {
-  Stack.rebuild(ford.site, ford.plan[..ford.head_start]) else panic("the mason's start stands")
 }

@@ -2,8 +2,9 @@ import json
 import ../rules/samples { at, walked }
 
 fn win_at_the_brook(spares: [Placement]) -> Win {
-  built = Stack.rebuild(fords.all[0].site, fords.all[0].plan + spares) else panic("it stands")
-  Win.of(fords.all[0], walked(built)) else panic("it's crossed")
+  built =
+    Stack.rebuild(village.fords[0].site, village.fords[0].plan + spares) else panic("it stands")
+  Win.of(village.fords[0], walked(built)) else panic("it's crossed")
 }
 
 test "a better crossing adds a star at its own ford, and a worse one takes none away" {
@@ -11,7 +12,7 @@ test "a better crossing adds a star at its own ford, and a worse one takes none 
   var kept = Progress()
   for (won, stars) in [(wasteful, 2), (thrifty, 3), (wasteful, 3)] {
     kept.record_win(won)
-    expect fords.all.map(ford => kept.stars_at(ford)) == [stars, 0, 0, 0, 0, 0, 0, 0]
+    expect village.fords.map(ford => kept.stars_at(ford)) == [stars, 0, 0, 0, 0, 0, 0, 0]
   }
 }
 
@@ -20,6 +21,7 @@ test "a save from an earlier visit is read" {
   kept = json.decode<Progress>(
     `{"last_visited":"Mill Race","fewest":{"The Brook":5},"laid":` + laid + "}"
   )
-  expect kept.ford_index() == 1 and kept.stars_at(fords.all[0]) == 2
-  expect kept.stack_at(fords.all[1]).layout.laid == [Placement { ..at(4, 2, 0), is_turned: true }]
+  expect kept.ford_index() == 1 and kept.stars_at(village.fords[0]) == 2
+  expect kept.stack_at(village.fords[1]).layout.laid
+    == [Placement { ..at(4, 2, 0), is_turned: true }]
 }

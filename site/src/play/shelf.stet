@@ -2,14 +2,13 @@
 // through the rules when it's read.
 import json { Json }
 import ../rules/design { Design, is_within_limits }
-import ../rules/fords { Ford }
+import ../rules/ford { Ford }
 import ../rules/layout { Layout }
 import ../rules/link { Parcel }
 import ../rules/site { Placement, Site }
 import ../rules/stack { Stack }
 import ../rules/win { Win }
 import ./order { can_be_laid, laying_order }
-import ./progress { opening_stack }
 
 // `fewest` is the fewest slabs that this player has crossed on.
 data Kept {
@@ -102,8 +101,8 @@ pub fn Shelf.stack_at(self, ford: Ford) -> Stack {
     }
   }
 
-  it = @kept.get(ford.id()) else return opening_stack(ford)
-  Stack.rebuild(ford.site, it.laid) else opening_stack(ford)
+  it = @kept.get(ford.id()) else return ford.opening_stack()
+  Stack.rebuild(ford.site, it.laid) else ford.opening_stack()
 }
 
 pub fn Shelf.stars_at(self, ford: Ford) -> Int {

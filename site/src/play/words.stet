@@ -2,7 +2,7 @@
 import ../rules/crossing { Mishap }
 import ../rules/design { Flaw, longest_name, most_rocks, most_slabs }
 import ../rules/footsteps { Footstep, highest_step }
-import ../rules/fords { Ford }
+import ../rules/ford { Ford }
 import ../rules/layout { Layout }
 import ../rules/link { Refusal }
 import ../rules/site { Placement, Site, Slab }

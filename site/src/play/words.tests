@@ -1,15 +1,15 @@
-import ../rules/fords
+import ../rules/village
 import ./hand { Hand }
 
 test "a hint doesn't say to turn a slab that's already on its end" {
-  pier = fords.all[2]
+  pier = village.fords[2]
   built = Layout(pier.site).moving(3, Placement { slab: 3, left: 0, bottom: 3, is_turned: true })
   expect describe_hint(pier, built, hints.hint_for(pier, built))
     == "The mason would take the 3 × 1 slab of weight 5, and lay it at footstep 12."
 }
 
 test "a slab that's turned just when a hint says so is the mason's way up, however it lay" {
-  ford = fords.all[each(0..fords.all.size)]
+  ford = village.fords[each(0..village.fords.size)]
   wanted = ford.plan[each(0..ford.plan.size)]
   bare = Layout(ford.site)
   aside = [false, true].map(is_turned => bare.landing(Placement { ..wanted, left: 0, is_turned }))

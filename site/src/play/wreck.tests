@@ -1,11 +1,12 @@
 import ../rules/crossing { Crossing }
-import ../rules/fords
+import ../rules/ford { Ford }
 import ../rules/heaps { FordIndex, dropped, from_above }
 import ../rules/layout { Layout }
 import ../rules/loading { Foot }
 import ../rules/samples { at, fall_of, laid_out, slab }
 import ../rules/site { Placement, Slab }
 import ../rules/stack { Stack }
+import ../rules/village
 
 fn after_the_fall(layout: Layout, feet: [Foot]) -> Wreck {
   var wreck = Wreck(fall_of(layout, feet))
@@ -39,7 +40,7 @@ type Column = Int where 0 <= it < 32
 
 // A careless copy of the mason's plan, with the spare slabs thrown on anywhere. Each slab that
 // won't stand is left out, and then the travelers are sent.
-fn falls_of_a_botched_plan(ford: fords.Ford, errors: [(Shift, Column, Bool)]) -> List<Fall> {
+fn falls_of_a_botched_plan(ford: Ford, errors: [(Shift, Column, Bool)]) -> List<Fall> {
   spares = List.filled_by(ford.site.pile.size, index => {
     Placement { slab: index, left: errors[index].1, bottom: 0, is_turned: errors[index].2 }
   })
@@ -82,7 +83,7 @@ test "at the real fords, the slab that's blamed for a fall is seen to go" (
   errors: [(Shift, Column, Bool); 12],
 ) {
   set_time_limit(120s)
-  for fall in falls_of_a_botched_plan(fords.all[index], errors) {
+  for fall in falls_of_a_botched_plan(village.fords[index], errors) {
     expect fall.feet.is_empty() or fall.sinking_foot() is not none
     expect is_seen_to_go(fall, fall.first_slab())
   }

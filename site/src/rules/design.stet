@@ -1,7 +1,8 @@
 // A ford as its maker sets it out, and the limits that it has to keep to.
 import json { Json }
 import unicode
-import ./fords { Ford, far_bank, near_bank, rock }
+import ./ford { Ford }
+import ./ground { far_bank, near_bank, rock }
 import ./site { Site, Slab }
 
 pub const longest_name = 30

@@ -1,5 +1,6 @@
 import ./footsteps { surface }
 import ./samples { duck_ditch }
+import ./village
 
 fn with_rocks(rocks: [(Int, Int)], footsteps: Int = 12) -> Design {
   Design {
@@ -50,6 +51,6 @@ test "the ground is where the design puts it" {
 }
 
 test "a copy of each of the village's fords can be kept, and is the same place" {
-  ford = fords.all[each(0..fords.all.size)]
+  ford = village.fords[each(0..village.fords.size)]
   expect Design(ford).flaw() is none and Design(ford).site() == ford.site
 }

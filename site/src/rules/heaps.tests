@@ -1,14 +1,15 @@
 // How the generated tests drop slabs into heaps.
 import ./design { Bank, Cut, Design, Islet }
-import ./fords
 import ./layout { Layout }
 import ./site { Placement, Site, ceiling }
 import ./stack { Stack }
+import ./village
 
 pub type FordIndex = Int where 0 <= it < 8
 
 test "any of the village's fords can be drawn" {
-  expect FordIndex.of(fords.all.size - 1) is not none and FordIndex.of(fords.all.size) is none
+  expect FordIndex.of(village.fords.size - 1) is not none
+    and FordIndex.of(village.fords.size) is none
 }
 
 // A slab that's held over all that can be built.

@@ -1,6 +1,6 @@
-import ./fords
 import ./heaps { Drop, design_from, held_over, stacks }
 import ./samples { at, duck_ditch, propped, walked }
+import ./village
 
 const shared = Parcel { design: duck_ditch, plan: propped }
 
@@ -12,7 +12,7 @@ fn altered(from: Str, to: Str) -> Text {
 fn with_plan(plan: [Placement]) -> Text { codec.base64_url(json.encode(Parcel { ..shared, plan })) }
 
 test "a link opens as the ford and the plan that were shared, whatever its name" {
-  ford = fords.all[each(0..fords.all.size)]
+  ford = village.fords[each(0..village.fords.size)]
   name = each(ford.name, `<b>"50%" #1 & \ = 🦆 é`)
   parcel = Parcel { design: Design { ..Design(ford), name }, plan: ford.plan }
   expect unpack(pack(parcel)) == parcel

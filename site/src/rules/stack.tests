@@ -1,7 +1,7 @@
 import ./contacts { contacts_of }
-import ./fords
 import ./heaps { FordIndex, dropped, from_above }
 import ./samples { at, brook, fall_of, laid_out, outcome, slab }
+import ./village
 
 test "a slab that slips off the top leaves the one below" {
   fall = fall_of(laid_out([slab(6, 1, 20), slab(4, 1, 1)], [at(0, 2, 0), at(1, 7, 1)]), [])
@@ -55,7 +55,7 @@ test "a ford's whole pile in one heap is judged under the donkey, and any fall i
   hooves: Column,
 ) {
   set_time_limit(120s)
-  var heap = Layout(fords.all[index].site)
+  var heap = Layout(village.fords[index].site)
   weight = heap.site.hoof_weight
   feet = [Foot { column: hooves, weight }, Foot { column: hooves - 2, weight }]
   for which, (left, is_turned) in drops[..heap.site.pile.size] {

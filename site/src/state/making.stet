@@ -2,7 +2,7 @@
 import widgets/dialog
 import ../play/draft { Draft }
 import ../play/words
-import ../rules/fords { Ford }
+import ../rules/ford { Ford }
 import ./moves
 import ./news
 import ./works

@@ -2,7 +2,8 @@
 import ../play/building { Building }
 import ../play/journey { Journey }
 import ../play/words
-import ../rules/fords { Ford }
+import ../rules/ford { Ford }
+import ../rules/village
 import ./holding
 import ./news
 import ./trial
@@ -63,7 +64,7 @@ pub fn catch_up() {
   if works.is_up_to_date { return }
   interrupt()
   (was, is_deleted) = (works.built.layout, works.as_saved is none)
-  works.open(works.as_saved else fords.all[0])
+  works.open(works.as_saved else village.fords[0])
   now = works.built.layout
   if is_deleted {
     news.tell("The ford that you were at was deleted in another tab.")

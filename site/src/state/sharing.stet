@@ -2,8 +2,8 @@
 import browser
 import router
 import ../play/words { describe_refusal }
-import ../rules/fords { Ford }
-import ../rules/link { Parcel }
+import ../rules/ford { Ford }
+import ../rules/link
 import ./making
 import ./moves
 import ./news

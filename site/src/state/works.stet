@@ -3,14 +3,15 @@ import page
 import storage
 import ../play/building { Building }
 import ../play/hints { Hint, hint_for }
-import ../play/progress { Progress, opening_stack }
+import ../play/progress { Progress }
 import ../play/shelf { Change, Shelf }
 import ../rules/design { Design }
 import ../rules/footsteps { Footstep }
-import ../rules/fords { Ford }
+import ../rules/ford { Ford }
 import ../rules/link { Parcel }
 import ../rules/site { Placement }
 import ../rules/stack { Stack }
+import ../rules/village
 import ../rules/win { Win }
 import ./moves
 
@@ -24,7 +25,9 @@ live saved = storage.slot("dry-feet", Progress(), on.outside_change: moves.catch
 live yours = storage.slot("dry-feet-yours", Shelf(), on.outside_change: moves.catch_up())
 
 // The ford as it was when the player came to it.
-var opened = @yours.value.ford(@saved.value.last_visited) else fords.all[@saved.value.ford_index()]
+var opened =
+  @yours.value.ford(@saved.value.last_visited) else village.fords[@saved.value.ford_index()]
+
 var work = Building(saved_stack(@opened))
 var wants_hint = false
 
@@ -34,7 +37,7 @@ pub var setback: Setback? = none
 pub live built = @work.built
 pub live can_undo = @work.history.can_undo()
 pub live can_redo = @work.history.can_redo()
-pub live stars = fords.all.map(it => @saved.value.stars_at(it))
+pub live stars = village.fords.map(it => @saved.value.stars_at(it))
 pub live your_fords = @yours.value.fords()
 pub live hint: Hint? = if @wants_hint { hint_for(@ford, @built.layout) } else { none }
 pub live hinted = @hint?.outlined(@ford) else []
@@ -107,7 +110,7 @@ pub fn change(from: Ford, to: Design, sources: [Int?]) -> Change {
 
 pub fn delete(id: Str) {
   @yours.change(it => it.delete(id))
-  if @as_saved is none { visit(fords.all[0]) }
+  if @as_saved is none { visit(village.fords[0]) }
 }
 
 fn visit_yours(id: Str) {
@@ -121,7 +124,7 @@ pub fn move_slab(slab: Int, to: Placement?) {
 
 pub fn start_over() {
   @setback = none
-  if @work.replace(opening_stack(@ford)) { keep_move() }
+  if @work.replace(@ford.opening_stack()) { keep_move() }
 }
 
 pub fn step_back() {

@@ -1,48 +1,9 @@
-// The puzzles, from the easiest to the hardest.
-import ./block { Block }
-import ./layout { Layout }
+// The village's fords, from the easiest to the hardest.
+import ./ford { Ford }
+import ./ground { far_bank, near_bank, rock }
 import ./site { Placement, Positive, Site, Slab }
 
-// The ground goes this far beyond the site, which is out of the picture.
-const far_away = 60
-
-// A player's own ford has an id, since names may repeat.
-pub type Origin = village | made(id: Text) | received(id: Text)
-
-// `plan` is how the village mason would cross, in the order that she'd lay the slabs. The first
-// `head_start` of them are in place when the player arrives. At a player's own ford, the plan is
-// the stack that its maker crossed on, in any order, and is empty until there is one.
-pub data Ford {
-  name: Text,
-  story: Text,
-  site: Site,
-  plan: List<Placement>,
-  head_start: Size = 0,
-  origin: Origin = :village,
-}
-
-pub fn Ford.id(self) -> Text {
-  match @origin {
-    :village => @name
-    :made(id) | :received(id) => id
-  }
-}
-
-pub fn Ford.is_untried(self) -> Bool { @plan.is_empty() }
-
-// Three stars are for matching the mason, two for one slab more, and one for any other crossing.
-pub fn Ford.stars(self, slabs_used: Int) -> Int {
-  claim result == max(1, 3 - max(0, slabs_used - @plan.size))
-
-  if slabs_used <= @plan.size { 3 } else if slabs_used == @plan.size + 1 { 2 } else { 1 }
-}
-
-// The first slab of the plan that doesn't lie in its place.
-pub fn Ford.hint(self, built: Layout) -> Placement? {
-  @plan.first_where(wanted => not built.lies_at(wanted))
-}
-
-pub const all: List<Ford> = [
+pub const fords: List<Ford> = [
   Ford {
     name: "The Brook",
     story: "The mason has made a start: a long slab, with a heavy one on its tail. Do the same "
@@ -154,16 +115,6 @@ pub const all: List<Ford> = [
     ],
   },
 ]
-
-pub fn near_bank(edge: Int, top: Int = 0) -> Block {
-  Block { left: -far_away, right: edge, bottom: -far_away, top }
-}
-
-pub fn far_bank(edge: Int, top: Int = 0) -> Block {
-  Block { left: edge, right: edge + far_away, bottom: -far_away, top }
-}
-
-pub fn rock(left: Int, right: Int) -> Block { Block { left, right, bottom: -far_away, top: 0 } }
 
 fn slab(width: Positive, height: Positive, weight: Positive) -> Slab {
   Slab { width, height, weight }

@@ -2,7 +2,7 @@ import ./samples { outcome }
 import ./stack { Stack }
 
 test "the mason's plan stands after each slab, and then carries both travelers" {
-  ford = all[each(0..all.size)]
+  ford = fords[each(0..fords.size)]
   for count in 0..ford.plan.size {
     expect Stack.rebuild(ford.site, ford.plan[..count]) is not none
   }
@@ -11,31 +11,20 @@ test "the mason's plan stands after each slab, and then carries both travelers" 
   expect outcome(built.layout) == "over in {2 * (ford.site.width + 2)} steps"
 }
 
-test "following the hints, and dropping each slab from above, builds the plan" {
-  ford = all[each(0..all.size)]
-  var built = Layout(ford.site)
-  while ford.hint(built) is some(wanted) {
-    expect built.landing(Placement { ..wanted, bottom: 9 }) == wanted
-    built = built.adding(wanted) else panic("a landing has room")
-  }
-
-  expect built.laid == ford.plan
-}
-
 test "stars go by how many more slabs than the mason were used" {
-  expect [3, 4, 5, 6, 9].map(used => all[0].stars(used)) == [3, 3, 2, 1, 1]
+  expect [3, 4, 5, 6, 9].map(used => fords[0].stars(used)) == [3, 3, 2, 1, 1]
 }
 
 test "no two of the village's fords share a site" {
-  expect all.all(ford => all.count(other => other.site == ford.site) == 1)
+  expect fords.all(ford => fords.count(other => other.site == ford.site) == 1)
 }
 
 test "no two fords share a name, since that's what their progress is saved under" {
-  expect Set.of(all.map(ford => ford.name)).size == all.size
+  expect Set.of(fords.map(ford => ford.name)).size == fords.size
 }
 
 test "the donkey has 4 on each pair of hooves, or 7 on Market Day" {
-  for ford in all {
+  for ford in fords {
     expect ford.site.hoof_weight == if ford.name == "Market Day" { 7 } else { 4 }
   }
 }
