@@ -1,5 +1,5 @@
 // The village's pile of slabs. One that's laid leaves a hollow, by which it can be picked up again.
-import ./play/stone { rock_of }
+import ./play/stone { material_of }
 import ./play/words { slab_name }
 import ./rules/site { Slab }
 import ./state/holding
@@ -20,7 +20,7 @@ pub view Pile() {
 view PileSlab(index: Int, slab: Slab) {
   live is_laid = works.built.layout.placement_of(index) is not none
   live is_held = holding.slab == index
-  live rock = rock_of(slab)
+  live material = material_of(slab)
 
   // A click that no pointer made is from the keyboard, or from a screen reader.
   fn choose(event: PointerEvent) {
@@ -36,9 +36,9 @@ view PileSlab(index: Int, slab: Slab) {
     aria-pressed={@is_held}
     style.--across={slab.width}
     style.--up={slab.height}
-    style.--face={@rock.face}
-    style.--edge={@rock.edge}
-    style.--number={@rock.ink}
+    style.--face={@material.face}
+    style.--edge={@material.edge}
+    style.--number={@material.ink}
     on.click={choose(event)}
     on.pointerdown={pointing.press_pile(event, index)}
     on.pointermove={pointing.drag(event)}
@@ -52,7 +52,7 @@ view PileSlab(index: Int, slab: Slab) {
 
 // A slab that's only to be looked at.
 pub view SlabSample(slab: Slab) {
-  live rock = rock_of(slab)
+  live material = material_of(slab)
 
   <span
     class="slab"
@@ -60,9 +60,9 @@ pub view SlabSample(slab: Slab) {
     aria-label={slab_name(slab)}
     style.--across={slab.width}
     style.--up={slab.height}
-    style.--face={@rock.face}
-    style.--edge={@rock.edge}
-    style.--number={@rock.ink}
+    style.--face={@material.face}
+    style.--edge={@material.edge}
+    style.--number={@material.ink}
   >
     "{slab.weight}"
   </span>

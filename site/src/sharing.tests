@@ -3,7 +3,7 @@ import json
 import test_tabs { BrowserTab, css }
 import ./maker { block, change, donkey, listed, open_duck_ditch, plank, visit_yours }
 import ./player { heading, laid_count, open_game, send_over, shift, status, visit }
-import ./rules/design { Bank, Cut, Design, Islet }
+import ./rules/design { Bank, Cut, Design, Rock }
 import ./rules/link { Parcel }
 import ./rules/samples { at, duck_ditch, plank_alone, propped }
 import ./rules/site { Placement }
@@ -155,7 +155,7 @@ test "a bad link is refused with its reason, and changes nothing" {
 
 test "a link is refused for water, a fall, a steep step or a third rock, and adds no ford" {
   tab = open_game()
-  rocks = [6, 8, 10].map(footstep => Islet { footstep, width: 1 })
+  rocks = [6, 8, 10].map(footstep => Rock { footstep, width: 1 })
   block_on_end = Placement { ..at(1, 3, 1), is_turned: true }
   refusals: List<(Design, List<Placement>, Text)> = [
     (duck_ditch, [at(1, 0, 0)], "Its plan doesn't cross: a footstep is in the water."),
@@ -214,7 +214,7 @@ test "the largest ford's link opens, and is hinted and shared" {
     footsteps: 32,
     near: bank,
     far: bank,
-    rocks: [Islet { footstep: 14, width: 2 }, Islet { footstep: 17, width: 3 }],
+    rocks: [Rock { footstep: 14, width: 2 }, Rock { footstep: 17, width: 3 }],
     slabs: List.filled_by(12, index => Cut { width: 9, height: 1, weight: 20 - index }),
     hoof_weight: 9,
   }

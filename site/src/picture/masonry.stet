@@ -21,7 +21,7 @@ pub fn draw_stone(pen: Pen, stone: Stone) {
   half = stone.size / 2.0
   rim = chipped_rim(stone)
   placed(pen, stone.center, stone.angle, () => {
-    shape(pen, stone.rock.face, rim)
+    shape(pen, stone.material.face, rim)
     shade(pen, half.y, -half.y, [
       "rgb(255 255 255 / 0.22)",
       "rgb(128 128 128 / 0)",
@@ -30,7 +30,7 @@ pub fn draw_stone(pen: Pen, stone: Stone) {
     pen.fill()
     draw_flecks(pen, stone)
     draw_ruler(pen, stone)
-    line(pen, stone.rock.edge, 0.05, rim)
+    line(pen, stone.material.edge, 0.05, rim)
   })
 }
 
@@ -40,10 +40,10 @@ pub fn draw_weight(pen: Pen, camera: Camera, stone: Stone) {
   height = weight_height * camera.zoom_for(weight_height)
   placed(pen, stone.center, stone.angle, () => {
     if size.x > stone.size.x {
-      oval(pen, stone.rock.face, 0.0, 0.0, 0.65 * size.x, 0.9 * size.y)
+      oval(pen, stone.material.face, 0.0, 0.0, 0.65 * size.x, 0.9 * size.y)
     }
 
-    label(pen, stone.rock.ink, height, label_place(stone, size), "{stone.weight}")
+    label(pen, stone.material.ink, height, label_place(stone, size), "{stone.weight}")
   })
 }
 
@@ -85,7 +85,7 @@ fn draw_ruler(pen: Pen, stone: Stone) {
   corner = -stone.size / 2.0
   for notch in 1..stone.size.x.to_int_clamped() {
     x = corner.x + F64(notch)
-    line(pen, stone.rock.edge, 0.04, [(x, corner.y + 0.04), (x, corner.y + 0.15)])
+    line(pen, stone.material.edge, 0.04, [(x, corner.y + 0.04), (x, corner.y + 0.15)])
   }
 }
 

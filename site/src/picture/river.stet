@@ -1,8 +1,9 @@
-// The banks, and the stream between them.
+// The banks and rocks, and the stream between them.
 import browser
 import ../play/stone { water_level }
 import ../play/wreck { Splash }
 import ../rules/block { Block }
+import ../rules/ground { is_bank }
 import ./brush { Pen, line, oval, scatter, shade, shape, trace_path }
 import ./camera { Camera }
 
@@ -65,7 +66,6 @@ fn fill_waves(pen: Pen, camera: Camera, seconds: F64) {
 
 // The top and its corners are exactly where the rules have them. Only the sides are ragged.
 pub fn draw_ground(pen: Pen, camera: Camera, ground: Block) {
-  is_bank = ground.width() > 4
   top = F64(ground.top)
   depth = top - camera.bottom_right().y
   pen.save()
@@ -73,7 +73,7 @@ pub fn draw_ground(pen: Pen, camera: Camera, ground: Block) {
     pen,
     top,
     top - depth,
-    if is_bank { ["#96734f", "#523e33"] } else { ["#8f928d", "#3c4d57"] },
+    if is_bank(ground) { ["#96734f", "#523e33"] } else { ["#8f928d", "#3c4d57"] },
   )
   trace_path(
     pen,
@@ -84,7 +84,7 @@ pub fn draw_ground(pen: Pen, camera: Camera, ground: Block) {
   first = max(ground.left, camera.top_left().x.to_int_clamped() - 1)
   for column in first..min(ground.right, camera.bottom_right().x.to_int_clamped() + 1) {
     draw_pebbles(pen, column, top, depth)
-    if is_bank { draw_turf(pen, column, top) }
+    if is_bank(ground) { draw_turf(pen, column, top) }
   }
 
   pen.restore()

@@ -1,6 +1,6 @@
 // A ford that's being made, with each number as it has been typed.
 import unicode
-import ../rules/design { Bank, Cut, Design, Flaw, Islet, Setting, is_within_limits }
+import ../rules/design { Bank, Cut, Design, Flaw, Rock, Setting, is_within_limits }
 
 // `number` is the last that was typed and allowed, so the picture has something to go by.
 pub type Entry { pub readonly setting: Setting, pub readonly text: Text, pub readonly number: Int }
@@ -41,7 +41,7 @@ pub fn Entry.step(edit self, change: Int) {
   @enter("{(@number + change).clamp(@setting.least, @setting.most)}")
 }
 
-fn RockEntries.new(rock: Islet) -> RockEntries {
+fn RockEntries.new(rock: Rock) -> RockEntries {
   RockEntries {
     footstep: Entry(:rock_footstep, rock.footstep),
     width: Entry(:rock_width, rock.width),
@@ -78,7 +78,7 @@ pub fn Draft.sketch(self) -> Design {
     footsteps: @footsteps.number,
     near: Bank { length: @near_length.number, height: @near_height.number },
     far: Bank { length: @far_length.number, height: @far_height.number },
-    rocks: @rocks.map(it => Islet { footstep: it.footstep.number, width: it.width.number }),
+    rocks: @rocks.map(it => Rock { footstep: it.footstep.number, width: it.width.number }),
     slabs: @slabs.map(it => Cut {
       width: it.width.number,
       height: it.height.number,
@@ -107,7 +107,7 @@ pub fn Draft.add_rock(edit self) {
   gaps = List.filled_by(ground.size - 1, index => (ground[index].right, ground[index + 1].left))
   (from, to) = gaps.max_by(((left, right)) => right - left) else panic("there are two banks")
   footstep = ((from + to) / 2 + 1).clamp(1, @footsteps.number)
-  @rocks.push(RockEntries(Islet { footstep, width: 1 }))
+  @rocks.push(RockEntries(Rock { footstep, width: 1 }))
 }
 
 // The new slab is like the last.

@@ -1,4 +1,4 @@
-import ../rules/design { Bank, Cut, Design, Islet }
+import ../rules/design { Bank, Cut, Design, Rock }
 import ../rules/heaps { Drop, design_from, held_over, last_stack, over_columns, stacks }
 import ../rules/samples { at, duck_ditch, laid_out, slab, walked }
 import ../rules/site { Placement, Site }
@@ -152,7 +152,7 @@ test "in whatever order a stack was laid, the foremost footstep that sinks is bl
   site = Design {
     ..duck_ditch,
     far: Bank { length: 5, height: 0 },
-    rocks: [Islet { footstep: 6, width: 1 }],
+    rocks: [Rock { footstep: 6, width: 1 }],
     slabs: cuts.map(((width, weight)) => Cut { width, height: 1, weight }),
     hoof_weight,
   }.site()

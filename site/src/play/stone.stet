@@ -7,15 +7,15 @@ import ./vector { Vector }
 pub const water_level = -1.4
 
 // A slab's color says how dense it is, so that counterweights are easy to pick out.
-pub table Rock | face: Literal | edge: Literal | ink: Literal {
-  sandstone    | "#e6cfa2"     | "#8f7345"     | "#5b4523"
-  granite      | "#b0aaa6"     | "#5f5956"     | "#332f2d"
-  ironstone    | "#5a5e70"     | "#2b2d3a"     | "#f4f0e6"
+pub table Material | face: Literal | edge: Literal | ink: Literal {
+  sandstone        | "#e6cfa2"     | "#8f7345"     | "#5b4523"
+  granite          | "#b0aaa6"     | "#5f5956"     | "#332f2d"
+  ironstone        | "#5a5e70"     | "#2b2d3a"     | "#f4f0e6"
 }
 
 pub data Stone {
   slab: Int,
-  rock: Rock,
+  material: Material,
   weight: Int,
   center: Vector,
   size: Vector,
@@ -24,7 +24,7 @@ pub data Stone {
   label_x: F64 = 0.0,
 }
 
-pub fn rock_of(slab: Slab) -> Rock {
+pub fn material_of(slab: Slab) -> Material {
   area = slab.width * slab.height
   if slab.weight <= area {
     :sandstone
@@ -40,7 +40,7 @@ pub fn Stone.new(site: Site, placement: Placement) -> Stone {
   slab = site.pile[placement.slab]
   Stone {
     slab: placement.slab,
-    rock: rock_of(slab),
+    material: material_of(slab),
     weight: slab.weight,
     center: Vector(F64(block.left + block.right), F64(block.bottom + block.top)) / 2.0,
     size: Vector(F64(block.width()), F64(block.height())),

@@ -27,7 +27,7 @@ pub fn Setting.allows(self, number: Int) -> Bool { @least <= number <= @most }
 pub data Bank { length: Int, height: Int }
 
 // `footstep` is the first that's on the rock, counting from 1 as people do.
-pub data Islet { footstep: Int, width: Int }
+pub data Rock { footstep: Int, width: Int }
 
 pub data Cut { width: Int, height: Int, weight: Int }
 
@@ -37,13 +37,13 @@ pub data Design {
   footsteps: Int,
   near: Bank,
   far: Bank,
-  rocks: List<Islet>,
+  rocks: List<Rock>,
   slabs: List<Cut>,
   hoof_weight: Int,
 }
 
 pub Bank is Json
-pub Islet is Json
+pub Rock is Json
 pub Cut is Json
 pub Design is Json
 
@@ -58,7 +58,7 @@ pub fn Design.new(ford: Ford) -> Design {
     footsteps: width,
     near: Bank { length: near.right, height: near.top },
     far: Bank { length: width - far.left, height: far.top },
-    rocks: ground[1..ground.size - 1].map(it => Islet { footstep: it.left + 1, width: it.width() }),
+    rocks: ground[1..ground.size - 1].map(it => Rock { footstep: it.left + 1, width: it.width() }),
     slabs: pile.map(it => Cut { width: it.width, height: it.height, weight: it.weight }),
     hoof_weight,
   }
@@ -96,9 +96,9 @@ fn Design.check_numbers(self) {
     check(:bank_height, bank.height)
   }
 
-  for islet in @rocks {
-    check(:rock_footstep, islet.footstep)
-    check(:rock_width, islet.width)
+  for it in @rocks {
+    check(:rock_footstep, it.footstep)
+    check(:rock_width, it.width)
   }
 
   for cut in @slabs {
@@ -112,7 +112,7 @@ fn check(setting: Setting, number: Int) {
   if not setting.allows(number) { fail setting }
 }
 
-fn Islet.next_footstep(self) -> Int { @footstep + @width }
+fn Rock.next_footstep(self) -> Int { @footstep + @width }
 
 // The limits are written out, so that a slip in the table above can't hide here too.
 pub spec fn is_within_limits(design: Design) -> Bool {

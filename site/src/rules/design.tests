@@ -1,4 +1,5 @@
 import ./footsteps { surface }
+import ./ground { is_bank }
 import ./samples { duck_ditch }
 import ./village
 
@@ -6,7 +7,7 @@ fn with_rocks(rocks: [(Int, Int)], footsteps: Int = 12) -> Design {
   Design {
     ..duck_ditch,
     footsteps,
-    rocks: rocks.map(((footstep, width)) => Islet { footstep, width }),
+    rocks: rocks.map(((footstep, width)) => Rock { footstep, width }),
   }
 }
 
@@ -48,6 +49,12 @@ test "the ground is where the design puts it" {
   heights =
     List.filled_by(12, column => surface(banks.site().ground, column).map(it => "{it}") else "~")
   expect heights.join("") == "33~000~~0~11"
+}
+
+test "the shortest banks are told from the widest rock" {
+  short = Bank { length: 2, height: 0 }
+  design = Design { ..with_rocks([(5, 3)]), near: short, far: short }
+  expect design.site().ground.map(is_bank) == [true, false, true]
 }
 
 test "a copy of each of the village's fords can be kept, and is the same place" {

@@ -13,3 +13,6 @@ pub fn far_bank(edge: Int, top: Int = 0) -> Block {
 }
 
 pub fn rock(left: Int, right: Int) -> Block { Block { left, right, bottom: -far_away, top: 0 } }
+
+// A bank runs on out of the picture, and a rock is never nearly so wide.
+pub fn is_bank(ground: Block) -> Bool { ground.width() >= far_away }

@@ -1,5 +1,5 @@
 // How the generated tests drop slabs into heaps.
-import ./design { Bank, Cut, Design, Islet }
+import ./design { Bank, Cut, Design, Rock }
 import ./layout { Layout }
 import ./site { Placement, Site, ceiling }
 import ./stack { Stack }
@@ -65,7 +65,7 @@ pub fn design_from(numbers: [u8; 7], drops: [Drop]) -> Design {
     near: Bank { length, height: near_height % 4 },
     far: Bank { length: footsteps - gap - length, height: far_height % 4 },
     rocks: if rock % 8 + 2 < gap {
-      [Islet { footstep: length + 2 + rock % 8, width: 1 }]
+      [Rock { footstep: length + 2 + rock % 8, width: 1 }]
     } else {
       []
     },
