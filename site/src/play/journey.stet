@@ -11,6 +11,10 @@ import ./arrows { Arrow, arrows_at_rest, arrows_of }
 // A walk is picked up this many footsteps before the one that went wrong.
 const lead = 3
 
+// Who met a mishap, and the footstep that the news names for it. Unlike a Footstep's, this column
+// may be under the donkey's hind hooves.
+pub data Trouble { traveler: Traveler, column: Int }
+
 pub type Journey {
   pub readonly crossing: Crossing,
   // What the stride that's under way will end in.
@@ -41,7 +45,7 @@ pub fn Journey.new(stack: Stack) -> Journey {
 
 // Picks the walk up just before a footstep that went wrong. The footsteps that are left out are
 // still judged, since the stack may have changed, and if one fails the walk leads up to that one.
-pub fn Journey.leading_to(stack: Stack, trouble: Footstep) -> Journey {
+pub fn Journey.leading_to(stack: Stack, trouble: Trouble) -> Journey {
   spec wanted = steps_behind(stack.layout.site.width, trouble)
   claim result.crossing.layout == stack.layout and result.mishap is none
 
@@ -62,7 +66,7 @@ pub fn Journey.leading_to(stack: Stack, trouble: Footstep) -> Journey {
   var trip = Journey(stack)
   while trip.crossing.held.size < left_out and not trip.crossing.is_over() {
     trip.begin_stride()
-    if trip.mishap is not none { return Journey.leading_to(stack, trip.last_tried()) }
+    if trip.trouble() is some(sooner) { return Journey.leading_to(stack, sooner) }
     trip.progress = 1.0
   }
 
@@ -75,7 +79,7 @@ pub fn Journey.leading_to(stack: Stack, trouble: Footstep) -> Journey {
 
 // How many footsteps have been taken once a traveler stands three before this one, or is at their
 // usual place. The numbers are written out, so that this doesn't depend on how the code gets them.
-spec fn steps_behind(width: Int, trouble: Footstep) -> Int {
+spec fn steps_behind(width: Int, trouble: Trouble) -> Int {
   (if trouble.traveler == :donkey { width + 2 } else { 0 }) + max(0, trouble.column - 2)
 }
 
@@ -122,19 +126,20 @@ fn Journey.begin_stride(edit self) {
   }
 }
 
-// Where a mishap happened. For a fall, that may be under the donkey's hind hooves.
-pub fn Journey.last_tried(self) -> Footstep {
-  claim if @mishap is some(:fell(it)) {
-    result.column == it.column
-  } else {
-    result == @crossing.next_step()
+// A fall is at the footstep that's blamed for it, and any other mishap at the one that was tried.
+pub fn Journey.trouble(self) -> Trouble? {
+  spec tried = @crossing.next_step()
+  claim (result is none) == (@mishap is none)
+  claim if result is some(it) {
+    it.traveler == tried.traveler
+      and it.column == if @mishap is some(:fell(blame)) { blame.column } else { tried.column }
   }
 
-  claim result.traveler == @crossing.next_step().traveler
-
-  step = @crossing.next_step()
-  some(:fell(it)) = @mishap else return step
-  Footstep { ..step, column: it.column }
+  Footstep { traveler, column } = @crossing.next_step()
+  match try @mishap {
+    :fell(blame) => Trouble { traveler, column: blame.column }
+    :blocked(_) => Trouble { traveler, column }
+  }
 }
 
 // The column that a traveler has got to. It's a fraction in the middle of a stride.

@@ -88,13 +88,13 @@ test "a walk is picked up three footsteps early, or else from the traveler's usu
     (:donkey, 0, (21.0, -4.0)),
   ]
   for (traveler, column, expected) in starts {
-    trip = Journey.leading_to(bridge(), Footstep { traveler, column })
+    trip = Journey.leading_to(bridge(), Trouble { traveler, column })
     expect places(trip) == expected and trip.is_walker_over() == (traveler == :donkey)
   }
 }
 
 test "a donkey that starts from its usual place walks up at the usual pace" {
-  var trip = Journey.leading_to(bridge(), Footstep { traveler: :donkey, column: 2 })
+  var trip = Journey.leading_to(bridge(), Trouble { traveler: :donkey, column: 2 })
   for half in 1..=12 {
     trip.advance(0.5)
     expect trip.position(:donkey) == F64(half) / 2.0 - 4.0 and trip.is_walker_over()
@@ -103,7 +103,7 @@ test "a donkey that starts from its usual place walks up at the usual pace" {
 
 test "a walk that's picked up has the places and the arrows of one that got there by itself" {
   traveler = each(Traveler.walker, Traveler.donkey)
-  var resumed = Journey.leading_to(bridge(), Footstep { traveler, column: 10 })
+  var resumed = Journey.leading_to(bridge(), Trouble { traveler, column: 10 })
   var whole = Journey(bridge())
   while whole.position(traveler) < 7.0 { whole.advance(1.0) }
   while not whole.has_ended() {
@@ -119,10 +119,10 @@ test "if a footstep that's left out now fails, the walk leads up to that one ins
   // The light counterweight lets the walker fall in column 8. Column 10 is in the water.
   (counterweight, column) = each((1, 8), (9, 10))
   lever = Stack(onto_a_lever(counterweight).crossing.layout)
-  var trip = Journey.leading_to(lever, Footstep { traveler: :donkey, column: each(1, 15) })
+  var trip = Journey.leading_to(lever, Trouble { traveler: :donkey, column: each(1, 15) })
   expect places(trip) == (F64(column - 3), -4.0) and not trip.has_ended()
   trip.advance(1000.0)
-  expect trip.last_tried() == Footstep { traveler: :walker, column }
+  expect trip.trouble() == Trouble { traveler: :walker, column }
 }
 
 fn walked_to_the_end(take site: Site, laid: [Placement]) -> Journey {
@@ -163,8 +163,8 @@ test "in whatever order a stack was laid, the foremost footstep that sinks is bl
     if first.blame() is none { continue }
     for order in [laid, laid.reversed(), laid[1..] + laid[..1]] {
       trip = walked_to_the_end(copy site, order)
-      expect trip.last_tried() == first.last_tried()
-      expect trip.blame().map(it => sunk_columns(it.fall))?.max() == trip.last_tried().column
+      expect trip.trouble() == first.trouble()
+      expect trip.blame().map(it => sunk_columns(it.fall))?.max() == trip.trouble()?.column
     }
   }
 }
@@ -178,7 +178,7 @@ test "a walk on a heap at any ford ends as its crossing does, and a mishap can b
     var trip = Journey(built)
     trip.advance(1000.0)
     expect (trip.mishap is none) == walked(built).is_over()
-    if trip.mishap is not none { expect 0 <= trip.last_tried().column <= design.footsteps }
+    if trip.trouble() is some(it) { expect 0 <= it.column <= design.footsteps }
     if trip.blame() is some(it) {
       expect Wreck(it.fall).stones_now().size == built.layout.laid.size
     }
@@ -195,7 +195,7 @@ test "wherever a walk is picked up on a heap, it ends as the whole walk does" (
   var whole = Journey(built)
   whole.advance(1000.0)
   for traveler in Traveler.all {
-    trouble = Footstep { traveler, column: Int(column) % design.footsteps }
+    trouble = Trouble { traveler, column: Int(column) % design.footsteps }
     var resumed = Journey.leading_to(built, trouble)
     expect not resumed.has_ended()
     resumed.advance(1000.0)

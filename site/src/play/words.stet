@@ -1,7 +1,7 @@
 // What the page says about slabs and what happens to them.
 import ../rules/crossing { Mishap }
 import ../rules/design { Flaw, longest_name, most_rocks, most_slabs }
-import ../rules/footsteps { Footstep, highest_step }
+import ../rules/footsteps { highest_step }
 import ../rules/ford { Ford }
 import ../rules/layout { Layout }
 import ../rules/link { Refusal }
@@ -10,6 +10,7 @@ import ../rules/stack { Fall }
 import ../rules/win { Win }
 import ./arrows { Arrow }
 import ./hints { Hint }
+import ./journey { Trouble }
 import ./shelf { Snag }
 
 pub fn slab_name(slab: Slab) -> Text {
@@ -70,13 +71,14 @@ fn describe_laying(built: Layout, place: Placement) -> Text {
     + "{footsteps_under(built.site, place)}."
 }
 
-pub fn describe_mishap(step: Footstep, mishap: Mishap) -> Text {
+pub fn describe_mishap(trouble: Trouble, mishap: Mishap) -> Text {
   match mishap {
     :blocked(:open_water) =>
-      "The walker stops short: footstep {step.column + 1} is still in the water."
+      "The walker stops short: footstep {trouble.column + 1} is still in the water."
     :blocked(:too_steep) =>
       "The walker stops short: she won't step up or down by more than {highest_step}."
-    :fell(blame) => "At footstep {step.column + 1}, the {step.traveler.name} tipped the {first_to_fall(blame.part)}."
+    :fell(blame) => "At footstep {trouble.column + 1}, the {trouble.traveler.name} tipped the "
+      + "{first_to_fall(blame.part)}."
   }
 }
 

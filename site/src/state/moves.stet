@@ -32,7 +32,7 @@ pub fn carry_on() {
 
   if @can_carry_on and works.setback is some(setback) {
     interrupt()
-    trial.start(Journey.leading_to(works.built, setback.step))
+    trial.start(Journey.leading_to(works.built, setback.trouble))
   }
 }
 

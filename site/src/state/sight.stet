@@ -48,8 +48,8 @@ fn upright() -> Scene {
 
 fn falling(wreckage: Wreck) -> Scene {
   var travelers = party_on(trial.journey)
-  if wreckage.traveler() is some(place) and trial.journey is some(trip) {
-    travelers.upset(trip.last_tried().traveler, place, wreckage.seconds)
+  if wreckage.traveler() is some(place) and trial.journey?.trouble() is some(trouble) {
+    travelers.upset(trouble.traveler, place, wreckage.seconds)
   }
 
   Scene { stones: wreckage.stones_now(), splashes: wreckage.splashes, party: travelers }

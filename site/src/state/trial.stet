@@ -65,13 +65,13 @@ fn walk(seconds: F64) {
 }
 
 fn conclude(trip: Journey) {
-  if trip.mishap is some(mishap) {
+  if trip.mishap is some(mishap) and trip.trouble() is some(trouble) {
     if mishap is :fell(what) {
       topple(what.fall)
-      works.record_fall(trip.last_tried())
+      works.record_fall(trouble)
     }
 
-    return news.tell(words.describe_mishap(trip.last_tried(), mishap), tone: :bad)
+    return news.tell(words.describe_mishap(trouble, mishap), tone: :bad)
   }
 
   earned = trip.won(works.ford) else panic("a journey ends in a mishap or a win")

@@ -3,10 +3,10 @@ import page
 import storage
 import ../play/building { Building }
 import ../play/hints { Hint, hint_for }
+import ../play/journey { Trouble }
 import ../play/progress { Progress }
 import ../play/shelf { Change, Shelf }
 import ../rules/design { Design }
-import ../rules/footsteps { Footstep }
 import ../rules/ford { Ford }
 import ../rules/link { Parcel }
 import ../rules/site { Placement }
@@ -15,8 +15,8 @@ import ../rules/village
 import ../rules/win { Win }
 import ./moves
 
-// Where a traveler fell. The footstep is the one that the news named.
-pub data Setback { ford: Ford, step: Footstep }
+// Where a traveler fell.
+pub data Setback { ford: Ford, trouble: Trouble }
 
 live saved = storage.slot("dry-feet", Progress(), on.outside_change: moves.catch_up())
 
@@ -137,10 +137,10 @@ pub fn step_forward() {
 
 pub fn ask_for_hint() { @wants_hint = true }
 
-pub fn record_fall(step: Footstep) {
+pub fn record_fall(trouble: Trouble) {
   claim never uses Storage.set
 
-  @setback = Setback { ford: @ford, step }
+  @setback = Setback { ford: @ford, trouble }
 }
 
 pub fn record_win(won: Win) {
