@@ -4,12 +4,18 @@ import ../rules/blame { Blame }
 import ../rules/crossing { Crossing, Mishap }
 import ../rules/footsteps { Footstep, Traveler, footstep, steps_each }
 import ../rules/ford { Ford }
+import ../rules/site { Site }
 import ../rules/stack { Stack }
 import ../rules/win { Win }
 import ./arrows { Arrow, arrows_at_rest, arrows_of }
 
 // A walk is picked up this many footsteps before the one that went wrong.
 const lead = 3
+
+// The walker waits on the road just short of the first footstep, and the donkey this far behind
+// her. Once she's over, she walks on far enough to leave it the same room.
+const walkers_place = -1.0
+const donkeys_room = 3.0
 
 // Who met a mishap, and the footstep that the news names for it. Unlike a Footstep's, this column
 // may be under the donkey's hind hooves.
@@ -19,11 +25,11 @@ pub type Journey {
   pub readonly crossing: Crossing,
   // What the stride that's under way will end in.
   pub readonly mishap: Mishap? = none,
-  // How many strides have been begun, and how much of the last has been made.
-  strides: Int = 0,
-  progress: F64 = 1.0,
-  // How many strides the donkey has to catch up, if the walker was over before it set out.
-  donkey_lag: F64 = 0.0,
+  // How many strides have been begun, and how many of those were left out, and never shown.
+  begun: Int = 0,
+  left_out: Int = 0,
+  // The time that a whole walk would have taken to get here, in strides.
+  clock: F64 = 0.0,
   arrows_before: List<Arrow>,
   arrows_after: List<Arrow>,
 }
@@ -59,21 +65,19 @@ pub fn Journey.leading_to(stack: Stack, trouble: Trouble) -> Journey {
     }
   }
 
-  site = stack.layout.site
-  start = trouble.column - lead
-  earlier = if trouble.traveler == :donkey { steps_each(site) } else { 0 }
+  Trouble { traveler, column } = trouble
+  (earlier, start) = (strides_before(stack.layout.site, traveler), column - lead)
   left_out = if start < 0 { earlier } else { earlier + start + 1 }
   var trip = Journey(stack)
   while trip.crossing.held.size < left_out and not trip.crossing.is_over() {
     trip.begin_stride()
     if trip.trouble() is some(sooner) { return Journey.leading_to(stack, sooner) }
-    trip.progress = 1.0
   }
 
-  if trouble.traveler == :donkey and start < 0 {
-    trip.donkey_lag = trip.position(:donkey) - waiting_place(:donkey)
-  }
-
+  // The clock is set to when a whole walk would have the traveler leave this place.
+  place = if start < 0 { waiting_place(traveler) } else { F64(start) }
+  trip.clock = F64(earlier) + place - walkers_place
+  trip.left_out = trip.begun
   trip
 }
 
@@ -83,8 +87,17 @@ spec fn steps_behind(width: Int, trouble: Trouble) -> Int {
   (if trouble.traveler == :donkey { width + 2 } else { 0 }) + max(0, trouble.column - 2)
 }
 
+fn strides_before(site: Site, traveler: Traveler) -> Int {
+  if traveler == :donkey { steps_each(site) } else { 0 }
+}
+
+// The strides that were left out count as made, even if the clock was set back to before them.
+fn Journey.strides_made(self) -> F64 { max(@clock, F64(@left_out)) }
+
+fn Journey.has_landed(self) -> Bool { @strides_made() >= F64(@begun) }
+
 pub fn Journey.has_ended(self) -> Bool {
-  @progress >= 1.0 and (@mishap is not none or @crossing.is_over())
+  @has_landed() and (@mishap is not none or @crossing.is_over())
 }
 
 pub fn Journey.blame(self) -> Blame? {
@@ -103,11 +116,9 @@ pub fn Journey.won(self, ford: Ford) -> Win? {
 pub fn Journey.advance(edit self, strides: F64) {
   claim @crossing.layout == old @crossing.layout
 
-  caught_up = min(strides, @donkey_lag)
-  @donkey_lag -= caught_up
-  @progress += strides - caught_up
-  while @progress >= 1.0 and not @has_ended() { @begin_stride() }
-  @progress = min(@progress, 1.0)
+  @clock += strides
+  while @has_landed() and not @has_ended() { @begin_stride() }
+  @clock = min(@clock, F64(@begun))
 }
 
 fn Journey.begin_stride(edit self) {
@@ -118,8 +129,7 @@ fn Journey.begin_stride(edit self) {
 
   // Nobody steps into open water, or off a ledge.
   if @mishap is some(:blocked(_)) { return }
-  @strides += 1
-  @progress -= 1.0
+  @begun += 1
   @arrows_before = @arrows_after
   if @mishap is none and @crossing.held.last() is some(balance) {
     @arrows_after = arrows_of(@crossing.layout, feet, balance)
@@ -144,31 +154,32 @@ pub fn Journey.trouble(self) -> Trouble? {
 
 // The column that a traveler has got to. It's a fraction in the middle of a stride.
 pub fn Journey.position(self, traveler: Traveler) -> F64 {
-  site = @crossing.layout.site
-  walked = F64(@strides) + @progress - 2.0
+  her_strides = F64(steps_each(@crossing.layout.site))
   match traveler {
-    :walker => min(walked, F64(site.width + 4))
-    :donkey => max(walked - F64(steps_each(site)) - @donkey_lag, waiting_place(:donkey))
+    :walker => walkers_place + min(@strides_made(), her_strides + donkeys_room)
+    // It walks up during her last strides, and so passes her waiting place just as she's over.
+    :donkey => max(walkers_place + @clock - her_strides, waiting_place(:donkey))
   }
 }
 
 pub fn Journey.is_walker_over(self) -> Bool {
-  @position(:walker) >= F64(steps_each(@crossing.layout.site) - 1)
+  @strides_made() >= F64(steps_each(@crossing.layout.site))
 }
 
 pub table waiting_place(traveler: Traveler) -> F64 {
-  :walker => -1.0
-  :donkey => -4.0
+  :walker => walkers_place
+  :donkey => walkers_place - donkeys_room
 }
 
 // Between two footsteps, the arrows glide from one balance to the next.
 pub fn Journey.arrows(self) -> List<Arrow> {
+  progress = @strides_made() - F64(@begun - 1)
   List.filled_by(@arrows_after.size, index => {
     (from, to) = (@arrows_before[index], @arrows_after[index])
     Arrow {
       ..to,
-      tip: from.tip + (to.tip - from.tip) * @progress,
-      force: from.force + (to.force - from.force) * @progress,
+      tip: from.tip + (to.tip - from.tip) * progress,
+      force: from.force + (to.force - from.force) * progress,
     }
   })
 }
