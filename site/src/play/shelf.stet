@@ -8,7 +8,7 @@ import ../rules/link { Parcel }
 import ../rules/site { Placement, Site }
 import ../rules/stack { Stack }
 import ../rules/win { Win }
-import ./order { can_be_laid, laying_order }
+import ./outlasting { Snag, is_no_harder_to_build, outlasting_slabs }
 
 // `fewest` is the fewest slabs that this player has crossed on.
 data Kept {
@@ -37,9 +37,6 @@ pub Shelf is Json
 // What came of changing a ford. It's refused if the ford was received, or isn't as the maker saw
 // it.
 pub type Change = renamed | slabs_stay | slabs_returned(Snag) | refused
-
-// Why the laid slabs can't stay: they don't all fit and stand, or there's no order to lay them in.
-pub type Snag = no_stack | no_order
 
 // Every other ford has the design, the plan, the stack and the stars that it had.
 spec fn touches_only(id: Text, was: Shelf, now: Shelf) -> Bool {
@@ -151,8 +148,8 @@ fn Shelf.matches(self, id: Str, parcel: Parcel) -> Bool {
     and plan.all(place => sent.lies_at(place))
 }
 
-// `from` is the ford as the maker saw it, and `sources` says where each slab of the new pile was in
-// its pile, or has none for one that's new.
+// `from` is the ford as the maker saw it, and `sources` says where each slab of `to` was in its
+// pile.
 pub fn Shelf.change(edit self, from: Ford, to: Design, sources: [Int?]) -> Change {
   claim touches_only(from.id(), old self, self)
   claim if result == :refused { identical(self, old self) }
@@ -160,69 +157,40 @@ pub fn Shelf.change(edit self, from: Ford, to: Design, sources: [Int?]) -> Chang
     (result == :refused) == (was.is_received or not (old self).still_has(from.id(), from.site))
   }
 
-  // Renaming loses nothing. After any other change the ford is untried, and has no stars.
-  claim if result != :refused { (result == :renamed) == (to.site() == from.site) }
   claim if result != :refused and (old @kept).get(from.id()) is some(was) {
-    design = Design { ..to, name: if to.name == from.name { was.design.name } else { to.name } }
-    left = renumbered(was.laid, sources)
-    stands = Stack.rebuild(to.site(), left) is not none
-    is_just_the_donkey =
-      left == was.laid and Site { ..from.site, hoof_weight: to.hoof_weight } == to.site()
-    stays = stands and (is_just_the_donkey or laying_order(to.site(), left) is not none)
-    if result == :renamed {
-      @kept.get(from.id()) == Kept { ..was, design }
-    } else {
-      (result == :slabs_stay) == stays
-        and (result == :slabs_returned(:no_stack)) != stands
-        and @kept.get(from.id())
-          == Kept { design, plan: [], laid: if stays { left } else { [] }, fewest: none }
-    }
+    @kept.get(from.id()) is some(now) and (now, result) == was.changed(from, to, sources)
   }
 
-  // A change leaves no stack that can't be built, unless the same one was there before, on the same
-  // ground and from the same pile.
-  claim if result != :refused and @kept.get(from.id()) is some(now) and not now.laid.is_empty() {
-    Site { width, ground, pile, .. } = now.design.site()
-    can_be_laid(now.design.site(), now.laid)
-      or ((old @kept).get(from.id())?.laid == now.laid
-        and (width, ground, pile) == (from.site.width, from.site.ground, from.site.pile))
-  }
-
-  if not @still_has(from.id(), from.site) { return :refused }
-  edit it = @kept.get(from.id()) else return :refused
-  if it.is_received { return :refused }
-
-  // A name that wasn't touched here doesn't undo another tab's renaming.
-  it.design = Design { ..to, name: if to.name == from.name { it.design.name } else { to.name } }
-  if to.site() == from.site { return :renamed }
-  it.plan = []
-  it.fewest = none
-  (site, was_laid) = (to.site(), replace(edit it.laid, []))
-  left = renumbered(was_laid, sources)
-  if Stack.rebuild(site, left) is none { return :slabs_returned(:no_stack) }
-
-  // The donkey has no part in building, so a stack that was slid into place still can be.
-  is_just_the_donkey =
-    left == was_laid and Site { ..site, hoof_weight: from.site.hoof_weight } == from.site
-  if not is_just_the_donkey and laying_order(site, left) is none {
-    return :slabs_returned(:no_order)
-  }
-
-  it.laid = left
-  :slabs_stay
+  was = @kept.get(from.id()) else return :refused
+  if was.is_received or not @still_has(from.id(), from.site) { return :refused }
+  (now, outcome) = was.changed(from, to, sources)
+  @kept[from.id()] = now
+  outcome
 }
 
-// The laid slabs that are still in the pile, by their new positions in it.
-fn renumbered(laid: [Placement], sources: [Int?]) -> List<Placement> {
-  claim every now in result {
-    sources.get(now.slab) is some(some(slab)) and laid.has(Placement { ..now, slab })
+// Renaming loses nothing. After any other change the ford is untried, and has no stars.
+fn Kept.changed(self, from: Ford, to: Design, sources: [Int?]) -> (Kept, Change) {
+  spec named = Design { ..to, name: if to.name == from.name { @design.name } else { to.name } }
+  spec untried = Kept { design: named, plan: [], laid: [], fewest: none }
+  claim if to.site() == from.site {
+    result == (Kept { ..self, design: named }, :renamed)
+  } else if outlasting_slabs(@laid, from.site, to.site(), sources) returns laid {
+    result == (Kept { ..untried, laid }, :slabs_stay)
+  } else if outlasting_slabs(@laid, from.site, to.site(), sources) fails snag {
+    result == (untried, :slabs_returned(snag))
   }
 
-  claim every was in laid {
-    if sources.find(was.slab) is some(slab) { result.has(Placement { ..was, slab }) }
+  claim is_no_harder_to_build(@laid, from.site, result.0.laid, result.0.design.site())
+
+  // A name that wasn't touched here doesn't undo another tab's renaming.
+  design = Design { ..to, name: if to.name == from.name { @design.name } else { to.name } }
+  site = to.site()
+  if site == from.site { return (Kept { ..self, design }, :renamed) }
+  laid = outlasting_slabs(@laid, from.site, site, sources) catch snag {
+    return (Kept { design }, :slabs_returned(snag))
   }
 
-  laid.filter_map(was => sources.find(was.slab).map(slab => Placement { ..was, slab }))
+  (Kept { design, laid }, :slabs_stay)
 }
 
 pub fn Shelf.delete(edit self, id: Str) {

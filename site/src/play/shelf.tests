@@ -75,14 +75,14 @@ fn with_block_of(weight: Int) -> Design {
 
 test "renaming loses nothing, and any other change loses the plan and the stars" {
   var shelf = tried()
-  for (design, outcome, left) in [
+  for (design, outcome, expected) in [
     (Design { ..duck_ditch, name: "The Brook" }, Change.renamed, "2 laid, plan of 2, 3 stars"),
     (Design { ..duck_ditch, hoof_weight: 4 }, Change.slabs_stay, "2 laid, plan of 0, 0 stars"),
     (with_block_of(2), Change.slabs_returned(:no_order), "0 laid, plan of 0, 0 stars"),
     (duck_ditch, Change.slabs_stay, "0 laid, plan of 0, 0 stars"),
   ] {
     expect shelf.change(ford_on(shelf, "a"), design, [0, 1]) == outcome
-    expect summary(shelf, "a") == left and ford_on(shelf, "a").name == design.name
+    expect summary(shelf, "a") == expected and ford_on(shelf, "a").name == design.name
   }
 }
 
@@ -132,9 +132,9 @@ test "a stack outlasts a change of the ground or the pile just if some order lay
     shelf.make("a", before)
     shelf.keep_stack("a", heap)
     _ = shelf.change(ford_on(shelf, "a"), after, List.filled_by(after.slabs.size, it => Int(it)))
-    left = heap.laid.filter(it => it.slab < after.slabs.size)
+    remaining = heap.laid.filter(it => it.slab < after.slabs.size)
     expect shelf.stack_at(ford_on(shelf, "a")).layout.laid
-      == if has_an_order(after.site(), left) { left } else { [] }
+      == if has_an_order(after.site(), remaining) { remaining } else { [] }
   }
 }
 

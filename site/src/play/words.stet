@@ -11,7 +11,7 @@ import ../rules/win { Win }
 import ./arrows { Arrow }
 import ./hints { Hint }
 import ./journey { Trouble }
-import ./shelf { Snag }
+import ./outlasting { Snag }
 
 pub fn slab_name(slab: Slab) -> Text {
   "{max(slab.width, slab.height)} × {min(slab.width, slab.height)} slab of weight {slab.weight}"
