@@ -1,5 +1,6 @@
 // The way from ford to ford: a tab for each, and the card that's shown when one is crossed.
 import widgets/tabs
+import ./rules/ford { Ford }
 import ./rules/village
 import ./rules/win { Win }
 import ./state/moves
@@ -16,7 +17,7 @@ pub view FordTabs() {
     view label(index) {
       <b>"{index + 1}"</b>
       <span class="sr-only">" {village.fords[index].name} "</span>
-      <Stars count={works.stars[index]}/>
+      <Stars count={works.stars_at(village.fords[index])}/>
     }
   </tabs.Tabs>
 }
@@ -36,13 +37,13 @@ pub view Triumph(won: Win) {
 
 view WayOn(from: Int) {
   // After the last ford, the way leads back to any that was skipped.
-  live next: Int? = if from + 1 < village.fords.size { from + 1 } else { works.stars.find(0) }
+  live next: Ford? =
+    village.fords.get(from + 1) else village.fords.first_where(it => works.stars_at(it) == 0)
 
-  if @next is some(index) {
-    <button class="primary" on.click={moves.visit(village.fords[index])}>
-      "On to {village.fords[index].name}"
-    </button>
+  if @next is some(ford) {
+    <button class="primary" on.click={moves.visit(ford)}>"On to {ford.name}"</button>
   } else {
-    <p>"Every ford is crossed, with {works.stars.sum()} of {3 * village.fords.size} stars."</p>
+    stars = village.fords.sum(it => works.stars_at(it))
+    <p>"Every ford is crossed, with {stars} of {3 * village.fords.size} stars."</p>
   }
 }

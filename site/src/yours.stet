@@ -50,7 +50,7 @@ view YourTabs() {
         if ford.is_untried() {
           <i>"untried"</i>
         } else {
-          <Stars count={works.your_stars_at(ford)}/>
+          <Stars count={works.stars_at(ford)}/>
         }
       </span>
     }

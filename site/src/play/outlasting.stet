@@ -45,7 +45,12 @@ fn renumbered(laid: [Placement], sources: [Int?]) -> List<Placement> {
 
 // A change has left no stack that can't be built, unless the same one was there before, on the same
 // ground and from the same pile.
-pub spec fn is_no_harder_to_build(was: [Placement], from: Site, now: [Placement], to: Site) -> Bool {
+pub spec fn is_no_harder_to_build(
+  was: [Placement],
+  from: Site,
+  now: [Placement],
+  to: Site,
+) -> Bool {
   now.is_empty()
     or can_be_laid(to, now)
     or (now == was and (to.width, to.ground, to.pile) == (from.width, from.ground, from.pile))

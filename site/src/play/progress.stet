@@ -1,10 +1,11 @@
-// What's kept between visits. It's plain data, and goes back through the rules when it's read.
+// The player's stacks and stars at the village's fords, and the ford that they were at last. It's
+// plain data, and goes back through the rules when it's read.
 import json { Json }
 import ../rules/ford { Ford }
 import ../rules/site { Placement }
-import ../rules/stack { Stack }
 import ../rules/village
 import ../rules/win { Win }
+import ./saved_ford { SavedFord }
 
 // The village's fords are known by their names. `fewest` has the fewest slabs that each has been
 // crossed on. It's private, so that other modules can change it only with a Win.
@@ -26,29 +27,12 @@ pub fn Progress.ford_index(self) -> Int {
   village.fords.find_where(ford => ford.name == @last_visited) else 0
 }
 
-// If what was saved doesn't fit or doesn't stand, the player starts that ford afresh.
-pub fn Progress.stack_at(self, ford: Ford) -> Stack {
-  claim result.layout.site == ford.site
+pub fn Progress.at(self, ford: Ford) -> SavedFord {
+  from ford
+  claim result.ford == ford
+  claim result.laid == @laid.get(ford.name) and result.fewest == @fewest.get(ford.name)
 
-  // Any stack that stood at this ford comes back just as it was saved.
-  claim every kept: Stack {
-    if kept.layout.site == ford.site and @laid.get(ford.name) == kept.layout.laid {
-      result.layout == kept.layout
-    }
-  }
-
-  placements = @laid.get(ford.name) else return ford.opening_stack()
-  Stack.rebuild(ford.site, placements) else ford.opening_stack()
-}
-
-pub fn Progress.stars_at(self, ford: Ford) -> Int {
-  claim if @fewest.get(ford.name) is some(slabs) {
-    result == ford.stars(slabs)
-  } else {
-    result == 0
-  }
-
-  ford.stars(@fewest.get(ford.name) else return 0)
+  SavedFord { ford, laid: @laid.get(ford.name), fewest: @fewest.get(ford.name) }
 }
 
 pub fn Progress.record_win(edit self, won: Win) {
@@ -60,7 +44,7 @@ pub fn Progress.record_win(edit self, won: Win) {
   claim @fewest.get(name) == min(slabs, (old @fewest).get(name) else slabs)
 
   // The ford gets the stars for the stack that was crossed, unless it had more. No other gets any.
-  claim @stars_at(won.ford) == max(old @stars_at(won.ford), won.ford.stars(slabs))
+  claim @at(won.ford).stars() == max((old self).at(won.ford).stars(), won.ford.stars(slabs))
   claim every other: Text {
     other == name or @fewest.get(other) == (old @fewest).get(other)
   }

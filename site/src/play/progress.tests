@@ -1,5 +1,6 @@
 import json
 import ../rules/samples { at, walked }
+import ../rules/stack { Stack }
 
 fn win_at_the_brook(spares: [Placement]) -> Win {
   built =
@@ -12,7 +13,7 @@ test "a better crossing adds a star at its own ford, and a worse one takes none 
   var kept = Progress()
   for (won, stars) in [(wasteful, 2), (thrifty, 3), (wasteful, 3)] {
     kept.record_win(won)
-    expect village.fords.map(ford => kept.stars_at(ford)) == [stars, 0, 0, 0, 0, 0, 0, 0]
+    expect village.fords.map(ford => kept.at(ford).stars()) == [stars, 0, 0, 0, 0, 0, 0, 0]
   }
 }
 
@@ -21,7 +22,7 @@ test "a save from an earlier visit is read" {
   kept = json.decode<Progress>(
     `{"last_visited":"Mill Race","fewest":{"The Brook":5},"laid":` + laid + "}"
   )
-  expect kept.ford_index() == 1 and kept.stars_at(village.fords[0]) == 2
-  expect kept.stack_at(village.fords[1]).layout.laid
+  expect kept.ford_index() == 1 and kept.at(village.fords[0]).stars() == 2
+  expect kept.at(village.fords[1]).stack().layout.laid
     == [Placement { ..at(4, 2, 0), is_turned: true }]
 }

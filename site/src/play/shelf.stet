@@ -6,9 +6,9 @@ import ../rules/ford { Ford }
 import ../rules/layout { Layout }
 import ../rules/link { Parcel }
 import ../rules/site { Placement, Site }
-import ../rules/stack { Stack }
 import ../rules/win { Win }
 import ./outlasting { Snag, is_no_harder_to_build, outlasting_slabs }
+import ./saved_ford { SavedFord }
 
 // `fewest` is the fewest slabs that this player has crossed on.
 data Kept {
@@ -87,25 +87,13 @@ pub fn Shelf.parcel(self, id: Str) -> Parcel? {
 
 pub fn Shelf.fords(self) -> List<Ford> { @kept.keys().filter_map(id => @ford(id)) }
 
-// If what was saved doesn't fit or doesn't stand, the player starts that ford afresh.
-pub fn Shelf.stack_at(self, ford: Ford) -> Stack {
-  claim result.layout.site == ford.site
+pub fn Shelf.at(self, ford: Ford) -> SavedFord {
+  from ford
+  claim result.ford == ford
+  claim result.laid == @kept.get(ford.id())?.laid and result.fewest == @kept.get(ford.id())?.fewest
 
-  // Any stack that stood at this ford comes back just as it was saved.
-  claim every stood: Stack {
-    if stood.layout.site == ford.site and @kept.get(ford.id())?.laid == stood.layout.laid {
-      result.layout == stood.layout
-    }
-  }
-
-  it = @kept.get(ford.id()) else return ford.opening_stack()
-  Stack.rebuild(ford.site, it.laid) else ford.opening_stack()
-}
-
-pub fn Shelf.stars_at(self, ford: Ford) -> Int {
-  claim result == if @kept.get(ford.id())?.fewest is some(slabs) { ford.stars(slabs) } else { 0 }
-
-  ford.stars(@kept.get(ford.id())?.fewest else return 0)
+  it = @kept.get(ford.id()) else return SavedFord { ford, laid: none, fewest: none }
+  SavedFord { ford, laid: it.laid, fewest: it.fewest }
 }
 
 pub fn Shelf.make(edit self, id: Str, design: Design) {

@@ -2,6 +2,7 @@ import json
 import ../rules/design { Cut }
 import ../rules/heaps { heaps, over_columns }
 import ../rules/samples { at, duck_ditch, has_an_order, plank_alone, propped, walked }
+import ../rules/stack { Stack }
 
 fn ford_on(shelf: Shelf, id: Str) -> Ford { shelf.ford(id) else panic("it's kept") }
 
@@ -19,8 +20,8 @@ fn cross(edit shelf: Shelf, id: Str, laid: [Placement]) {
 
 fn summary(shelf: Shelf, id: Str) -> Text {
   ford = ford_on(shelf, id)
-  laid = shelf.stack_at(ford).layout.laid
-  "{laid.size} laid, plan of {ford.plan.size}, {shelf.stars_at(ford)} stars"
+  laid = shelf.at(ford).stack().layout.laid
+  "{laid.size} laid, plan of {ford.plan.size}, {shelf.at(ford).stars()} stars"
 }
 
 // Duck Ditch is "a", and has been crossed on the plank and the block.
@@ -133,7 +134,7 @@ test "a stack outlasts a change of the ground or the pile just if some order lay
     shelf.keep_stack("a", heap)
     _ = shelf.change(ford_on(shelf, "a"), after, List.filled_by(after.slabs.size, it => Int(it)))
     remaining = heap.laid.filter(it => it.slab < after.slabs.size)
-    expect shelf.stack_at(ford_on(shelf, "a")).layout.laid
+    expect shelf.at(ford_on(shelf, "a")).stack().layout.laid
       == if has_an_order(after.site(), remaining) { remaining } else { [] }
   }
 }

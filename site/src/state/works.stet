@@ -5,12 +5,12 @@ import ../play/building { Building }
 import ../play/hints { Hint, hint_for }
 import ../play/journey { Trouble }
 import ../play/progress { Progress }
+import ../play/saved_ford { SavedFord }
 import ../play/shelf { Change, Shelf }
 import ../rules/design { Design }
 import ../rules/ford { Ford }
 import ../rules/link { Parcel }
 import ../rules/site { Placement }
-import ../rules/stack { Stack }
 import ../rules/village
 import ../rules/win { Win }
 import ./moves
@@ -28,7 +28,7 @@ live yours = storage.slot("dry-feet-yours", Shelf(), on.outside_change: moves.ca
 var opened =
   @yours.value.ford(@saved.value.last_visited) else village.fords[@saved.value.ford_index()]
 
-var work = Building(saved_stack(@opened))
+var work = Building(saved_at(@opened).stack())
 var wants_hint = false
 
 // The latest fall since the player came here. It isn't saved, so no other tab hears of it.
@@ -37,7 +37,6 @@ pub var setback: Setback? = none
 pub live built = @work.built
 pub live can_undo = @work.history.can_undo()
 pub live can_redo = @work.history.can_redo()
-pub live stars = village.fords.map(it => @saved.value.stars_at(it))
 pub live your_fords = @yours.value.fords()
 pub live hint: Hint? = if @wants_hint { hint_for(@ford, @built.layout) } else { none }
 pub live hinted = @hint?.outlined(@ford) else []
@@ -51,7 +50,9 @@ pub live as_saved: Ford? = if @opened.origin == :village {
 
 // A new name or plan shows at once. After any other change, the ford has to be opened again.
 pub live ford = if @as_saved is some(it) and it.site == @opened.site { it } else { @opened }
-pub live is_up_to_date = @as_saved == @ford and @built.layout.is_same_as(saved_stack(@ford).layout)
+
+pub live is_up_to_date =
+  @as_saved == @ford and @built.layout.is_same_as(saved_at(@ford).stack().layout)
 
 tested claim @built.layout.site == @ford.site
 
@@ -70,7 +71,7 @@ task read_on_waking {
   }
 }
 
-pub fn your_stars_at(place: Ford) -> Int { @yours.value.stars_at(place) }
+pub fn stars_at(place: Ford) -> Int { saved_at(place).stars() }
 
 pub fn parcel_of(place: Ford) -> Parcel? { @yours.value.parcel(place.id()) }
 
@@ -82,7 +83,7 @@ pub fn visit(place: Ford) {
 
 // The steps to undo and the latest fall are forgotten, since they belong to some other stack.
 pub fn open(place: Ford) {
-  @work = Building(saved_stack(place))
+  @work = Building(saved_at(place).stack())
   @opened = place
   @wants_hint = false
   @setback = none
@@ -166,6 +167,6 @@ fn save() {
   }
 }
 
-fn saved_stack(place: Ford) -> Stack {
-  if place.origin == :village { @saved.value.stack_at(place) } else { @yours.value.stack_at(place) }
+fn saved_at(place: Ford) -> SavedFord {
+  if place.origin == :village { @saved.value.at(place) } else { @yours.value.at(place) }
 }
