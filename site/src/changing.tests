@@ -124,6 +124,21 @@ test "a crossing gives no plan to a ford whose change this tab hadn't heard of" 
   expect status(tab) == "This ford was changed in another tab."
 }
 
+test "a tab that hears of another's save by making, changing or deleting tells just of that save" {
+  tab = open_duck_ditch(plan: plank_alone)
+  (open, confirm) = each(("Make a ford", "Keep"), ("Change", "Keep"), ("Delete", "Delete it"))
+  tab.click(open)
+  if open == "Change" { tab.type(donkey, "4") }
+  saved = tab.stored(:local, "dry-feet-yours") else panic("it's kept")
+  is_moved = each(true, false)
+  moved = saved.replace(`"laid":[`, `"laid":[{"slab":1,"left":0,"bottom":0},`)
+  renamed = saved.replace("Duck Ditch", "Goose Gap")
+  tab.store(:local, "dry-feet-yours", if is_moved { moved } else { renamed }, is_heard: false)
+  tab.click(confirm)
+  expect (status(tab) == "The slabs at this ford were moved in another tab.") == is_moved
+  expect is_moved or not status(tab).contains("another tab")
+}
+
 test "if two tabs change a ford at once, both versions are kept" {
   set_time_limit(120s)
   first = open_duck_ditch(plan: propped)
