@@ -13,6 +13,7 @@ import ./state/holding
 import ./state/keys
 import ./state/making
 import ./state/pointing
+import ./state/saves
 import ./state/sound
 import ./state/trial
 import ./state/works
@@ -25,22 +26,25 @@ claim never uses Building.replace except [Building.move_slab, works.start_over]
 
 // Nothing is saved in any other way, so no other handler can give stars or wipe them.
 claim never uses Storage.set except [
-  works.record_win,
-  works.save,
-  works.visit,
-  works.make,
-  works.receive,
-  works.change,
-  works.delete,
+  saves.record_win,
+  saves.keep_stack,
+  saves.record_visit,
+  saves.make,
+  saves.receive,
+  saves.change,
+  saves.delete,
   sound.toggle,
 ]
 
+// No stack is saved but the one in view.
+claim never uses saves.keep_stack except [works.save]
+
 // No ford is received but from a link that has passed its checks, and no link is copied unchecked.
-claim before works.receive(parcel) { link.unpack returned parcel }
+claim before saves.receive(parcel) { link.unpack returned parcel }
 claim before Clipboard.write(_) { link.pack returned _ }
 
 // No ford is deleted without asking.
-claim before works.delete(_) { dialog.confirm returned true }
+claim before saves.delete(_) { dialog.confirm returned true }
 
 // No slab is picked up while the pointer keeps its hold on another.
 claim never uses holding.pick_up except [pointing.pick_up]

@@ -1,8 +1,8 @@
 // Playing at the village's fords in several tabs at once.
 import test_tabs { css, wait }
 import ./player {
-  drop, finish_the_brook, laid_count, light, open_game, plant, save_at, send_over, stars_at, status,
-  visit,
+  drop, finish_the_brook, laid_count, light, open_game, plant, save_at, send_over, shift, stars_at,
+  status, visit,
 }
 import ./rules/village
 
@@ -77,4 +77,15 @@ test "a tab that slept through another's moves catches up when it's shown" {
   plant(tab, save_at("The Brook", village.fords[0].plan), is_heard: false)
   tab.show()
   expect laid_count(tab) == 4
+}
+
+test "a move that's how a tab hears of another's save is both shown and saved" {
+  tab = open_game()
+  plant(tab, save_at(each("The Brook", "Mill Race"), []), is_heard: false)
+  shift(tab, light, 7)
+  expect laid_count(tab) == 3 and tab.is_enabled("Undo")
+  visit(tab, "High Bank")
+  tab.reload()
+  visit(tab, "The Brook")
+  expect laid_count(tab) == 3
 }

@@ -4,6 +4,7 @@ import ./rules/ford { Ford }
 import ./rules/village
 import ./rules/win { Win }
 import ./state/moves
+import ./state/saves
 import ./state/works
 
 pub view FordTabs() {
@@ -17,7 +18,7 @@ pub view FordTabs() {
     view label(index) {
       <b>"{index + 1}"</b>
       <span class="sr-only">" {village.fords[index].name} "</span>
-      <Stars count={works.stars_at(village.fords[index])}/>
+      <Stars count={saves.at(village.fords[index]).stars()}/>
     }
   </tabs.Tabs>
 }
@@ -38,12 +39,12 @@ pub view Triumph(won: Win) {
 view WayOn(from: Int) {
   // After the last ford, the way leads back to any that was skipped.
   live next: Ford? =
-    village.fords.get(from + 1) else village.fords.first_where(it => works.stars_at(it) == 0)
+    village.fords.get(from + 1) else village.fords.first_where(it => saves.at(it).stars() == 0)
 
   if @next is some(ford) {
     <button class="primary" on.click={moves.visit(ford)}>"On to {ford.name}"</button>
   } else {
-    stars = village.fords.sum(it => works.stars_at(it))
+    stars = village.fords.sum(it => saves.at(it).stars())
     <p>"Every ford is crossed, with {stars} of {3 * village.fords.size} stars."</p>
   }
 }

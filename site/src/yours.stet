@@ -6,13 +6,14 @@ import widgets/tabs
 import ./route { Stars }
 import ./state/making
 import ./state/moves
+import ./state/saves
 import ./state/sharing { Offer }
 import ./state/works
 
 pub view YourFords() {
   <section class="yours" aria-label="Your fords">
     <b>"Your fords"</b>
-    if works.your_fords.is_empty() { <p class="muted">"None yet."</p> } else { <YourTabs/> }
+    if saves.your_fords.is_empty() { <p class="muted">"None yet."</p> } else { <YourTabs/> }
     <div class="buttons">
       if works.ford.origin != :village and not works.ford.is_untried() {
         <button on.click={sharing.share()}>"Share"</button>
@@ -40,7 +41,7 @@ view YourTabs() {
   <tabs.Tabs
     id="yours"
     aria-label="Your fords"
-    items={works.your_fords}
+    items={saves.your_fords}
     selected={works.ford}
     on.select={moves.visit(value)}
   >
@@ -50,7 +51,7 @@ view YourTabs() {
         if ford.is_untried() {
           <i>"untried"</i>
         } else {
-          <Stars count={works.stars_at(ford)}/>
+          <Stars count={saves.at(ford).stars()}/>
         }
       </span>
     }

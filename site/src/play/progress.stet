@@ -23,8 +23,9 @@ pub fn Progress.new() -> Progress {
   Progress {}
 }
 
-pub fn Progress.ford_index(self) -> Int {
-  village.fords.find_where(ford => ford.name == @last_visited) else 0
+// This is the first ford if the player was last at none of the village's.
+pub fn Progress.last_ford(self) -> Ford {
+  village.fords.first_where(ford => ford.name == @last_visited) else village.fords[0]
 }
 
 pub fn Progress.at(self, ford: Ford) -> SavedFord {

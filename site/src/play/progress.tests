@@ -22,7 +22,7 @@ test "a save from an earlier visit is read" {
   kept = json.decode<Progress>(
     `{"last_visited":"Mill Race","fewest":{"The Brook":5},"laid":` + laid + "}"
   )
-  expect kept.ford_index() == 1 and kept.at(village.fords[0]).stars() == 2
+  expect kept.last_ford() == village.fords[1] and kept.at(village.fords[0]).stars() == 2
   expect kept.at(village.fords[1]).stack().layout.laid
     == [Placement { ..at(4, 2, 0), is_turned: true }]
 }

@@ -3,8 +3,10 @@ import widgets/dialog
 import ../play/draft { Draft }
 import ../play/words
 import ../rules/ford { Ford }
+import ../rules/village
 import ./moves
 import ./news
+import ./saves
 import ./works
 
 // What the workshop is open for: to change this ford, or else to make a copy of it.
@@ -23,16 +25,21 @@ pub fn keep(draft: Draft) {
   Job { ford, is_change } = @job else return
   if draft.flaw() is not none { return }
   news.clear()
-  if is_change { change(ford, draft) } else { works.make(draft.sketch()) }
+  moves.check_your_fords()
+  if is_change { change(ford, draft) } else { make(draft) }
   close()
 }
 
+fn make(draft: Draft) { works.visit(saves.make(draft.sketch())) }
+
 fn change(ford: Ford, draft: Draft) {
-  match works.change(ford, draft.sketch(), draft.slabs.map(it => it.source)) {
+  outcome = saves.change(ford, draft.sketch(), draft.slabs.map(it => it.source))
+  if outcome is :slabs_stay | :slabs_returned(_) { works.visit(saves.your_ford(ford.id())) }
+  match outcome {
     :renamed | :slabs_stay => {}
     :slabs_returned(snag) => news.tell(words.describe_snag(snag))
     :refused => {
-      works.make(draft.sketch())
+      make(draft)
       news.tell("Another tab had changed or deleted that ford, so this is kept as a new one.")
     }
   }
@@ -51,7 +58,9 @@ pub action ask_to_delete() {
   detail = "Its stack and its stars go with it."
   if await dialog.confirm(question, detail: detail, accept: "Delete it", is_destructive: true) {
     moves.interrupt()
-    works.delete(id)
+    moves.check_your_fords()
+    saves.delete(id)
+    if works.as_saved is none { works.visit(village.fords[0]) }
     Window.focus("make")
   }
 }

@@ -6,11 +6,18 @@ import ../rules/ford { Ford }
 import ../rules/village
 import ./holding
 import ./news
+import ./saves
 import ./trial
 import ./works
 
 pub live can_carry_on =
   works.setback is not none and holding.held is none and not trial.is_under_way
+
+task follow_other_tabs {
+  run while saves.is_behind
+
+  catch_up()
+}
 
 pub fn visit(ford: Ford) {
   if ford == works.ford { return }
@@ -59,8 +66,16 @@ pub fn ask_for_hint() {
   }
 }
 
+// Call this before making, changing, deleting or receiving a ford, so that any news of another
+// tab's work comes before the news of that.
+pub fn check_your_fords() {
+  saves.read_your_fords_again()
+  if saves.is_behind { catch_up() }
+}
+
 // Another tab has saved something, which may or may not be to do with this ford.
-pub fn catch_up() {
+fn catch_up() {
+  saves.note_caught_up()
   if works.is_up_to_date { return }
   interrupt()
   (was, is_deleted) = (works.built.layout, works.as_saved is none)

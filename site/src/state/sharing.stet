@@ -7,6 +7,7 @@ import ../rules/link
 import ./making
 import ./moves
 import ./news
+import ./saves
 import ./works
 
 const prefix = "ford="
@@ -26,7 +27,7 @@ pub action share() {
   restart if running
 
   ford = works.ford
-  packed = link.pack(works.parcel_of(ford) else return) catch refusal {
+  packed = link.pack(saves.parcel_of(ford) else return) catch refusal {
     return news.tell("This ford can't be shared. {describe_refusal(refusal)}", tone: :bad)
   }
 
@@ -58,7 +59,9 @@ fn open(packed: Str) {
   }
 
   moves.interrupt()
-  is_new = works.receive(parcel)
+  moves.check_your_fords()
+  (ford, is_new) = saves.receive(parcel)
+  if ford.id() != works.ford.id() { works.visit(ford) }
   news.tell("{parcel.design.name} is {if is_new { "now" } else { "already" }} one of your fords.")
 }
 
