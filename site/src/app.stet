@@ -12,6 +12,7 @@ import ./stage { Stage }
 import ./state/holding
 import ./state/keys
 import ./state/making
+import ./state/moves
 import ./state/pointing
 import ./state/saves
 import ./state/sound
@@ -38,6 +39,9 @@ claim never uses Storage.set except [
 
 // No stack is saved but the one in view.
 claim never uses saves.keep_stack except [works.save]
+
+// No hint or fall outlasts the opening of a ford.
+claim never uses works.open except [moves.open]
 
 // No ford is received but from a link that has passed its checks, and no link is copied unchecked.
 claim before saves.receive(parcel) { link.unpack returned parcel }

@@ -2,6 +2,7 @@
 import ./play/stone { material_of }
 import ./play/words { slab_name }
 import ./rules/site { Slab }
+import ./state/hinting
 import ./state/holding
 import ./state/pointing
 import ./state/works
@@ -31,7 +32,7 @@ view PileSlab(index: Int, slab: Slab) {
   <button
     class="plain slab"
     class.laid={@is_laid}
-    class.hinted={works.hinted.any(place => place.slab == index)}
+    class.hinted={hinting.outlined.any(place => place.slab == index)}
     aria-label="{slab_name(slab)}{if @is_laid { ", laid" } else { "" }}"
     aria-pressed={@is_held}
     style.--across={slab.width}

@@ -3,11 +3,12 @@ import icons { Icon }
 import ./state/advice
 import ./state/holding
 import ./state/moves
+import ./state/setback
 import ./state/trial
 import ./state/works
 
 pub view Toolbar() {
-  <div class="toolbar" class.after-fall={works.setback is not none}>
+  <div class="toolbar" class.after-fall={setback.latest is not none}>
     <p role="status" class="news {advice.shown.tone.name}-news">{advice.shown.text}</p>
     <div class="buttons">
       if holding.held is not none {

@@ -3,6 +3,7 @@ import ../play/hand { Hand, Way }
 import ../play/vector { Vector }
 import ../play/words
 import ../rules/stack { Stack }
+import ./hinting
 import ./news
 import ./sound
 import ./trial
@@ -54,11 +55,12 @@ pub fn let_go() {
   if center is not none and @landing is none { return }
   (place, weight) = (@landing, works.ford.site.pile[index].weight)
   @held = none
-  works.move_slab(index, place) catch fall {
+  is_changed = works.move_slab(index, place) catch fall {
     trial.topple(fall)
     news.tell(words.describe_slip(fall), tone: :bad)
     return
   }
 
+  if is_changed { hinting.put_away() }
   sound.thud(weight)
 }

@@ -30,11 +30,11 @@ pub fn keep(draft: Draft) {
   close()
 }
 
-fn make(draft: Draft) { works.visit(saves.make(draft.sketch())) }
+fn make(draft: Draft) { moves.go_to(saves.make(draft.sketch())) }
 
 fn change(ford: Ford, draft: Draft) {
   outcome = saves.change(ford, draft.sketch(), draft.slabs.map(it => it.source))
-  if outcome is :slabs_stay | :slabs_returned(_) { works.visit(saves.your_ford(ford.id())) }
+  if outcome is :slabs_stay | :slabs_returned(_) { moves.go_to(saves.your_ford(ford.id())) }
   match outcome {
     :renamed | :slabs_stay => {}
     :slabs_returned(snag) => news.tell(words.describe_snag(snag))
@@ -60,7 +60,7 @@ pub action ask_to_delete() {
     moves.interrupt()
     moves.check_your_fords()
     saves.delete(id)
-    if works.as_saved is none { works.visit(village.fords[0]) }
+    if works.as_saved is none { moves.go_to(village.fords[0]) }
     Window.focus("make")
   }
 }

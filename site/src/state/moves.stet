@@ -1,17 +1,19 @@
-// The moves that change the whole scene. Each first ends whatever was going on.
+// The moves that change the whole scene, most of which first end whatever was going on.
 import ../play/building { Building }
 import ../play/journey { Journey }
 import ../play/words
 import ../rules/ford { Ford }
 import ../rules/village
+import ./hinting
 import ./holding
 import ./news
 import ./saves
+import ./setback
 import ./trial
 import ./works
 
 pub live can_carry_on =
-  works.setback is not none and holding.held is none and not trial.is_under_way
+  setback.latest is not none and holding.held is none and not trial.is_under_way
 
 task follow_other_tabs {
   run while saves.is_behind
@@ -22,7 +24,20 @@ task follow_other_tabs {
 pub fn visit(ford: Ford) {
   if ford == works.ford { return }
   interrupt()
-  works.visit(ford)
+  go_to(ford)
+}
+
+// Opens a ford afresh, even if it's the one in view, and leaves any news as it is.
+pub fn go_to(ford: Ford) {
+  open(ford)
+  saves.record_visit(ford)
+}
+
+// The hint and the latest fall belong to the stack that was there before.
+fn open(ford: Ford) {
+  works.open(ford)
+  hinting.put_away()
+  setback.forget()
 }
 
 pub fn send_over() {
@@ -37,9 +52,9 @@ pub fn carry_on() {
   claim never uses Building.undo
   claim never uses Building.redo
 
-  if @can_carry_on and works.setback is some(setback) {
+  if @can_carry_on and setback.latest is some(fall) {
     interrupt()
-    trial.start(Journey.leading_to(works.built, setback.trouble))
+    trial.start(Journey.leading_to(works.built, fall.trouble))
   }
 }
 
@@ -55,13 +70,14 @@ pub fn redo() {
 
 pub fn start_over() {
   interrupt()
-  works.start_over()
+  setback.forget()
+  if works.start_over() { hinting.put_away() }
 }
 
 pub fn ask_for_hint() {
   interrupt()
-  works.ask_for_hint()
-  if works.hint is some(hint) {
+  hinting.ask()
+  if hinting.hint is some(hint) {
     news.tell(words.describe_hint(works.ford, works.built.layout, hint))
   }
 }
@@ -79,7 +95,7 @@ fn catch_up() {
   if works.is_up_to_date { return }
   interrupt()
   (was, is_deleted) = (works.built.layout, works.as_saved is none)
-  works.open(works.as_saved else village.fords[0])
+  open(works.as_saved else village.fords[0])
   now = works.built.layout
   if is_deleted {
     news.tell("The ford that you were at was deleted in another tab.")

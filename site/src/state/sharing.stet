@@ -61,7 +61,7 @@ fn open(packed: Str) {
   moves.interrupt()
   moves.check_your_fords()
   (ford, is_new) = saves.receive(parcel)
-  if ford.id() != works.ford.id() { works.visit(ford) }
+  if ford.id() != works.ford.id() { moves.go_to(ford) }
   news.tell("{parcel.design.name} is {if is_new { "now" } else { "already" }} one of your fords.")
 }
 

@@ -9,13 +9,14 @@ import ../play/stone { Stone, stones_of }
 import ../play/wreck { Wreck }
 import ../rules/layout { Layout }
 import ../rules/site { Site }
+import ./hinting
 import ./holding
 import ./trial
 import ./works
 
 live laid = stones_of(holding.proposal).map(it => with_clear_label(it, @resting_arrows))
 
-live hinted = works.hinted.map(place => Stone(works.ford.site, place))
+live hinted = hinting.outlined.map(place => Stone(works.ford.site, place))
 
 pub live doomed = @laid.filter(it => holding.standing.layout.placement_of(it.slab) is none)
 pub live resting_arrows = arrows_at_rest(holding.standing)
@@ -23,7 +24,7 @@ pub live marked = marks(holding.standing.layout, trial.journey)
 
 live outlines = outlined(@laid.filter(it => it.slab == holding.slab), :landing)
   + outlined(@laid.filter(it => it.slab == trial.blame?.part.first_slab().slab), :culprit)
-  + outlined(@hinted, if works.hint == :whole_plan { :planned } else { :hint })
+  + outlined(@hinted, if hinting.hint == :whole_plan { :planned } else { :hint })
   + outlined(@doomed, :doomed)
 
 pub live current = trial.wreckage.map(falling) else upright()

@@ -3,8 +3,9 @@ import ../play/journey { Journey }
 import ../play/words
 import ../play/wreck { Wreck }
 import ../rules/stack { Fall }
-import ../rules/win { Win }
 import ./news
+import ./saves
+import ./setback
 import ./sound
 import ./works
 
@@ -68,7 +69,7 @@ fn conclude(trip: Journey) {
   if trip.mishap is some(mishap) and trip.trouble() is some(trouble) {
     if mishap is :fell(what) {
       topple(what.fall)
-      works.record_fall(trouble)
+      setback.remember(trouble)
     }
 
     return news.tell(words.describe_mishap(trouble, mishap), tone: :bad)
@@ -77,7 +78,6 @@ fn conclude(trip: Journey) {
   earned = trip.won(works.ford) else panic("a journey ends in a mishap or a win")
   sound.fanfare()
   news.tell(words.describe_win(earned), tone: :good)
-
-  // This goes last, since saving may bring the news that another tab has changed the ford.
-  works.record_win(earned)
+  setback.forget()
+  saves.record_win(earned)
 }
