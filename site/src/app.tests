@@ -1,6 +1,7 @@
 import test_tabs { css, wait }
 import ./player {
-  drop, finish_the_brook, heavy, laid_count, light, long, open_game, seen_at, status,
+  drop, finish_the_brook, heavy, laid_count, light, long, open_game, point_to, seen_at, send_over,
+  stars_at, status,
 }
 
 with test_tabs
@@ -32,6 +33,20 @@ test "all four arrows of a finished bridge are painted, on the slabs as well as 
   for (x, y) in [(5.67, 0.0), (5.0, 1.0), (14.125, 0.0), (14.5, 1.0)] {
     expect seen_at(tab, x, y - 0.3) == "green"
   }
+}
+
+test "The Brook is won as README.md shows" {
+  tab = open_game()
+  for (slab, x, place) in [(long, 13.0, "11 to 16"), (heavy, 14.5, "14 to 16")] {
+    tab.hover(slab)
+    tab.pointer_down()
+    point_to(tab, x, 5.0)
+    expect status(tab) == "At footsteps {place}: everything would stand."
+    tab.pointer_up()
+  }
+
+  send_over(tab)
+  expect status(tab).starts_with("Dry feet, all six!") and stars_at(tab, 1) == "3 stars"
 }
 
 test "a ford can be crossed with the keyboard alone" {
