@@ -3,7 +3,7 @@ import ./checks { balances, balances_some, collapses, shared_ends }
 import ./simplex
 import ./statics {
   Balance, Collapse, Motion, Push, Structure, grain, is_balance, is_collapse, is_minimal, is_needed,
-  is_within, moves, is_balance_of,
+  is_within, moves,
 }
 import ./virtual_work { nothing_holds_a_collapse, nothing_holds_what_moves }
 

@@ -4,8 +4,8 @@
 // to lift the loads. In a collapse the loads sink, so that work is negative. But a push can't do
 // negative work, since the stones that it's between only ever part.
 import ./statics {
-  Balance, Collapse, Load, Motion, Push, Structure, downward, is_at_rest, is_balance, is_balance_of,
-  is_collapse, dips, grain, is_needed, is_within, moves, rise, stays_clear, upward,
+  Balance, Collapse, Load, Motion, Push, Structure, dips, downward, grain, is_at_rest, is_balance,
+  is_balance_of, is_collapse, is_needed, moves, rise, upward,
 }
 
 spec fn push_work(motions: [Motion], push: Push) -> Int {
